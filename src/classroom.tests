@@ -1,0 +1,19 @@
+test "a full classroom has room again when a student leaves" {
+  var room = Classroom()
+  for i in 0..64 { room.write("s{i}", 1, "x = 1") }
+  expect room.write("late", 1, "x = 1") fails :classroom_full
+  room.erase("s7", 1)
+  room.write("late", 1, "x = 1")
+}
+
+test "a student's quotas are their own" {
+  var room = Classroom()
+  longest = "1".repeat(100_000)
+  expect room.write("ann", 1, "{longest}1") fails :line_too_long
+  for number in 1..=5 { room.write("ann", number, longest) }
+  expect room.write("ann", 6, "1") fails :worksheet_full
+  room.write("ann", 5, longest)
+
+  for number in 1..=200 { room.write("bob", number, "x = 1") }
+  expect room.write("bob", 201, "x = 1") fails :worksheet_full
+}

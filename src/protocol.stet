@@ -1,0 +1,40 @@
+// The text of the commands and the replies. Each is one line, without its line ending.
+import ./worksheet { Refusal }
+
+const max_name_size = 64
+
+// Leaves room for a command's other words beside the longest equation.
+pub const max_command_size = worksheet.max_line_size + 256
+
+pub type Action = write(Text) | erase
+pub data Command { student: Text, number: Int, action: Action }
+
+// Reads `line STUDENT NUMBER EQUATION` or `erase STUDENT NUMBER`.
+pub fn parse_command(line: [u8]) -> Command? {
+  (verb, after_verb) = line.cut(' ')
+  (name, after_name) = (try after_verb).cut(' ')
+  (number, equation) = (try after_name).cut(' ')
+  action: Action = match try verb.utf8() {
+    "line" => :write((equation else []).utf8_lossy())
+    "erase" if equation is none => :erase
+    else => return none
+  }
+
+  Command { student: try parse_name(name), number: try number.to_int(), action }
+}
+
+// Replies repeat the name, so it can't hold anything that an app might take for a separator.
+fn parse_name(bytes: [u8]) -> Str? {
+  name = try bytes.utf8()
+  if not 1 <= name.size <= max_name_size { return none }
+  if name.chars.any(c => c.is_space() or c.is_unsafe_to_print()) { return none }
+  name
+}
+
+pub const bad_command = "bad expected: line STUDENT NUMBER EQUATION, or erase STUDENT NUMBER"
+
+pub fn accepted(command: Command) -> Text { "ok {command.student} {command.number}" }
+
+pub fn refused(command: Command, refusal: Refusal) -> Text {
+  "refused {command.student} {command.number} {refusal.name}"
+}
