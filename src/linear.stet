@@ -1,0 +1,91 @@
+// Exact arithmetic on expressions that are linear in one unknown.
+import big { Integer }
+import ./fractions { Fraction }
+
+// The expression (slope * x + offset) / denominator. It isn't kept in lowest terms, because finding
+// the common factor of two enormous numbers would take far longer than a student's turn.
+pub type Linear {
+  pub readonly slope: Integer,
+  pub readonly offset: Integer,
+  pub readonly denominator: Integer,
+}
+  claim @denominator.value() != 0
+
+pub type ArithmeticError = not_linear | division_by_zero
+
+// The expression's value when the unknown is `x`.
+pub spec fn Linear.at(self, x: Fraction) -> Fraction {
+  Fraction {
+    top: @slope.value() * x.top + @offset.value() * x.bottom,
+    bottom: @denominator.value() * x.bottom,
+  }
+}
+
+pub fn Linear.whole(take number: Integer) -> Linear {
+  claim every x: Fraction {
+    result.at(x).equals(Fraction { top: number.value(), bottom: 1 })
+  }
+
+  Linear { slope: Integer.from_int(0), offset: number, denominator: Integer.from_int(1) }
+}
+
+pub fn Linear.of(number: Int) -> Linear { Linear.whole(Integer.from_int(number)) }
+
+pub fn Linear.unknown() -> Linear {
+  claim every x: Fraction { result.at(x).equals(x) }
+
+  Linear {
+    slope: Integer.from_int(1),
+    offset: Integer.from_int(0),
+    denominator: Integer.from_int(1),
+  }
+}
+
+pub fn Linear.is_constant(self) -> Bool { @slope.is_zero() }
+
+pub fn Linear.negated(self) -> Linear {
+  claim every x: Fraction { result.at(x).equals(@at(x).negated()) }
+
+  Linear { slope: @slope.neg(), offset: @offset.neg(), denominator: @denominator }
+}
+
+pub fn Linear.plus(self, other: Linear) -> Linear {
+  claim every x: Fraction { result.at(x).equals(@at(x).plus(other.at(x))) }
+
+  Linear {
+    slope: @slope.mul(other.denominator).add(other.slope.mul(@denominator)),
+    offset: @offset.mul(other.denominator).add(other.offset.mul(@denominator)),
+    denominator: @denominator.mul(other.denominator),
+  }
+}
+
+pub fn Linear.minus(self, other: Linear) -> Linear { @plus(other.negated()) }
+
+pub fn Linear.times(self, other: Linear) -> Linear fails ArithmeticError {
+  claim succeeds == (@is_constant() or other.is_constant())
+  claim if succeeds {
+    every x: Fraction { result.at(x).equals(@at(x).times(other.at(x))) }
+  }
+
+  if not @is_constant() and not other.is_constant() { fail :not_linear }
+  Linear {
+    slope: @slope.mul(other.offset).add(other.slope.mul(@offset)),
+    offset: @offset.mul(other.offset),
+    denominator: @denominator.mul(other.denominator),
+  }
+}
+
+pub fn Linear.over(self, divisor: Linear) -> Linear fails ArithmeticError {
+  claim succeeds == (divisor.is_constant() and divisor.offset.value() != 0)
+  claim if succeeds {
+    every x: Fraction { result.at(x).equals(@at(x).over(divisor.at(x))) }
+  }
+
+  if not divisor.is_constant() { fail :not_linear }
+  if divisor.offset.is_zero() { fail :division_by_zero }
+  Linear {
+    slope: @slope.mul(divisor.denominator),
+    offset: @offset.mul(divisor.denominator),
+    denominator: @denominator.mul(divisor.offset),
+  }
+}
