@@ -21,15 +21,18 @@ pub spec fn Linear.at(self, x: Fraction) -> Fraction {
   }
 }
 
-pub fn Linear.whole(take number: Integer) -> Linear {
+pub fn Linear.fraction(take top: Integer, take bottom: Integer) -> Linear {
+  require not bottom.is_zero()
   claim every x: Fraction {
-    result.at(x).equals(Fraction { top: number.value(), bottom: 1 })
+    result.at(x).equals(Fraction { top: top.value(), bottom: bottom.value() })
   }
 
-  Linear { slope: Integer.from_int(0), offset: number, denominator: Integer.from_int(1) }
+  Linear { slope: Integer.from_int(0), offset: top, denominator: bottom }
 }
 
-pub fn Linear.of(number: Int) -> Linear { Linear.whole(Integer.from_int(number)) }
+pub fn Linear.of(number: Int) -> Linear {
+  Linear.fraction(Integer.from_int(number), Integer.from_int(1))
+}
 
 pub fn Linear.unknown() -> Linear {
   claim every x: Fraction { result.at(x).equals(x) }
@@ -42,6 +45,11 @@ pub fn Linear.unknown() -> Linear {
 }
 
 pub fn Linear.is_constant(self) -> Bool { @slope.is_zero() }
+
+// The number of 64-bit words that it takes up.
+pub fn Linear.word_count(self) -> Int {
+  @slope.magnitude.limbs.size + @offset.magnitude.limbs.size + @denominator.magnitude.limbs.size
+}
 
 pub fn Linear.negated(self) -> Linear {
   claim every x: Fraction { result.at(x).equals(@at(x).negated()) }

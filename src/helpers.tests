@@ -1,0 +1,12 @@
+import ./effort { Effort }
+import ./equation { Equation }
+import ./reader { Reader }
+
+// Reads a line with a pause after every token.
+pub fn read_equation(line: Str) -> Equation {
+  var reading = Reader(line)
+  loop {
+    var turn = Effort { units: 1 }
+    if reading.advance(edit turn) is some(done) { return done }
+  }
+}

@@ -1,0 +1,153 @@
+// Reads a line as an equation, and simplifies each side as it goes. It can stop after any token and
+// carry on in a later turn, so it keeps a stack of its own and doesn't recurse.
+import big { Integer }
+import ./effort { Effort }
+import ./equation { Equation }
+import ./linear { ArithmeticError, Linear }
+import ./tokens { Kind, Token }
+
+const max_open_brackets = 200
+
+pub table Reason   | message: Str {
+  unknown_symbol   | "this symbol isn't understood"
+  bad_number       | "this isn't a number"
+  missing_value    | "a number, a letter or a bracket is missing"
+  missing_operator | "an operator is missing before this number"
+  unopened_bracket | "this bracket was never opened"
+  unclosed_bracket | "a bracket is still open"
+  too_deep         | "too many brackets are open"
+  missing_equals   | "there is no equals sign"
+  second_equals    | "there is more than one equals sign"
+  second_letter    | "there is more than one unknown"
+  not_linear       | "this isn't linear"
+  division_by_zero | "this divides by zero"
+}
+
+pub data Problem { column: Int, reason: Reason }
+
+// A side of the equation, or the inside of a bracket. `sum` adds up its finished terms, and `term`
+// is the product of the current term's factors so far.
+type Group { sum: Linear = Linear.of(0), term: Linear = Linear.of(1), is_dividing: Bool = false }
+
+pub type Reader {
+  line: Text,
+  position: Size = 0,
+  previous: Kind? = none,
+  group: Group = Group {},
+  outer_groups: List<Group> = [],
+  left_side: Linear? = none,
+  letter: Char? = none,
+}
+
+pub fn Reader.new(take line: Text) -> Reader { Reader { line } }
+
+// Returns none if the effort runs out first, and can then be called again.
+pub fn Reader.advance(edit self, edit effort: Effort) -> Equation? fails Problem {
+  while effort.remains() {
+    token = tokens.next(@line, @position)
+    effort.spend(token.span.end - @position)
+    equation = @accept(token, edit effort) catch reason {
+      fail Problem { column: token.span.first_column(@line), reason }
+    }
+
+    if equation is not none { return equation }
+
+    @position = token.span.end
+    @previous = token.kind
+  }
+
+  none
+}
+
+// Returns the equation if the token ends it.
+fn Reader.accept(edit self, token: Token, edit effort: Effort) -> Equation? fails Reason {
+  match token.kind {
+    :number => {
+      // "1 1/2" and "x2" are unlikely to mean products, so they aren't guessed at.
+      if @previous is some(:number | :letter) { fail :missing_operator }
+      @group.add_factor(parse_number(token.span.of(@line)) else fail :bad_number, edit effort)
+    }
+    :letter => {
+      letter = Char(@line[token.span.start])
+      if @letter is some(earlier) and earlier != letter { fail :second_letter }
+      @letter = letter
+      @group.add_factor(Linear.unknown(), edit effort)
+    }
+    :plus | :minus => {
+      if @follows_value() { @group = Group { sum: @group.total(edit effort) } }
+      if token.kind is :minus { @group.negate_term(edit effort) }
+    }
+    :times | :divide => {
+      if not @follows_value() { fail :missing_value }
+      @group.is_dividing = token.kind is :divide
+    }
+    :open => {
+      if @outer_groups.size == max_open_brackets { fail :too_deep }
+      @outer_groups.push(replace(edit @group, Group {}))
+    }
+    :close => {
+      inside = @end_group(edit effort)
+      @group = @outer_groups.pop() else fail :unopened_bracket
+      @group.add_factor(inside, edit effort)
+    }
+    :equals => {
+      if @left_side is not none { fail :second_equals }
+      @left_side = @end_side(edit effort)
+    }
+    :end => {
+      right = @end_side(edit effort)
+      left = @left_side.take() else fail :missing_equals
+      return Equation { left, right, letter: @letter }
+    }
+    :other => fail :unknown_symbol
+  }
+
+  none
+}
+
+fn Reader.follows_value(self) -> Bool { @previous is some(:number | :letter | :close) }
+
+fn Reader.end_group(edit self, edit effort: Effort) -> Linear fails Reason {
+  if not @follows_value() { fail :missing_value }
+  replace(edit @group, Group {}).total(edit effort)
+}
+
+fn Reader.end_side(edit self, edit effort: Effort) -> Linear fails Reason {
+  if not @outer_groups.is_empty() { fail :unclosed_bracket }
+  @end_group(edit effort)
+}
+
+fn Group.add_factor(edit self, factor: Linear, edit effort: Effort) fails Reason {
+  effort.spend(arithmetic_cost(@term, factor))
+  @term = (if @is_dividing { @term.over(factor) } else { @term.times(factor) }) catch error {
+    match error {
+      :not_linear => fail :not_linear
+      :division_by_zero => fail :division_by_zero
+    }
+  }
+
+  @is_dividing = false
+}
+
+fn Group.negate_term(edit self, edit effort: Effort) {
+  effort.spend(@term.word_count() / words_per_unit)
+  @term = @term.negated()
+}
+
+fn Group.total(self, edit effort: Effort) -> Linear {
+  effort.spend(arithmetic_cost(@sum, @term))
+  @sum.plus(@term)
+}
+
+// Enormous numbers use up a turn sooner. This many operations on their words cost one unit.
+const words_per_unit = 100
+
+fn arithmetic_cost(a: Linear, b: Linear) -> Int { a.word_count() * b.word_count() / words_per_unit }
+
+// Reads digits, which may have a decimal point among them.
+fn parse_number(text: Str) -> Linear? {
+  (whole, after_point) = text.cut('.')
+  places = after_point else ""
+  digits = try Integer.parse_decimal(whole + places, max_digits: text.size)
+  Linear.fraction(digits, Integer.from_int(10).pow(places.size))
+}

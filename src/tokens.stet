@@ -1,0 +1,50 @@
+// Splits a line into numbers, letters and symbols.
+
+// A range of bytes in a line.
+pub data Span { start: Size, end: Size }
+
+pub fn Span.of(self, line: Str) -> Str { line[@start..@end] }
+
+// Columns count characters, from 1.
+pub fn Span.first_column(self, line: Str) -> Int { line[..@start].char_count() + 1 }
+
+pub type Kind =
+  | number
+  | letter
+  | plus
+  | minus
+  | times
+  | divide
+  | open
+  | close
+  | equals
+  | other
+  | end
+
+pub data Token { kind: Kind, span: Span }
+
+const blanks = ascii_set(" \t")
+const numerals = ascii_set("0123456789.")
+
+table kind_of(first: Char) -> Kind {
+  '0'..='9' or '.'       => :number
+  'a'..='z' or 'A'..='Z' => :letter
+  '+'                    => :plus
+  '-' or '−'             => :minus
+  '*' or '×' or '·'      => :times
+  '/' or '÷'             => :divide
+  '('                    => :open
+  ')'                    => :close
+  '='                    => :equals
+  else                   => :other
+}
+
+// Returns the first token at or after `position`.
+pub fn next(line: Str, position: Size) -> Token {
+  start = line.skip(position, blanks)
+  (first, size) = line.decode_char(start)
+    else return Token { kind: :end, span: Span { start, end: start } }
+  kind = kind_of(first)
+  end = if kind is :number { line.skip(start, numerals) } else { start + size }
+  Token { kind, span: Span { start, end } }
+}
