@@ -5,6 +5,10 @@ import ./linear { Linear }
 // `letter` is the name of the unknown, if the equation mentions one.
 pub data Equation { left: Linear, right: Linear, letter: Char? }
 
+pub fn Equation.agrees_on_letter(self, other: Equation) -> Bool {
+  @letter is none or other.letter is none or @letter == other.letter
+}
+
 pub spec fn Equation.is_solved_by(self, x: Fraction) -> Bool {
   x.bottom != 0 and @left.at(x).equals(@right.at(x))
 }

@@ -54,7 +54,7 @@ pub fn Linear.word_count(self) -> Int {
 pub fn Linear.negated(self) -> Linear {
   claim every x: Fraction { result.at(x).equals(@at(x).negated()) }
 
-  Linear { slope: @slope.neg(), offset: @offset.neg(), denominator: @denominator }
+  Linear { slope: @slope.neg(), offset: @offset.neg(), denominator: copy @denominator }
 }
 
 pub fn Linear.plus(self, other: Linear) -> Linear {

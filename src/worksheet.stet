@@ -1,4 +1,8 @@
-// One student's lines, which are numbered from 1.
+// One student's lines, which are numbered from 1, and the work that's left to do on them. A line
+// holds its own unfinished check, so replacing the line cancels the check.
+import ./effort { Effort }
+import ./reader { Reader }
+import ./verdict { Reading, Verdict, judge_first, judge_step }
 
 // These quotas are each student's own, so that nobody can use up another's room.
 pub const max_line_size = 100_000
@@ -7,9 +11,17 @@ const max_lines = 200
 
 pub type Refusal = no_such_line | line_too_long | worksheet_full | classroom_full
 
-type Line { text: Text }
+// What a turn has found out.
+pub type News = verdict(number: Int, verdict: Verdict)
+
+type Progress = underway(Reader) | ended(Reading)
+type Line { text: Text, progress: Progress, verdict: Verdict? = none, time_spent: Duration = 0s }
+
+fn Line.new(text: Str) -> Line { Line { text, progress: :underway(Reader(text)) } }
 
 pub type Worksheet { lines: List<Line> = [] }
+  // No verdict outlives the lines that it was about.
+  claim every at, line in @lines { line.verdict is none or line.verdict == judge(@lines, at) }
 
 pub fn Worksheet.new() -> Worksheet { Worksheet {} }
 
@@ -18,6 +30,7 @@ pub fn Worksheet.is_empty(self) -> Bool { @lines.is_empty() }
 // Rewrites a line, or adds the one after the last.
 pub fn Worksheet.write(edit self, number: Int, text: Str) fails Refusal {
   claim if fails { self == old self }
+  claim if succeeds { @lines[number - 1] == Line(text) }
 
   if not 1 <= number <= @lines.size + 1 { fail :no_such_line }
   if text.size > max_line_size { fail :line_too_long }
@@ -26,8 +39,8 @@ pub fn Worksheet.write(edit self, number: Int, text: Str) fails Refusal {
   kept_size = @lines.sum(line => line.text.size) - (@lines.get(at)?.text.size else 0)
   if number > max_lines or kept_size + text.size > max_total_size { fail :worksheet_full }
 
-  line = Line { text }
-  if at == @lines.size { @lines.push(line) } else { @lines[at] = line }
+  if at == @lines.size { @lines.push(Line(text)) } else { @lines[at] = Line(text) }
+  if edit @lines.get(at + 1) is some(below) { below.verdict = none }
 }
 
 // Erases a line and all those below it.
@@ -36,4 +49,49 @@ pub fn Worksheet.erase(edit self, number: Int) fails Refusal {
 
   if not 1 <= number <= @lines.size { fail :no_such_line }
   @lines.truncate(number - 1)
+}
+
+pub fn Worksheet.has_work(self) -> Bool { @lines.any(line => line.verdict is none) }
+
+// Whether the news is true of the lines as they are now.
+pub spec fn Worksheet.bears_out(self, news: News) -> Bool {
+  match news {
+    :verdict(number, told) => 1 <= number <= @lines.size and judge(@lines, number - 1) == told
+  }
+}
+
+// Does one turn's work. `time_limit` is for all the turns of one check, and leaves out the time
+// between them, so a busy classroom doesn't make anyone run out of time.
+pub fn Worksheet.take_turn(edit self, time_limit: Duration) -> News? {
+  claim if result is some(news) { @bears_out(news) }
+
+  at = try @lines.find_where(line => line.verdict is none)
+  @lines[at].read_more(time_limit)
+  @lines[at].verdict = judge(@lines, at)
+  :verdict(at + 1, try @lines[at].verdict)
+}
+
+fn Line.read_more(edit self, time_limit: Duration) {
+  :underway(reading) = edit @progress else return
+  started = Clock.monotonic()
+  var turn = Effort {}
+  equation = reading.advance(edit turn) catch problem {
+    @progress = :ended(:unreadable(problem))
+    return
+  }
+
+  @time_spent += Clock.monotonic() - started
+  if equation is some(whole) {
+    @progress = :ended(:equation(whole))
+  } else if @time_spent >= time_limit {
+    @progress = :ended(:out_of_time)
+  }
+}
+
+// Returns none until the line and the one above it have been read.
+fn judge(lines: [Line], at: Size) -> Verdict? {
+  :ended(line) = lines[at].progress else return none
+  if at == 0 { return judge_first(line) }
+  :ended(above) = lines[at - 1].progress else return none
+  judge_step(above, line)
 }

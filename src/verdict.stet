@@ -1,0 +1,42 @@
+// What a student is told about a line.
+import ./equation { Equation, are_equivalent, have_same_solutions }
+import ./reader { Problem }
+
+// How the reading of a line ended.
+pub type Reading = equation(Equation) | unreadable(Problem) | out_of_time
+
+pub type Verdict = start | right | wrong | unreadable(Problem) | timeout | unchecked(Obstacle)
+
+// Why an equation can't be compared with the line above.
+pub table Obstacle | message: Str {
+  above_unread     | "the line above couldn't be read"
+  letter_changed   | "the line above has a different unknown"
+}
+
+pub fn judge_first(line: Reading) -> Verdict {
+  claim result is not (:right | :wrong)
+
+  match line {
+    :equation(_) => :start
+    :unreadable(problem) => :unreadable(problem)
+    :out_of_time => :timeout
+  }
+}
+
+pub fn judge_step(above: Reading, line: Reading) -> Verdict {
+  // Only the solutions count, and not the method.
+  claim if above is :equation(before)
+      and line is :equation(after)
+      and before.agrees_on_letter(after) {
+    result == if are_equivalent(before, after) { Verdict.right } else { Verdict.wrong }
+  }
+
+  // Nobody is marked on a line that wasn't read to its end, or on a comparison with one.
+  claim if result is :right | :wrong { above is :equation(_) and line is :equation(_) }
+  claim if line is :out_of_time { result is :timeout }
+
+  :equation(after) = line else return judge_first(line)
+  :equation(before) = above else return :unchecked(:above_unread)
+  if not before.agrees_on_letter(after) { return :unchecked(:letter_changed) }
+  if have_same_solutions(before, after) { :right } else { :wrong }
+}
