@@ -1,3 +1,5 @@
+import ./helpers { long_line }
+
 test "a full classroom has room again when a student leaves" {
   var room = Classroom()
   for i in 0..64 { room.write("s{i}", 1, "x = 1") }
@@ -16,4 +18,21 @@ test "a student's quotas are their own" {
 
   for number in 1..=200 { room.write("bob", number, "x = 1") }
   expect room.write("bob", 201, "x = 1") fails :worksheet_full
+}
+
+test "a short line is checked within one round of 29 enormous ones" {
+  var room = Classroom()
+  for i in 0..29 { room.write("s{i}", 1, long_line(20_000, 1)) }
+  room.write("ann", 1, "2x = 8")
+  for _ in 0..29 { expect room.take_turn(2s) is none }
+  expect room.take_turn(2s) == Notice { student: "ann", news: :verdict(1, :start) }
+}
+
+test "a student who keeps rewriting gets no extra turns" {
+  var room = Classroom()
+  room.write("bob", 1, "x = 1")
+  room.write("ann", 1, "x = 1")
+  expect room.take_turn(2s)?.student == "bob"
+  room.write("bob", 1, "x = 2")
+  expect room.take_turn(2s)?.student == "ann"
 }
