@@ -1,8 +1,14 @@
 // These tests run the real main on a simulated network and clock, where work takes no time.
+import tasks
 import server/scenarios { checkpoint, send_sigterm, wait, write_bytes }
+import ./helpers { long_line }
 
-fn with_server(scenario: fn()) {
-  scenarios.run(main, settings: ["--listen", "127.0.0.1:8090"], scenario)
+fn with_server(time_limit: Str = "2s", scenario: fn()) {
+  scenarios.run(
+    main,
+    settings: ["--listen", "127.0.0.1:8090", "--time-limit", time_limit],
+    scenario,
+  )
 }
 
 // Sends a line on the named connection, and returns the lines that come back.
@@ -51,5 +57,79 @@ test "a shutdown says goodbye" with scenarios {
     send_sigterm()
     expect send_part("app", "") == ["bye shutdown"]
     expect since.exit_codes() == [0]
+  })
+}
+
+test "each line gets a verdict" with scenarios {
+  with_server(() => {
+    expect send("app", "line ann 1 2x + 3 = 11\r")[1] == "start ann 1"
+    expect send("app", "line ann 2 2x = 8")[1] == "right ann 2"
+    expect send("app", "line ann 3 x = 5")[1] == "wrong ann 3"
+    expect send("app", "line ann 4 x = 5/0")[1] == "unreadable ann 4 7 this divides by zero"
+    expect send("app", "line ann 5 x = 5")[1] == "unchecked ann 5 the line above couldn't be read"
+  })
+}
+
+test "a check that runs out of time says so" with scenarios {
+  // With no time at all, a check gets just its first turn.
+  with_server("0s", () => {
+    _ = send("app", "line ann 1 x = 1")
+    expect send("app", "line ann 2 {long_line(2_000, 2)}")[1] == "timeout ann 2"
+  })
+}
+
+test "a short line overtakes an enormous one" with scenarios {
+  with_server(() => {
+    replies = send("app", "line bob 1 {long_line(5_000, 2)}\nline ann 1 x = 1")
+    expect replies.filter(reply => reply.starts_with("start")) == ["start ann 1", "start bob 1"]
+  })
+}
+
+test "a rewrite is read while the old check is under way" with scenarios {
+  with_server(() => {
+    _ = send("app", "line ann 1 x = 1")
+    replies = send("app", "line ann 2 {long_line(5_000, 2)}\nline ann 2 2x = 2")
+    expect replies == ["ok ann 2", "ok ann 2", "right ann 2"]
+  })
+}
+
+test "checks carry on while a line has only partly arrived" with scenarios {
+  with_server(() => {
+    expect send_part("app", "line bob 1 {long_line(5_000, 2)}\nline ann 1 x =").has("start bob 1")
+    expect send("app", " 1").has("start ann 1")
+  })
+}
+
+test "a line that's too long is refused, and none of it is taken for a command" with scenarios {
+  with_server(() => {
+    expect send_part("app", "line bob 1 x = 1{" ".repeat(250_000)}")
+      == ["refused bob 1 line_too_long"]
+    expect send("app", "line eve 1 x = 1") == []
+    expect answer("line ann 1 x = 1") == "ok ann 1"
+  })
+}
+
+test "a classroom that's silent for two hours is closed" with scenarios {
+  with_server(() => {
+    _ = send("app", "line ann 1 x = 1")
+    wait(2h)
+    expect send_part("app", "") == ["bye idle"]
+  })
+}
+
+test "three classrooms of thirty work at once, and each student gets their own verdict"
+    with scenarios {
+  with_server(() => {
+    replies = simulate(only: [], () => tasks.map_index(3, room => {
+      commands = List.filled_by(30, i => "line s{i} 1 x = {i % 3}\nline s{i} 2 x = {room}")
+      send("room-{room}", commands.join("\n"))
+    }))
+
+    for room in 0..3 {
+      for i in 0..30 {
+        expect replies[room].has("right s{i} 2") == (i % 3 == room)
+        expect replies[room].has("wrong s{i} 2") == (i % 3 != room)
+      }
+    }
   })
 }

@@ -1,4 +1,6 @@
 // The text of the commands and the replies. Each is one line, without its line ending.
+import ./classroom { Notice }
+import ./verdict { Verdict }
 import ./worksheet { Refusal }
 
 const max_name_size = 64
@@ -37,4 +39,21 @@ pub fn accepted(command: Command) -> Text { "ok {command.student} {command.numbe
 
 pub fn refused(command: Command, refusal: Refusal) -> Text {
   "refused {command.student} {command.number} {refusal.name}"
+}
+
+pub fn announce(notice: Notice) -> Text {
+  match notice.news {
+    :verdict(number, told) => announce_verdict("{notice.student} {number}", told)
+  }
+}
+
+fn announce_verdict(subject: Str, told: Verdict) -> Text {
+  match told {
+    :start => "start {subject}"
+    :right => "right {subject}"
+    :wrong => "wrong {subject}"
+    :unreadable(problem) => "unreadable {subject} {problem.column} {problem.reason.message}"
+    :timeout => "timeout {subject}"
+    :unchecked(obstacle) => "unchecked {subject} {obstacle.message}"
+  }
 }

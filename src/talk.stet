@@ -3,6 +3,7 @@ import net
 import tasks
 import server/listener { Connection, EndReason }
 import ./classroom { Classroom }
+import ./inbox { Inbox, Received }
 import ./protocol
 
 pub const options: listener.Options = listener.Options {
@@ -15,18 +16,35 @@ pub const options: listener.Options = listener.Options {
   memory_per_connection: 64 << 20,
 }
 
-pub fn serve_classroom(edit connection: Connection) {
-  var room = Classroom()
+// Alternates between commands and turns, so that neither can starve the other.
+pub fn serve_classroom(edit connection: Connection, time_limit: Duration) fails EndReason {
+  var room = Classroom(), input = Inbox()
   loop {
     connection.mark_idle()
-    line = connection.read_line(protocol.max_command_size)
-    connection.send("{answer(edit room, line)}\n")
+    received = input.next(edit connection, may_wait: not room.has_work()) catch :closed { break }
+    if received is some(line) { connection.send("{answer(edit room, line)}\n") }
+    give_turn(edit connection, edit room, time_limit)
   }
+
+  // The app may have closed only its sending side, and still be waiting for verdicts.
+  while room.has_work() { give_turn(edit connection, edit room, time_limit) }
+}
+
+fn give_turn(edit connection: Connection, edit room: Classroom, time_limit: Duration)
+    fails EndReason {
+  if room.take_turn(time_limit) is some(notice) { connection.send("{protocol.announce(notice)}\n") }
+  connection.flush()
+  connection.mark_idle()
+
+  // Other classrooms have their turns here.
+  if not tasks.yield_now() or listener.is_draining() { fail :draining }
 }
 
 // A bad command doesn't close the connection, since that would lose everyone's work.
-fn answer(edit room: Classroom, line: [u8]) -> Text {
-  command = protocol.parse_command(line) else return protocol.bad_command
+fn answer(edit room: Classroom, line: Received) -> Text {
+  command = protocol.parse_command(line.bytes) else return protocol.bad_command
+  if line.is_too_long { return protocol.refused(command, :line_too_long) }
+
   {
     match command.action {
       :write(text) => room.write(command.student, command.number, text)
