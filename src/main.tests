@@ -65,8 +65,10 @@ test "each line gets a verdict" with scenarios {
     expect send("app", "line ann 1 2x + 3 = 11\r")[1] == "start ann 1"
     expect send("app", "line ann 2 2x = 8")[1] == "right ann 2"
     expect send("app", "line ann 3 x = 5")[1] == "wrong ann 3"
-    expect send("app", "line ann 4 x = 5/0")[1] == "unreadable ann 4 7 this divides by zero"
-    expect send("app", "line ann 5 x = 5")[1] == "unchecked ann 5 the line above couldn't be read"
+    expect send("app", "line ann 4 x = 5/0")
+      == ["ok ann 4", "first_fault ann 3", "unreadable ann 4 7 this divides by zero"]
+    expect send("app", "line ann 5 x = 5")
+      == ["ok ann 5", "first_fault ann 3", "unchecked ann 5 the line above couldn't be read"]
   })
 }
 
@@ -74,7 +76,8 @@ test "a check that runs out of time says so" with scenarios {
   // With no time at all, a check gets just its first turn.
   with_server("0s", () => {
     _ = send("app", "line ann 1 x = 1")
-    expect send("app", "line ann 2 {long_line(2_000, 2)}")[1] == "timeout ann 2"
+    expect send("app", "line ann 2 {long_line(2_000, 2)}")
+      == ["ok ann 2", "timeout ann 2", "first_fault ann unknown 2"]
   })
 }
 
@@ -89,7 +92,7 @@ test "a rewrite is read while the old check is under way" with scenarios {
   with_server(() => {
     _ = send("app", "line ann 1 x = 1")
     replies = send("app", "line ann 2 {long_line(5_000, 2)}\nline ann 2 2x = 2")
-    expect replies == ["ok ann 2", "ok ann 2", "right ann 2"]
+    expect replies == ["ok ann 2", "ok ann 2", "right ann 2", "first_fault ann none"]
   })
 }
 
@@ -131,5 +134,16 @@ test "three classrooms of thirty work at once, and each student gets their own v
         expect replies[room].has("wrong s{i} 2") == (i % 3 != room)
       }
     }
+  })
+}
+
+test "the first fault moves as lines are mended and erased" with scenarios {
+  with_server(() => {
+    expect send("app", "line ann 1 x + 1 = 5").has("first_fault ann none")
+    expect send("app", "line ann 2 x = 9").has("first_fault ann 2")
+    expect send("app", "line ann 3 2x = 18").has("first_fault ann 2")
+    expect send("app", "line ann 2 x = 4").has("first_fault ann 3")
+    expect send("app", "erase ann 3") == ["ok ann 3", "first_fault ann none"]
+    expect send("app", "erase ann 1") == ["ok ann 1"]
   })
 }

@@ -44,6 +44,9 @@ pub fn refused(command: Command, refusal: Refusal) -> Text {
 pub fn announce(notice: Notice) -> Text {
   match notice.news {
     :verdict(number, told) => announce_verdict("{notice.student} {number}", told)
+    :first_fault(:no_fault) => "first_fault {notice.student} none"
+    :first_fault(:at(number)) => "first_fault {notice.student} {number}"
+    :first_fault(:unknown(number)) => "first_fault {notice.student} unknown {number}"
   }
 }
 

@@ -40,3 +40,33 @@ pub fn judge_step(above: Reading, line: Reading) -> Verdict {
   if not before.agrees_on_letter(after) { return :unchecked(:letter_changed) }
   if have_same_solutions(before, after) { :right } else { :wrong }
 }
+
+// `unknown` names a line that couldn't be checked, and so may or may not be the first fault.
+pub type FirstFault = no_fault | at(Int) | unknown(Int)
+
+// Takes each line's verdict, if it has one yet. Returns none if the answer has to wait for one.
+pub fn first_fault(verdicts: [Verdict?]) -> FirstFault? {
+  claim (result == :no_fault) == verdicts.all(told => told is some(:start | :right))
+  claim if result is some(:at(number) | :unknown(number)) {
+    1 <= number <= verdicts.size
+      and verdicts[..number - 1].all(told => told is some(:start | :right))
+      and (result is some(:at(_))) == (verdicts[number - 1] is some(:wrong | :unreadable(_)))
+  }
+
+  claim if result is none { verdicts.any(told => told is none) }
+
+  for at, told in verdicts {
+    match try told {
+      :start | :right => {}
+      :wrong | :unreadable(_) => return :at(at + 1)
+      :timeout | :unchecked(_) => return :unknown(at + 1)
+    }
+  }
+
+  :no_fault
+}
+
+expect first_fault([]) == :no_fault
+expect first_fault([:start, :wrong, :wrong, none]) == :at(2)
+expect first_fault([:start, none, :wrong]) is none
+expect first_fault([:start, :timeout, :unchecked(:above_unread), :wrong]) == :unknown(2)

@@ -2,7 +2,7 @@
 // holds its own unfinished check, so replacing the line cancels the check.
 import ./effort { Effort }
 import ./reader { Reader }
-import ./verdict { Reading, Verdict, judge_first, judge_step }
+import ./verdict { FirstFault, Reading, Verdict, judge_first, judge_step }
 
 // These quotas are each student's own, so that nobody can use up another's room.
 pub const max_line_size = 100_000
@@ -12,14 +12,14 @@ const max_lines = 200
 pub type Refusal = no_such_line | line_too_long | worksheet_full | classroom_full
 
 // What a turn has found out.
-pub type News = verdict(number: Int, verdict: Verdict)
+pub type News = verdict(number: Int, verdict: Verdict) | first_fault(FirstFault)
 
 type Progress = underway(Reader) | ended(Reading)
 type Line { text: Text, progress: Progress, verdict: Verdict? = none, time_spent: Duration = 0s }
 
 fn Line.new(text: Str) -> Line { Line { text, progress: :underway(Reader(text)) } }
 
-pub type Worksheet { lines: List<Line> = [] }
+pub type Worksheet { lines: List<Line> = [], owes_first_fault: Bool = false }
   // No verdict outlives the lines that it was about.
   claim every at, line in @lines { line.verdict is none or line.verdict == judge(@lines, at) }
 
@@ -41,6 +41,7 @@ pub fn Worksheet.write(edit self, number: Int, text: Str) fails Refusal {
 
   if at == @lines.size { @lines.push(Line(text)) } else { @lines[at] = Line(text) }
   if edit @lines.get(at + 1) is some(below) { below.verdict = none }
+  @owes_first_fault = true
 }
 
 // Erases a line and all those below it.
@@ -49,14 +50,18 @@ pub fn Worksheet.erase(edit self, number: Int) fails Refusal {
 
   if not 1 <= number <= @lines.size { fail :no_such_line }
   @lines.truncate(number - 1)
+  @owes_first_fault = true
 }
 
-pub fn Worksheet.has_work(self) -> Bool { @lines.any(line => line.verdict is none) }
+pub fn Worksheet.has_work(self) -> Bool {
+  @owes_first_fault or @lines.any(line => line.verdict is none)
+}
 
 // Whether the news is true of the lines as they are now.
 pub spec fn Worksheet.bears_out(self, news: News) -> Bool {
   match news {
     :verdict(number, told) => 1 <= number <= @lines.size and judge(@lines, number - 1) == told
+    :first_fault(fault) => @first_fault() == fault
   }
 }
 
@@ -65,10 +70,19 @@ pub spec fn Worksheet.bears_out(self, news: News) -> Bool {
 pub fn Worksheet.take_turn(edit self, time_limit: Duration) -> News? {
   claim if result is some(news) { @bears_out(news) }
 
+  if @owes_first_fault and @first_fault() is some(fault) {
+    @owes_first_fault = false
+    return :first_fault(fault)
+  }
+
   at = try @lines.find_where(line => line.verdict is none)
   @lines[at].read_more(time_limit)
   @lines[at].verdict = judge(@lines, at)
   :verdict(at + 1, try @lines[at].verdict)
+}
+
+fn Worksheet.first_fault(self) -> FirstFault? {
+  verdict.first_fault(@lines.map(line => line.verdict))
 }
 
 fn Line.read_more(edit self, time_limit: Duration) {
