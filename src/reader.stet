@@ -105,7 +105,7 @@ fn Reader.accept(edit self, token: Token, edit effort: Effort) -> Equation? fail
   none
 }
 
-fn Reader.follows_value(self) -> Bool { @previous is some(:number | :letter | :close) }
+fn Reader.follows_value(self) -> Bool { @previous is some(kind) and kind.ends_value() }
 
 fn Reader.end_group(edit self, edit effort: Effort) -> Linear fails Reason {
   if not @follows_value() { fail :missing_value }

@@ -21,6 +21,8 @@ pub type Kind =
   | other
   | end
 
+pub fn Kind.ends_value(self) -> Bool { self is :number | :letter | :close }
+
 pub data Token { kind: Kind, span: Span }
 
 const blanks = ascii_set(" \t")

@@ -1,0 +1,70 @@
+// Finds the places in an equation where a slip could be made, a few tokens at a time.
+import ./effort { Effort }
+import ./tokens { Kind, Span, Token }
+
+pub data Site { span: Span, role: Role }
+
+// - `:sign` is a plus or a minus, and `:inner_sign` is one that separates two terms in a bracket.
+// - `:term` is a term outside all brackets, with its sign. If it's a multiple of the unknown, or of
+//   a bracket that holds the unknown, then `core` is that letter or bracket.
+pub type Role = sign | inner_sign | term(core: Span?)
+
+// The part of a term that has been scanned. `factor_start` is where its latest factor began.
+type Term { span: Span, factor_count: Int = 0, factor_start: Size = 0, core: Span? = none }
+
+pub type Finder { position: Size = 0, previous: Kind? = none, depth: Int = 0, term: Term? = none }
+
+pub fn Finder.new() -> Finder { Finder {} }
+
+pub fn Finder.is_finished(self) -> Bool { @previous is some(:end) }
+
+// Scans one token, and returns the sites that it completes. Every call has to be given the same
+// line, which has to be a readable equation.
+pub fn Finder.advance(edit self, line: Str, edit effort: Effort) -> List<Site> {
+  token = tokens.next(line, @position)
+  effort.spend(token.span.end - @position)
+
+  var found = List<Site>()
+  is_sign = token.kind is :plus | :minus
+  separates_terms = is_sign and @previous is some(kind) and kind.ends_value()
+  ends_side = token.kind is :equals | :end
+  if (ends_side or (separates_terms and @depth == 0)) and @term.take() is some(term) {
+    found.push(term.site())
+  }
+
+  if is_sign {
+    found.push(Site {
+      span: token.span,
+      role: if separates_terms and @depth > 0 { :inner_sign } else { :sign },
+    })
+  }
+
+  if not ends_side { @extend_term(token) }
+
+  @position = token.span.end
+  @previous = token.kind
+  found
+}
+
+fn Finder.extend_term(edit self, token: Token) {
+  var term = @term else Term { span: token.span }
+  term.span.end = token.span.end
+  if @depth == 0 and token.kind is :number | :letter | :open {
+    term.factor_count += 1
+    term.factor_start = token.span.start
+  }
+
+  // The core is the whole factor that the letter is in, so it grows until that factor ends.
+  is_in_core = @depth > 0 and term.core?.start == term.factor_start
+  if token.kind is :letter or is_in_core {
+    term.core = Span { start: term.factor_start, end: token.span.end }
+  }
+
+  if token.kind is :open { @depth += 1 }
+  if token.kind is :close { @depth -= 1 }
+  @term = term
+}
+
+fn Term.site(self) -> Site {
+  Site { span: @span, role: :term(if @factor_count > 1 { @core } else { none }) }
+}
