@@ -5,6 +5,8 @@ import ./linear { Linear }
 // `letter` is the name of the unknown, if the equation mentions one.
 pub data Equation { left: Linear, right: Linear, letter: Char? }
 
+pub fn Equation.word_count(self) -> Int { @left.word_count() + @right.word_count() }
+
 pub fn Equation.agrees_on_letter(self, other: Equation) -> Bool {
   @letter is none or other.letter is none or @letter == other.letter
 }
@@ -21,6 +23,12 @@ pub fn have_same_solutions(a: Equation, b: Equation) -> Bool {
   claim result == are_equivalent(a, b)
 
   have_same_roots(a.difference(), b.difference())
+}
+
+// Whether they're the same line once each side is simplified, with the sides either way round.
+pub fn have_same_sides(a: Equation, b: Equation) -> Bool {
+  (a.left.is_same_as(b.left) and a.right.is_same_as(b.right))
+    or (a.left.is_same_as(b.right) and a.right.is_same_as(b.left))
 }
 
 spec fn is_root(expression: Linear, x: Fraction) -> Bool {

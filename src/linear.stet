@@ -97,3 +97,12 @@ pub fn Linear.over(self, divisor: Linear) -> Linear fails ArithmeticError {
     denominator: @denominator.mul(divisor.offset),
   }
 }
+
+pub fn Linear.is_same_as(self, other: Linear) -> Bool {
+  claim if result {
+    every x: Fraction { @at(x).equals(other.at(x)) }
+  }
+
+  difference = @minus(other)
+  difference.slope.is_zero() and difference.offset.is_zero()
+}

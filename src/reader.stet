@@ -118,7 +118,7 @@ fn Reader.end_side(edit self, edit effort: Effort) -> Linear fails Reason {
 }
 
 fn Group.add_factor(edit self, factor: Linear, edit effort: Effort) fails Reason {
-  effort.spend(arithmetic_cost(@term, factor))
+  effort.spend_on_words(@term.word_count() * factor.word_count())
   @term = (if @is_dividing { @term.over(factor) } else { @term.times(factor) }) catch error {
     match error {
       :not_linear => fail :not_linear
@@ -130,19 +130,14 @@ fn Group.add_factor(edit self, factor: Linear, edit effort: Effort) fails Reason
 }
 
 fn Group.negate_term(edit self, edit effort: Effort) {
-  effort.spend(@term.word_count() / words_per_unit)
+  effort.spend_on_words(@term.word_count())
   @term = @term.negated()
 }
 
 fn Group.total(self, edit effort: Effort) -> Linear {
-  effort.spend(arithmetic_cost(@sum, @term))
+  effort.spend_on_words(@sum.word_count() * @term.word_count())
   @sum.plus(@term)
 }
-
-// Enormous numbers use up a turn sooner. This many operations on their words cost one unit.
-const words_per_unit = 100
-
-fn arithmetic_cost(a: Linear, b: Linear) -> Int { a.word_count() * b.word_count() / words_per_unit }
 
 // Reads digits, which may have a decimal point among them.
 fn parse_number(text: Str) -> Linear? {

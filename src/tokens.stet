@@ -8,6 +8,8 @@ pub fn Span.of(self, line: Str) -> Str { line[@start..@end] }
 // Columns count characters, from 1.
 pub fn Span.first_column(self, line: Str) -> Int { line[..@start].char_count() + 1 }
 
+pub fn Span.last_column(self, line: Str) -> Int { line[..@end].char_count() }
+
 pub type Kind =
   | number
   | letter

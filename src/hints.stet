@@ -1,0 +1,75 @@
+// Looks for a slip that explains a wrong line. It makes each slip at each site of the line above,
+// reads the result, and compares that with what the student wrote.
+import ./effort { Effort }
+import ./equation { Equation, have_same_sides }
+import ./reader { Reader }
+import ./sites { Finder, Site }
+import ./slips { Slip }
+
+// The columns are those of the line above, and include both ends.
+pub data Hint { slip: Slip, first_column: Int, last_column: Int }
+
+pub type Outcome = found(Hint) | nothing_found
+
+type Guess { slip: Slip, site: Site }
+
+// A guess, and the reading of the line that it gives.
+type Trial { guess: Guess, reading: Reader }
+
+pub type Search {
+  above: Text,
+  written: Equation,
+  finder: Finder = Finder(),
+  guesses: Deque<Guess> = Deque(),
+  trial: Trial? = none,
+}
+
+// `above` has to be a readable equation.
+pub fn Search.new(take above: Text, take written: Equation) -> Search { Search { above, written } }
+
+// Returns none if the effort runs out first, and can then be called again.
+pub fn Search.advance(edit self, edit effort: Effort) -> Outcome? {
+  while effort.remains() {
+    if @trial.take() is some(trial) {
+      if @continue_trial(trial, edit effort) is some(guess) { return :found(@hint(guess)) }
+    } else if @guesses.pop_front() is some(guess) {
+      @begin_trial(guess, edit effort)
+    } else if @finder.is_finished() {
+      return :nothing_found
+    } else {
+      for site in @finder.advance(@above, edit effort) {
+        for slip in Slip.all { @guesses.push_back(Guess { slip, site }) }
+      }
+    }
+  }
+
+  none
+}
+
+fn Search.begin_trial(edit self, guess: Guess, edit effort: Effort) {
+  effort.spend(1)
+  effort.spend_on_words(@above.size)
+  @trial = guess.slip.apply(@above, guess.site).map(line => Trial { guess, reading: Reader(line) })
+}
+
+// Returns the guess if it has turned out to reproduce the student's line.
+fn Search.continue_trial(edit self, take trial: Trial, edit effort: Effort) -> Guess? {
+  // A slip can give a line that's unreadable, as by dividing by zero. The student's line isn't.
+  finished = trial.reading.advance(edit effort) catch _ { return none }
+  slipped = finished else {
+    @trial = trial
+    return none
+  }
+
+  effort.spend_on_words(slipped.word_count() * @written.word_count())
+  if have_same_sides(slipped, @written) { trial.guess } else { none }
+}
+
+fn Search.hint(self, guess: Guess) -> Hint {
+  span = guess.site.span
+  Hint {
+    slip: guess.slip,
+    first_column: span.first_column(@above),
+    last_column: span.last_column(@above),
+  }
+}

@@ -1,0 +1,86 @@
+import ./helpers { read_equation }
+
+// Searches with a pause after every step.
+fn hint_for(above: Str, line: Str) -> Hint? {
+  var search = Search(above, read_equation(line))
+  loop {
+    var turn = Effort { units: 1 }
+    match search.advance(edit turn) {
+      some(:found(hint)) => return hint
+      some(:nothing_found) => return none
+      none => {}
+    }
+  }
+}
+
+fn slip_for(above: Str, line: Str) -> Slip? { hint_for(above, line)?.slip }
+
+expect slip_for("2(x + 3) = 10", "2x + 3 = 10") == :partial_bracket
+expect slip_for("5 - (x - 3) = 1", "5 - x - 3 = 1") == :partial_bracket
+expect slip_for("(x + 4)/2 = 5", "x + 2 = 5") == :partial_bracket
+expect slip_for("3x - 5 = 7", "3x + 5 = 7") == :lost_minus
+expect slip_for("-2(x - 3) = 8", "-2x - 6 = 8") == :lost_minus
+expect slip_for("-2(x + 3) = 8", "-2x + 6 = 8") == :flipped_plus
+expect slip_for("2x + 3 = 11", "2x = 14") == :kept_sign
+expect slip_for("2x + 3 = 11", "11 + 3 = 2x") == :kept_sign
+expect slip_for("3x = x + 8", "4x = 8") == :kept_sign
+expect slip_for("2x + 3 = 11", "2x = 11") == :dropped_term
+expect slip_for("5 - 2x = 11", "2x = 6") == :lost_minus_moving
+expect slip_for("2x + 7 = 3", "2x = 4") == :subtracted_backwards
+expect slip_for("-2x = 6", "x = 3") == :lost_minus_dividing
+expect slip_for("-6 = 2x", "x = 3") == :lost_minus_dividing
+expect slip_for("x/2 = 6", "x = 3") == :wrong_inverse
+expect slip_for("2(x + 3) = 10", "x + 3 = 20") == :wrong_inverse
+expect slip_for("3x = 12", "x = 9") == :subtracted_coefficient
+expect slip_for("3x = 2", "x = 3/2") == :divided_backwards
+expect slip_for("2x + 4 = 10", "x + 2 = 10") == :scaled_one_side
+expect slip_for("x/2 + 3 = 5", "x + 3 = 10") == :scaled_one_term
+
+test "a slip isn't named just because it leads to the same answer" {
+  expect slip_for("2x + 3 = 11", each("x = 7", "4x = 28", "2x + 1 = 15")) is none
+}
+
+test "a minus that was never there can't be lost" { expect slip_for("2x = 6", "x = -3") is none }
+
+test "a slip that divides by zero is passed over" { expect slip_for("3x = 0", "x = 17") is none }
+
+test "a hint's columns count characters" {
+  expect hint_for("2×x − 3 = 7", "2x = 4")
+    == Hint { slip: :kept_sign, first_column: 5, last_column: 7 }
+}
+
+// What each slip makes of `ax - b = c`, worked out by hand. Each result is (p, q, r) for the line
+// px + q = r, and those of any other shape, or with fractions, are left out.
+fn slips_by_hand(a: Int, b: Int, c: Int) -> List<(Slip, (Int, Int, Int))> {
+  var lines: List<(Slip, (Int, Int, Int))> = [
+    (:lost_minus, (a, b, c)),
+    (:kept_sign, (a, 0, c - b)),
+    (:kept_sign, (a, c - b, 0)),
+    (:kept_sign, (a, c, -b)),
+    (:dropped_term, (a, 0, c)),
+    (:dropped_term, (a, -b, 0)),
+    (:subtracted_backwards, (a, 0, -b - c)),
+    (:subtracted_backwards, (a, -c, -b)),
+    (:wrong_inverse, (1, -b, c * a)),
+    (:subtracted_coefficient, (1, -b, c - a)),
+  ]
+  if a % c == 0 { lines.push((:divided_backwards, (1, -b, a / c))) }
+  if b % a == 0 { lines.push((:scaled_one_side, (1, -b / a, c))) }
+  if c % a == 0 { lines.push((:scaled_one_term, (1, -b, c / a))) }
+  lines
+}
+
+test "of all small lines, just those that a slip gives get a hint, and it names such a slip" {
+  (a, b, c) = each((2, 2, 2), (2, 1, 4), (3, 3, 1))
+  by_hand = slips_by_hand(a, b, c)
+  for p in 1..=a {
+    for q in -4..=4 {
+      for r in -8..=8 {
+        match slip_for("{a}x - {b} = {c}", "{p}x + {q} = {r}") {
+          some(slip) => expect by_hand.has((slip, (p, q, r)))
+          none => expect by_hand.all(((_, line)) => line != (p, q, r))
+        }
+      }
+    }
+  }
+}

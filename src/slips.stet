@@ -1,0 +1,84 @@
+// The common slips. Each is an edit to the text of a line, which gives what a student who made that
+// slip would write next, before any simplifying.
+import ./sites { Site }
+import ./tokens { Span }
+
+// At any one site, they're tried in this order.
+pub table Slip           | question: Str {
+  partial_bracket        | "Did you apply what's outside the bracket to every term inside it?"
+  lost_minus             | "Did you lose this minus sign?"
+  flipped_plus           | "Did you give the term after this plus the wrong sign?"
+  kept_sign              | "Did you move this term across without changing its sign?"
+  dropped_term           | "Did you take this term away from only one side?"
+  lost_minus_moving      | "Did you lose the minus sign after this term when you moved it?"
+  subtracted_backwards   | "Did you subtract the wrong way round when you moved this term?"
+  lost_minus_dividing    | "Did you lose a minus sign when you cleared this coefficient?"
+  wrong_inverse          | "Did you mix up multiplying and dividing when you cleared this coefficient?"
+  subtracted_coefficient | "Did you subtract this coefficient instead of dividing by it?"
+  divided_backwards      | "Did you divide the wrong way round when you cleared this coefficient?"
+  scaled_one_side        | "Did you multiply or divide only one side when you cleared this coefficient?"
+  scaled_one_term        | "Did you leave out the other terms on this side when you cleared this coefficient?"
+}
+
+// Returns the line with the slip made at `site`, or none if it can't be made there. The side that
+// holds the site comes first.
+pub fn Slip.apply(self, line: Str, site: Site) -> Text? {
+  Parts { before, part, after, other } = split_around(line, site.span)
+  match (self, site.role) {
+    (:partial_bracket, :inner_sign) => "{before}) + ({part}{after} = {other}"
+    (:lost_minus, :sign | :inner_sign) if starts_with_minus(part) => "{before}+{after} = {other}"
+    (:flipped_plus, :sign | :inner_sign) if part == "+" => "{before}-{after} = {other}"
+
+    (:kept_sign, :term(_)) => "{before} + 0 {after} = {other} + ({part})"
+    (:dropped_term, :term(_)) => "{before} + 0 {after} = {other}"
+    (:lost_minus_moving, :term(_)) => "{before} + {try strip_minus(after)} = {other} - ({part})"
+    (:subtracted_backwards, :term(_)) => "{before} + 0 {after} = {part} - ({other})"
+
+    (_, :term(some(core))) => {
+      coefficient = "({line[site.span.start..core.start]}(1){line[core.end..site.span.end]})"
+      cleared = "{before} + {core.of(line)}{after}"
+      has_minus = starts_with_minus(part) or starts_with_minus(other)
+      match self {
+        :lost_minus_dividing if has_minus => "{cleared} = -({other})/{coefficient}"
+        :wrong_inverse => "{cleared} = ({other}){coefficient}"
+        :subtracted_coefficient => "{cleared} = {other} - {coefficient}"
+        :divided_backwards => "{cleared} = {coefficient}/({other})"
+        :scaled_one_side => "({before}{part}{after})/{coefficient} = {other}"
+        :scaled_one_term => "{cleared} = ({other})/{coefficient}"
+        else => none
+      }
+    }
+
+    else => none
+  }
+}
+
+// One side of an equation is `before`, `part` and `after`, and `other` is its other side.
+type Parts { before: Str, part: Str, after: Str, other: Str }
+
+fn split_around(line: Str, span: Span) -> Parts {
+  equals = line.find('=') else panic("slips are only made on equations")
+  part = span.of(line)
+  if span.start <= equals {
+    Parts {
+      before: line[..span.start],
+      part,
+      after: line[span.end..equals],
+      other: line[equals + 1..],
+    }
+  } else {
+    Parts {
+      before: line[equals + 1..span.start],
+      part,
+      after: line[span.end..],
+      other: line[..equals],
+    }
+  }
+}
+
+fn strip_minus(text: Str) -> Str? {
+  first = tokens.next(text, 0)
+  if first.kind is :minus { text[first.span.end..] } else { none }
+}
+
+fn starts_with_minus(text: Str) -> Bool { strip_minus(text) is not none }
