@@ -17,8 +17,8 @@ type Guess { slip: Slip, site: Site }
 type Trial { guess: Guess, reading: Reader }
 
 pub type Search {
-  above: Text,
-  written: Equation,
+  pub readonly above: Text,
+  pub readonly written: Equation,
   finder: Finder = Finder(),
   guesses: Deque<Guess> = Deque(),
   trial: Trial? = none,

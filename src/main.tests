@@ -147,3 +147,17 @@ test "the first fault moves as lines are mended and erased" with scenarios {
     expect send("app", "erase ann 1") == ["ok ann 1"]
   })
 }
+
+test "a wrong line gets a hint if a slip explains it" with scenarios {
+  with_server(() => {
+    _ = send("app", "line ann 1 2x + 3 = 11")
+    expect send("app", "line ann 2 2x = 14") == [
+      "ok ann 2",
+      "wrong ann 2",
+      "first_fault ann 2",
+      "hint ann 2 kept_sign 4-6 Did you move this term across without changing its sign?",
+    ]
+    expect send("app", "line ann 2 2x = 9")
+      == ["ok ann 2", "wrong ann 2", "first_fault ann 2", "no_hint ann 2"]
+  })
+}

@@ -44,6 +44,11 @@ pub fn refused(command: Command, refusal: Refusal) -> Text {
 pub fn announce(notice: Notice) -> Text {
   match notice.news {
     :verdict(number, told) => announce_verdict("{notice.student} {number}", told)
+    :hint(number, :found(hint)) => {
+      columns = "{hint.first_column}-{hint.last_column}"
+      "hint {notice.student} {number} {hint.slip.name} {columns} {hint.slip.question}"
+    }
+    :hint(number, :nothing_found) => "no_hint {notice.student} {number}"
     :first_fault(:no_fault) => "first_fault {notice.student} none"
     :first_fault(:at(number)) => "first_fault {notice.student} {number}"
     :first_fault(:unknown(number)) => "first_fault {notice.student} unknown {number}"

@@ -1,6 +1,7 @@
 // One student's lines, which are numbered from 1, and the work that's left to do on them. A line
 // holds its own unfinished check, so replacing the line cancels the check.
 import ./effort { Effort }
+import ./hints { Outcome, Search }
 import ./reader { Reader }
 import ./verdict { FirstFault, Reading, Verdict, judge_first, judge_step }
 
@@ -12,16 +13,38 @@ const max_lines = 200
 pub type Refusal = no_such_line | line_too_long | worksheet_full | classroom_full
 
 // What a turn has found out.
-pub type News = verdict(number: Int, verdict: Verdict) | first_fault(FirstFault)
+pub type News =
+  | verdict(number: Int, verdict: Verdict)
+  | hint(number: Int, outcome: Outcome)
+  | first_fault(FirstFault)
 
 type Progress = underway(Reader) | ended(Reading)
-type Line { text: Text, progress: Progress, verdict: Verdict? = none, time_spent: Duration = 0s }
+
+// A wrong line has a `search` until it gets its hint. `time_spent` is the time that the reading has
+// used, and then starts again for each search.
+type Line {
+  text: Text,
+  progress: Progress,
+  verdict: Verdict? = none,
+  search: Search? = none,
+  time_spent: Duration = 0s,
+}
 
 fn Line.new(text: Str) -> Line { Line { text, progress: :underway(Reader(text)) } }
 
 pub type Worksheet { lines: List<Line> = [], owes_first_fault: Bool = false }
   // No verdict outlives the lines that it was about.
   claim every at, line in @lines { line.verdict is none or line.verdict == judge(@lines, at) }
+
+  // Nor does any search for a hint.
+  claim every at, line in @lines {
+    if line.search is some(search) {
+      at > 0
+        and line.verdict == :wrong
+        and search.above == @lines[at - 1].text
+        and line.progress == :ended(:equation(search.written))
+    }
+  }
 
 pub fn Worksheet.new() -> Worksheet { Worksheet {} }
 
@@ -40,7 +63,11 @@ pub fn Worksheet.write(edit self, number: Int, text: Str) fails Refusal {
   if number > max_lines or kept_size + text.size > max_total_size { fail :worksheet_full }
 
   if at == @lines.size { @lines.push(Line(text)) } else { @lines[at] = Line(text) }
-  if edit @lines.get(at + 1) is some(below) { below.verdict = none }
+  if edit @lines.get(at + 1) is some(below) {
+    below.verdict = none
+    below.search = none
+  }
+
   @owes_first_fault = true
 }
 
@@ -54,13 +81,14 @@ pub fn Worksheet.erase(edit self, number: Int) fails Refusal {
 }
 
 pub fn Worksheet.has_work(self) -> Bool {
-  @owes_first_fault or @lines.any(line => line.verdict is none)
+  @owes_first_fault or @lines.any(line => line.verdict is none or line.search is not none)
 }
 
 // Whether the news is true of the lines as they are now.
 pub spec fn Worksheet.bears_out(self, news: News) -> Bool {
   match news {
     :verdict(number, told) => 1 <= number <= @lines.size and judge(@lines, number - 1) == told
+    :hint(number, _) => 1 <= number <= @lines.size and judge(@lines, number - 1) == :wrong
     :first_fault(fault) => @first_fault() == fault
   }
 }
@@ -75,10 +103,14 @@ pub fn Worksheet.take_turn(edit self, time_limit: Duration) -> News? {
     return :first_fault(fault)
   }
 
-  at = try @lines.find_where(line => line.verdict is none)
-  @lines[at].read_more(time_limit)
-  @lines[at].verdict = judge(@lines, at)
-  :verdict(at + 1, try @lines[at].verdict)
+  if @lines.find_where(line => line.verdict is none) is some(at) {
+    @lines[at].read_more(time_limit)
+    return :verdict(at + 1, try @mark(at))
+  }
+
+  // Hints come last, so that a long search never holds up a verdict.
+  at = try @lines.find_where(line => line.search is not none)
+  :hint(at + 1, try @lines[at].search_more(time_limit))
 }
 
 fn Worksheet.first_fault(self) -> FirstFault? {
@@ -100,6 +132,30 @@ fn Line.read_more(edit self, time_limit: Duration) {
   } else if @time_spent >= time_limit {
     @progress = :ended(:out_of_time)
   }
+}
+
+fn Line.search_more(edit self, time_limit: Duration) -> Outcome? {
+  edit search = @search else return none
+  started = Clock.monotonic()
+  var turn = Effort {}
+  outcome = search.advance(edit turn)
+  @time_spent += Clock.monotonic() - started
+  if outcome is none and @time_spent < time_limit { return none }
+
+  @search = none
+  outcome else :nothing_found
+}
+
+// Gives a line its verdict, if that's known, and starts the search for a hint if it's wrong.
+fn Worksheet.mark(edit self, at: Size) -> Verdict? {
+  told = try judge(@lines, at)
+  @lines[at].verdict = told
+  if told is :wrong and @lines[at].progress is :ended(:equation(written)) {
+    @lines[at].search = Search(@lines[at - 1].text, written)
+    @lines[at].time_spent = 0s
+  }
+
+  told
 }
 
 // Returns none until the line and the one above it have been read.

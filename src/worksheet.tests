@@ -1,7 +1,7 @@
 import ./helpers { long_line }
 import ./reader { Problem }
 
-fn written(lines: [Str]) -> Worksheet {
+fn sheet_of(lines: [Str]) -> Worksheet {
   var sheet = Worksheet()
   for at, line in lines { sheet.write(at + 1, line) }
   sheet
@@ -22,7 +22,7 @@ fn Worksheet.verdicts(edit self, time_limit: Duration = 2s) -> List<(Int, Verdic
 }
 
 fn verdict_on(above: Str, line: Str) -> Verdict {
-  var sheet = written([above, line])
+  var sheet = sheet_of([above, line])
   sheet.verdicts()[1].1
 }
 
@@ -39,14 +39,14 @@ expect verdict_on("2x =", "x = 2") == :unchecked(:above_unread)
 expect verdict_on("2x = 4", "x") == :unreadable(Problem { column: 2, reason: :missing_equals })
 
 test "rewriting a line checks it and the next one again" {
-  var sheet = written(["2x + 3 = 11", "2x = 14", "x = 7", "7 = x"])
+  var sheet = sheet_of(["2x + 3 = 11", "2x = 14", "x = 7", "7 = x"])
   expect sheet.verdicts() == [(1, :start), (2, :wrong), (3, :right), (4, :right)]
   sheet.write(2, "2x = 8")
   expect sheet.verdicts() == [(2, :right), (3, :wrong)]
 }
 
 test "rewriting or erasing a line cancels its check" {
-  var sheet = written(["x = 1", long_line(5_000, 2)])
+  var sheet = sheet_of(["x = 1", long_line(5_000, 2)])
   for _ in 0..3 { _ = sheet.take_turn(2s) }
 
   var erased = copy sheet
@@ -71,7 +71,7 @@ TickingClock is Clock {
 
 test "a wrong line that runs out of time isn't marked, and nor is the next"
     with Clock = TickingClock {} {
-  var sheet = written(["x = 1", long_line(5_000, 2), "x = 3", "x = 4"])
+  var sheet = sheet_of(["x = 1", long_line(5_000, 2), "x = 3", "x = 4"])
   expect sheet.verdicts(5ms)
     == [(1, :start), (2, :timeout), (3, :unchecked(:above_unread)), (4, :wrong)]
 
@@ -80,8 +80,109 @@ test "a wrong line that runs out of time isn't marked, and nor is the next"
 }
 
 test "waiting for a turn doesn't use up a check's time" with Clock = TickingClock {} {
-  var sheet = written([long_line(5_000, 2)])
+  var sheet = sheet_of([long_line(5_000, 2)])
   expect sheet.take_turn(20ms) is none
   Clock.time += 60s
   expect sheet.verdicts(20ms) == [(1, :start)]
+}
+
+test "a search that runs out of time gives no hint, and holds up no verdict"
+    with Clock = TickingClock {} {
+  var sheet = sheet_of([long_line(200, 1), "x = 201", "201 = x"])
+  expect sheet.finish(5ms) == [
+    :verdict(1, :start),
+    :verdict(2, :wrong),
+    :first_fault(:at(2)),
+    :verdict(3, :right),
+    :hint(2, :nothing_found),
+  ]
+}
+
+test "rewriting either line of a wrong step cancels the search for its hint" {
+  var sheet = sheet_of([long_line(200, 1), "x = 2"])
+  for _ in 0..4 { _ = sheet.take_turn(2s) }
+  expect sheet.lines[1].search is not none
+
+  (number, text) = each((1, "2x = 4"), (2, "x = 1"))
+  sheet.write(number, text)
+  expect sheet.finish().all(news => news is not :hint(_, _))
+}
+
+const samples: List<Text> = [
+  "2x + 3 = 11",
+  "2x = 8",
+  "2x = 14",
+  "x = 16",
+  "x =",
+  "y = 4",
+  long_line(1_200, 4),
+]
+
+type Number = Int where 1 <= it <= 4
+type Sample = Int where 0 <= it < 7
+type Event = write(Number, Sample) | erase(Number) | turn
+
+// What an app would show for each line, and as the first fault.
+type Screen {
+  verdicts: Map<Int, Verdict> = Map(),
+  hints: Map<Int, Outcome> = Map(),
+  fault: FirstFault? = none,
+}
+
+fn Screen.show(edit self, news: News) {
+  match news {
+    :verdict(number, told) => {
+      expect not @verdicts.has(number)
+      @verdicts[number] = told
+    }
+    :hint(number, outcome) => {
+      expect not @hints.has(number)
+      @hints[number] = outcome
+    }
+    :first_fault(fault) => {
+      expect @fault is none
+      @fault = fault
+    }
+  }
+}
+
+fn Screen.forget(edit self, first: Int, last: Int) {
+  @verdicts.retain((number, _) => not first <= number <= last)
+  @hints.retain((number, _) => not first <= number <= last)
+  @fault = none
+}
+
+test "after any edits, an app shows what it would if the lines had been written once" (
+  events: List<Event>,
+) with Clock = TickingClock {} {
+  var lines: List<Str> = ["x = 4", "2x = 8"], screen = Screen {}
+  var sheet = sheet_of(lines)
+  for event in events {
+    match event {
+      :write(number, sample) => {
+        sheet.write(number, samples[sample]) catch :no_such_line { continue }
+        if number > lines.size {
+          lines.push(samples[sample])
+        } else {
+          lines[number - 1] = samples[sample]
+        }
+
+        screen.forget(number, number + 1)
+      }
+      :erase(number) => {
+        sheet.erase(number) catch :no_such_line { continue }
+        lines.truncate(number - 1)
+        screen.forget(number, max_lines)
+      }
+      :turn => if sheet.take_turn(5ms) is some(news) { screen.show(news) }
+    }
+  }
+
+  for news in sheet.finish(5ms) { screen.show(news) }
+
+  var fresh = sheet_of(lines), expected = Screen {}
+  for news in fresh.finish(5ms) { expected.show(news) }
+  if lines.is_empty() { expected.fault = :no_fault }
+  expect screen == expected
+  expect screen.verdicts.size == lines.size
 }
