@@ -11,9 +11,10 @@ pub const options: listener.Options = listener.Options {
   idle_timeout: 2h,
   read_timeout: 60s,
   shutdown_timeout: 4s,
-  limits: tasks.Limits { cpu: :per_slice(10s), memory: 256 << 20 },
+  limits: tasks.Limits { cpu: :per_slice(10s), memory: 512 << 20 },
   files_per_connection: 0,
-  memory_per_connection: 64 << 20,
+  // A classroom that fills its quotas with wrong lines nears this.
+  memory_per_connection: 200 << 20,
 }
 
 // Alternates between commands and turns, so that neither can starve the other.

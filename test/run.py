@@ -1,0 +1,136 @@
+#!/usr/bin/env python3
+"""Tries the built server on what a simulation can't show: real time, real sockets and full size."""
+import contextlib
+import os
+import random
+import socket
+import subprocess
+import threading
+import time
+from fractions import Fraction
+
+ADDRESS = ("127.0.0.1", int(os.environ["PORT"]))
+
+# A line of the greatest length, in which every term is added to an enormous fraction.
+ENORMOUS = ("x+." + "7" * 49_995 + "+1" * 25_000) + "=1"
+assert len(ENORMOUS) == 100_000
+
+
+@contextlib.contextmanager
+def server(time_limit):
+    command = [os.environ["PROGRAM"], "--listen", "%s:%d" % ADDRESS, "--time-limit", time_limit]
+    with subprocess.Popen(command, stdout=subprocess.PIPE) as process:
+        try:
+            assert process.stdout.readline().startswith(b"listening")
+            yield
+            process.terminate()
+            assert process.wait(10) == 0
+        finally:
+            process.kill()
+
+
+class App:
+    def __init__(self):
+        self.socket = socket.create_connection(ADDRESS, timeout=60)
+        self.replies = self.socket.makefile(encoding="utf-8")
+
+    def write(self, student, number, equation):
+        self.socket.sendall(f"line {student} {number} {equation}\n".encode())
+
+    def read_through(self, prefix):
+        replies = []
+        for reply in self.replies:
+            replies.append(reply.strip())
+            if reply.startswith(prefix):
+                return replies
+        raise AssertionError(f"the connection closed before {prefix}")
+
+    def exchange(self, lines):
+        """Sends the lines, closes the sending side and returns every reply."""
+        def send():
+            for line in lines:
+                self.write(*line)
+            self.socket.shutdown(socket.SHUT_WR)
+
+        threading.Thread(target=send, daemon=True).start()
+        return self.replies.read().splitlines()
+
+
+def random_side(rng, depth):
+    """Returns an expression's text, and its values at x = 0 and x = 1."""
+    digits = rng.choice(["1", "2", "3", "0.5", "1" + "0" * 30])
+    number = Fraction(digits)
+    if depth == 0:
+        return rng.choice([("x", 0, 1), (digits, number, number), (f"-{digits}x", 0, -number)])
+    a, a0, a1 = random_side(rng, depth - 1)
+    b, b0, b1 = random_side(rng, rng.randrange(depth))
+    return rng.choice([
+        (f"{a} + {b}", a0 + b0, a1 + b1),
+        (f"{a} - ({b})", a0 - b0, a1 - b1),
+        (f"{digits}({a})", a0 * number, a1 * number),
+        (f"({a})/{digits}", a0 / number, a1 / number),
+    ])
+
+
+def random_equation(rng):
+    """Returns an equation's text and its solutions."""
+    (left, l0, l1), (right, r0, r1) = (random_side(rng, rng.randrange(4)) for _ in range(2))
+    gap0, gap1 = l0 - r0, l1 - r1
+    if gap0 == gap1:
+        return f"{left} = {right}", "all" if gap0 == 0 else "none"
+    return f"{left} = {right}", Fraction(gap0) / (gap0 - gap1)
+
+
+def verdicts_match_pythons_fractions():
+    rng = random.Random(30)
+    lines, expected = [], []
+    for student in range(30):
+        above = None
+        for number in range(1, 201):
+            text, solutions = random_equation(rng)
+            verdict = "start" if number == 1 else "right" if solutions == above else "wrong"
+            lines.append((student, number, text))
+            expected.append(f"{verdict} {student} {number}")
+            above = solutions
+    verdicts = [r for r in App().exchange(lines) if r.startswith(("start", "right", "wrong"))]
+    assert sorted(verdicts) == sorted(expected)
+    assert sum(verdict.startswith("right") for verdict in verdicts) > 100
+
+
+def a_full_classroom_is_served():
+    lines = [(s, n, f"{str(n) * 49_999}x={str(n) * 49_999}") for s in range(64) for n in range(1, 6)]
+    assert sum(reply.startswith("right") for reply in App().exchange(lines)) == 64 * 4
+
+
+def enormous_lines_hold_nobody_up():
+    app = App()
+    for student in range(29):
+        app.write(f"hog{student}", 1, ENORMOUS)
+    replies = app.read_through("ok hog28")
+
+    slowest = 0
+    for classroom in app, App():
+        for number in range(1, 21):
+            started = time.monotonic()
+            classroom.write("ann", number, f"{number}x = {4 * number}")
+            replies += classroom.read_through("first_fault ann none")
+            slowest = max(slowest, time.monotonic() - started)
+    print(f"beside 29 enormous lines, the slowest short one took {slowest * 1000:.1f} ms")
+    assert not any(reply.startswith("start hog") for reply in replies)
+
+    app.write("hog0", 1, "x =")
+    assert app.read_through("first_fault hog0")[-1] == "first_fault hog0 1"
+
+
+def a_slow_wrong_line_times_out():
+    replies = App().exchange([("ann", 1, "x = 1"), ("ann", 2, ENORMOUS)])
+    assert replies[-2:] == ["timeout ann 2", "first_fault ann unknown 2"], replies
+    assert "wrong ann 2" not in replies
+
+
+with server("60s"):
+    verdicts_match_pythons_fractions()
+    a_full_classroom_is_served()
+    enormous_lines_hold_nobody_up()  # The server is still busy with these when it's stopped.
+with server("5ms"):
+    a_slow_wrong_line_times_out()
