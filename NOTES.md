@@ -3,6 +3,7 @@
 ## Open questions
 - SPEC.md gives no protocol. The server speaks lines of text, which README.md describes.
 - Can an equation have several unknowns? For now it has at most one, which may be any letter.
+- When does a slip "reproduce" a line? For now, when each side simplifies to the same expression, with the sides either way round. Having the same solution isn't enough, so a slip and a further step in one line get no hint.
 - Should work outlive the connection? For now it doesn't, and an app that reconnects sends its lines again.
 
 ## Rules that must always hold
@@ -12,3 +13,16 @@
 4. Someone else's enormous expression doesn't hold me up. Nobody gets two turns while I wait for one.
 5. Once I rewrite a line, I hear nothing more about what it used to say.
 6. The line that I'm told is my first faulty one is faulty, and every line above it is sound.
+
+## Other rules
+- A line is compared only with the one just above it, so a sound step from a wrong line is right.
+- Two equations with no solution have the same solutions, and so do two that every number solves.
+- Products and quotients go from left to right, so `1/2x` is half of x.
+- `1 1/2` and `x2` are unreadable, as are powers, and products or quotients that aren't linear, even if they would cancel later.
+- `x` and `X` are different unknowns.
+- A wrong line's verdict is sent before its hint is looked for, and stands if that search runs out of time.
+- A student's lines are checked from the top, and their hints wait until all of their verdicts are out.
+- If several slips reproduce a line, the first that's found is named.
+- The first fault is sent after a change as soon as it's known, which may be before the changed line's verdict. Several quick changes may share one report.
+- An app that closes only its sending side still gets its results, though a last command with no line ending is dropped. A shutdown drops unfinished checks.
+- A connection that's silent for a minute in the middle of a command is closed.
