@@ -46,6 +46,15 @@ pub type Worksheet { lines: List<Line> = [], owes_first_fault: Bool = false }
     }
   }
 
+  // A line is never marked unless both it and the line above were read to the end in time.
+  claim every at, line in @lines {
+    if line.verdict is some(:right | :wrong) {
+      at > 0
+        and line.progress is :ended(:equation(_))
+        and @lines[at - 1].progress is :ended(:equation(_))
+    }
+  }
+
 pub fn Worksheet.new() -> Worksheet { Worksheet {} }
 
 pub fn Worksheet.is_empty(self) -> Bool { @lines.is_empty() }
@@ -114,6 +123,11 @@ pub fn Worksheet.take_turn(edit self, time_limit: Duration) -> News? {
 }
 
 fn Worksheet.first_fault(self) -> FirstFault? {
+  claim if result is some(:at(number)) {
+    @lines[number - 1].verdict is some(:wrong | :unreadable(_))
+      and every at in 0..number - 1 { @lines[at].verdict is some(:start | :right) }
+  }
+
   verdict.first_fault(@lines.map(line => line.verdict))
 }
 
