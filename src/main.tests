@@ -161,3 +161,11 @@ test "a wrong line gets a hint if a slip explains it" with scenarios {
       == ["ok ann 2", "wrong ann 2", "first_fault ann 2", "no_hint ann 2"]
   })
 }
+
+test "a command that stalls for a minute closes the connection" with scenarios {
+  with_server(() => {
+    expect send_part("app", "line ann 1 x =") == []
+    wait(60s)
+    expect send_part("app", "") == ["bye idle"]
+  })
+}
