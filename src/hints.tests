@@ -49,6 +49,13 @@ test "a hint's columns count characters" {
     == Hint { slip: :kept_sign, first_column: 5, last_column: 7 }
 }
 
+fn bracketed(text: Str, depth: Size) -> Text { "{"(".repeat(depth)}{text}{")".repeat(depth)}" }
+
+test "a term in 200 brackets can be moved" {
+  expect hint_for("2x + {bracketed("3", 200)} = 11", "2x = 14")
+    == Hint { slip: :kept_sign, first_column: 4, last_column: 406 }
+}
+
 // What each slip makes of `ax - b = c`, worked out by hand. Each result is (p, q, r) for the line
 // px + q = r, and those of any other shape, or with fractions, are left out.
 fn slips_by_hand(a: Int, b: Int, c: Int) -> List<(Slip, (Int, Int, Int))> {
