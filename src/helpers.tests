@@ -1,6 +1,7 @@
 import ./effort { Effort }
 import ./equation { Equation }
 import ./reader { Reader }
+import ./sites { Finder, Site }
 
 // Reads a line with a pause after every token.
 pub fn read_equation(line: Str) -> Equation {
@@ -9,6 +10,12 @@ pub fn read_equation(line: Str) -> Equation {
     var turn = Effort { units: 1 }
     if reading.advance(edit turn) is some(done) { return done }
   }
+}
+
+pub fn sites_in(line: Str) -> List<Site> {
+  var finder = Finder(), turn = Effort {}, found = List<Site>()
+  while not finder.is_finished() { found.append(finder.advance(line, edit turn)) }
+  found
 }
 
 // A line that says x = `solution`, and takes about a turn to read for each 500 terms.

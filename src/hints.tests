@@ -1,4 +1,4 @@
-import ./helpers { read_equation }
+import ./helpers { read_equation, sites_in }
 
 // Searches with a pause after every step.
 fn hint_for(above: Str, line: Str) -> Hint? {
@@ -54,6 +54,30 @@ fn bracketed(text: Str, depth: Size) -> Text { "{"(".repeat(depth)}{text}{")".re
 test "a term in 200 brackets can be moved" {
   expect hint_for("2x + {bracketed("3", 200)} = 11", "2x = 14")
     == Hint { slip: :kept_sign, first_column: 4, last_column: 406 }
+}
+
+// Puts each number and letter, which has to be one character, in as many brackets as a line allows.
+fn at_greatest_depth(line: Str) -> Text {
+  var deep = "", depth = 0
+  for byte in line.bytes {
+    if byte == '(' { depth += 1 }
+    if byte == ')' { depth -= 1 }
+    is_value = byte.is_digit() or byte.is_letter()
+    deep.add(bracketed("{Char(byte)}", if is_value { 200 - depth } else { 0 }))
+  }
+
+  deep
+}
+
+test "needless brackets don't change which slip is named" {
+  above = "-2(x + 3) - 5 = 7"
+  slip = each(Slip.all)
+  lines = sites_in(above).filter_map(site => slip.apply(above, site))
+  expect not lines.is_empty()
+  for line in lines {
+    _ = read_equation(line) catch _ { continue }
+    expect slip_for(at_greatest_depth(above), line) == slip_for(above, line)
+  }
 }
 
 // What each slip makes of `ax - b = c`, worked out by hand. Each result is (p, q, r) for the line

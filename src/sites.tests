@@ -1,8 +1,7 @@
-fn described(line: Str) -> Text {
-  var finder = Finder(), turn = Effort {}, found = List<Site>()
-  while not finder.is_finished() { found.append(finder.advance(line, edit turn)) }
+import ./helpers { sites_in }
 
-  found
+fn described(line: Str) -> Text {
+  sites_in(line)
     .map(site => match site.role {
       :sign => "sign {site.span.of(line)}"
       :inner_sign => "inner {site.span.of(line)}"
