@@ -49,7 +49,10 @@ pub fn Search.advance(edit self, edit effort: Effort) -> Outcome? {
 fn Search.begin_trial(edit self, guess: Guess, edit effort: Effort) {
   effort.spend(1)
   effort.spend_on_words(@above.size)
-  @trial = guess.slip.apply(@above, guess.site).map(line => Trial { guess, reading: Reader(line) })
+  line = guess.slip.apply(@above, guess.site) else return
+
+  // The line above may be as deep as a student's can be, and a slip adds brackets of its own.
+  @trial = Trial { guess, reading: Reader(line, limits_depth: false) }
 }
 
 // Returns the guess if it has turned out to reproduce the student's line.

@@ -31,6 +31,7 @@ type Group { sum: Linear = Linear.of(0), term: Linear = Linear.of(1), is_dividin
 
 pub type Reader {
   line: Text,
+  limits_depth: Bool,
   position: Size = 0,
   previous: Kind? = none,
   group: Group = Group {},
@@ -39,7 +40,9 @@ pub type Reader {
   letter: Char? = none,
 }
 
-pub fn Reader.new(take line: Text) -> Reader { Reader { line } }
+pub fn Reader.new(take line: Text, limits_depth: Bool = true) -> Reader {
+  Reader { line, limits_depth }
+}
 
 // Returns none if the effort runs out first, and can then be called again.
 pub fn Reader.advance(edit self, edit effort: Effort) -> Equation? fails Problem {
@@ -82,7 +85,7 @@ fn Reader.accept(edit self, token: Token, edit effort: Effort) -> Equation? fail
       @group.is_dividing = token.kind is :divide
     }
     :open => {
-      if @outer_groups.size == max_open_brackets { fail :too_deep }
+      if @limits_depth and @outer_groups.size == max_open_brackets { fail :too_deep }
       @outer_groups.push(replace(edit @group, Group {}))
     }
     :close => {
