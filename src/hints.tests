@@ -49,6 +49,21 @@ test "a hint's columns count characters" {
     == Hint { slip: :kept_sign, first_column: 5, last_column: 7 }
 }
 
+fn hint_at(slip: Slip, first_column: Int, last_column: Int) -> Hint? {
+  Hint { slip, first_column, last_column }
+}
+
+expect hint_for("-2x + 4 = 10", "x - 2 = 5") == hint_at(:lost_minus_dividing, 1, 3)
+expect hint_for("2x + 4 = 10", "x + 2 = 20") == hint_at(:wrong_inverse, 1, 2)
+expect hint_for("2x + 4 = 10", "x + 2 = 1/5") == hint_at(:divided_backwards, 1, 2)
+expect hint_for("2x + 4 = 10", "x + 4 = 8") == hint_at(:subtracted_coefficient, 1, 2)
+expect hint_for("2x + 6 = 0", "x + 6 = 0") == hint_at(:scaled_one_term, 1, 2)
+
+test "a line that also leaves a term undivided has two slips, and gets no hint" {
+  expect hint_for("-2x + 4 = 10", "x + 4 = 5") is none
+  expect hint_for("2x + 4 = 10", each("x + 4 = 20", "x + 4 = 1/5")) is none
+}
+
 fn bracketed(text: Str, depth: Size) -> Text { "{"(".repeat(depth)}{text}{")".repeat(depth)}" }
 
 test "a term in 200 brackets can be moved" {
