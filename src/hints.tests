@@ -1,4 +1,5 @@
 import ./helpers { read_equation, sites_in }
+import ./model { Line, Sides, Slipped }
 
 // Searches with a pause after every step.
 fn hint_for(above: Str, line: Str) -> Hint? {
@@ -127,6 +128,54 @@ test "of all small lines, just those that a slip gives get a hint, and it names 
           none => expect by_hand.all(((_, line)) => line != (p, q, r))
         }
       }
+    }
+  }
+}
+
+// The lines that have their left side from one of these slips and their right side from the same or
+// another, each both ways round. So some have one slip in them, and some have two.
+fn mixtures(slips: [Slipped]) -> List<Sides> {
+  var lines = List<Sides>()
+  for a in slips {
+    for b in slips {
+      line = Sides { left: a.sides.left, right: b.sides.right }
+      if not lines.any(earlier => earlier.equals(line)) { lines.append([line, line.swapped()]) }
+    }
+  }
+
+  lines
+}
+
+test "a line gets a hint just if one slip gives it, and the hint names such a slip" (
+  above: Line,
+  term: Size,
+) {
+  by_term = above.slips_by_term()
+  all = by_term.flat_map(slips => slips)
+  for line in mixtures(by_term[term % by_term.size]) {
+    fitting = all
+      .filter(slipped => slipped.sides.equals(line) or slipped.sides.equals(line.swapped()))
+      .map(slipped => slipped.hint)
+    match hint_for(above.text(), line.text()) {
+      some(hint) => expect fitting.has(hint)
+      none => expect fitting == []
+    }
+  }
+}
+
+test "a student who mends a slip in dividing, as she's told to, isn't marked wrong again" {
+  (a, b, c) = each((-2, 4, 6), (2, -2, -2), (3, 3, 0), (2, 0, 2), (2, 4, 1))
+  above = "{a}x + {b} = {c}"
+  for q in -4..=4 {
+    for r in -6..=6 {
+      mended = match slip_for(above, "x + {q} = {r}") {
+        some(:lost_minus_dividing) => "-{r}"
+        some(:wrong_inverse) => "{r}/{a}/{a}"
+        some(:divided_backwards) => "1/{r}"
+        else => continue
+      }
+
+      expect equation.have_same_solutions(read_equation(above), read_equation("x + {q} = {mended}"))
     }
   }
 }

@@ -1,0 +1,155 @@
+// A plain model of what each slip means. It works on the values of a line's terms, where the real
+// code edits the line's text.
+import ./hints { Hint }
+import ./linear { Linear }
+import ./slips { Slip }
+
+// With so few numbers, different slips often give the same line, and a side is often 0.
+type Digit = Int where 1 <= it <= 3
+type Shape = zero | number(Digit) | unknown | multiple(Digit) | fraction(Digit) | bracket(Digit)
+data Term { is_negative: Bool, shape: Shape }
+type Side = List<Term> where 1 <= it.size <= 3
+
+pub data Line { left: Side, right: Side }
+
+// A line, with each side simplified.
+pub data Sides { left: Linear, right: Linear }
+
+// The line that a slip gives, and the hint that names it.
+pub data Slipped { hint: Hint, sides: Sides }
+
+pub fn Line.text(self) -> Text { "{side_text(@left)} = {side_text(@right)}" }
+
+pub fn Sides.text(self) -> Text { "{linear_text(@left)} = {linear_text(@right)}" }
+
+pub fn Sides.swapped(self) -> Sides { Sides { left: @right, right: @left } }
+
+pub fn Sides.equals(self, other: Sides) -> Bool {
+  @left.is_same_as(other.left) and @right.is_same_as(other.right)
+}
+
+// For each term from left to right, the slips that can be made in it, in the order they're tried.
+pub fn Line.slips_by_term(self) -> List<List<Slipped>> {
+  var all = List<List<Slipped>>()
+  for at in 0..@left.size { all.push(slips_in_term(@left, at, @right, 0)) }
+  for at in 0..@right.size {
+    slips = slips_in_term(@right, at, @left, side_text(@left).size + " = ".size)
+    all.push(slips.map(slipped => Slipped { ..slipped, sides: slipped.sides.swapped() }))
+  }
+
+  all
+}
+
+// Treats `side` as the left one. It has `margin` columns before it.
+fn slips_in_term(side: [Term], at: Size, other_side: [Term], margin: Int) -> List<Slipped> {
+  term = side[at]
+  first = margin + side_text(side[..at]).size + (if at == 0 { 1 } else { 2 })
+  last = margin + side_text(side[..at + 1]).size
+  (whole, other, value) = (total(side), total(other_side), term.value())
+  rest = whole.minus(value)
+
+  var made = List<Slipped>()
+  if term.is_negative or at > 0 {
+    slip: Slip = if term.is_negative { :lost_minus } else { :flipped_plus }
+    made.push(slipped_at(slip, first, first, rest.minus(value), other))
+  }
+
+  (x, one, coefficient) = (Linear.unknown(), Linear.of(1), term.coefficient())
+  if term.shape is :bracket(_) {
+    plus = last - " 1)".size
+    partly_multiplied = coefficient.times(x).plus(one)
+    flipped = coefficient.times(x.minus(one))
+    made.push(slipped_at(:partial_bracket, plus, plus, rest.plus(partly_multiplied), other))
+    made.push(slipped_at(:flipped_plus, plus, plus, rest.plus(flipped), other))
+  }
+
+  var results: List<(Slip, Linear, Linear)> = [
+    (:kept_sign, rest, other.plus(value)),
+    (:dropped_term, rest, other),
+  ]
+  if side.get(at + 1) is some(next) and next.is_negative {
+    results.push(
+      (:lost_minus_moving, rest.minus(next.value()).minus(next.value()), other.minus(value))
+    )
+  }
+
+  results.push((:subtracted_backwards, rest, value.minus(other)))
+
+  if term.shape is :multiple(_) | :fraction(_) | :bracket(_) {
+    all_divided = whole.over(coefficient)
+    one_divided = rest.plus(value.over(coefficient))
+    if term.is_negative or other_side[0].is_negative {
+      results.push((:lost_minus_dividing, all_divided, other.over(coefficient).negated()))
+    }
+
+    results.push((:wrong_inverse, all_divided, other.times(coefficient)))
+    results.push((:subtracted_coefficient, one_divided, other.minus(coefficient)))
+    if other.is_constant() and not other.offset.is_zero() {
+      results.push((:divided_backwards, all_divided, coefficient.over(other)))
+    }
+
+    results.push((:scaled_one_side, all_divided, other))
+    results.push((:scaled_one_term, one_divided, other.over(coefficient)))
+  }
+
+  made + results.map(((slip, left, right)) => slipped_at(slip, first, last, left, right))
+}
+
+fn slipped_at(
+  slip: Slip,
+  first_column: Int,
+  last_column: Int,
+  left: Linear,
+  right: Linear,
+) -> Slipped {
+  Slipped { hint: Hint { slip, first_column, last_column }, sides: Sides { left, right } }
+}
+
+fn Term.coefficient(self) -> Linear {
+  size = match @shape {
+    :zero => Linear.of(0)
+    :unknown => Linear.of(1)
+    :number(n) | :multiple(n) | :bracket(n) => Linear.of(n)
+    :fraction(n) => Linear.of(1).over(Linear.of(n))
+  }
+
+  if @is_negative { size.negated() } else { size }
+}
+
+fn Term.value(self) -> Linear {
+  match @shape {
+    :zero | :number(_) => @coefficient()
+    :unknown | :multiple(_) | :fraction(_) => @coefficient().times(Linear.unknown())
+    :bracket(_) => @coefficient().times(Linear.unknown().plus(Linear.of(1)))
+  }
+}
+
+fn total(side: [Term]) -> Linear {
+  var sum = Linear.of(0)
+  for term in side { sum = sum.plus(term.value()) }
+  sum
+}
+
+fn side_text(side: [Term]) -> Text {
+  var text = ""
+  for at, term in side {
+    if at > 0 {
+      text.add(if term.is_negative { " - " } else { " + " })
+    } else if term.is_negative {
+      text.add("-")
+    }
+
+    text.add(match term.shape {
+      :zero => "0"
+      :number(n) => "{n}"
+      :unknown => "x"
+      :multiple(n) => "{n}x"
+      :fraction(n) => "x/{n}"
+      :bracket(n) => "{n}(x + 1)"
+    })
+  }
+
+  text
+}
+
+fn linear_text(side: Linear) -> Text { "({side.slope}x + {side.offset})/{side.denominator}" }
