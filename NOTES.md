@@ -4,11 +4,13 @@
 - SPEC.md gives no protocol. The server speaks lines of text, which README.md describes.
 - Can an equation have several unknowns? For now it has at most one, which may be any letter.
 - When does a slip "reproduce" a line? For now, when each side simplifies to the same expression, with the sides either way round. Having the same solution isn't enough, so a slip and a further step in one line get no hint.
+- Can a coefficient of 0 be cleared? For now, not by a slip that divides its side by it, even if the term stands alone. So `x = 0` after `0x = 5` gets no hint.
+- Is `2x + 3/4` after `2(x + 3)/4` one slip or two? With a factor on each side of the bracket, `partial_bracket` gives the one before it to the first terms and the one after it to the rest. For now that counts as one.
 - Should work outlive the connection? For now it doesn't, and an app that reconnects sends its lines again.
 
 ## Rules that must always hold
 1. If my step keeps the same solutions, it's accepted, whatever method I used. If it doesn't, it isn't.
-2. I'm only told that I made a slip if making that slip on the line above gives the line that I wrote.
+2. I'm told of a slip only if making that one slip on the line above, and no other, gives the line that I wrote.
 3. If the check of my line runs out of time, my line isn't marked wrong.
 4. Someone else's enormous expression doesn't hold me up. Nobody gets two turns while I wait for one.
 5. Once I rewrite a line, I hear nothing more about what it used to say.
@@ -22,6 +24,7 @@
 - `x` and `X` are different unknowns.
 - A wrong line's verdict is sent before its hint is looked for, and stands if that search runs out of time.
 - A student's lines are checked from the top, and their hints wait until all of their verdicts are out.
+- In `lost_minus_dividing`, `wrong_inverse` and `divided_backwards`, every term of the side that holds the coefficient is divided by it correctly. Only the other side is wrong: it gets the wrong sign, is multiplied by the coefficient, or is divided into it.
 - If several slips reproduce a line, the first that's found is named.
 - The first fault is sent after a change as soon as it's known, which may be before the changed line's verdict. Several quick changes may share one report.
 - An app that closes only its sending side still gets its results, though a last command with no line ending is dropped. A shutdown drops unfinished checks.

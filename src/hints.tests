@@ -43,7 +43,10 @@ test "a slip isn't named just because it leads to the same answer" {
 
 test "a minus that was never there can't be lost" { expect slip_for("2x = 6", "x = -3") is none }
 
-test "a slip that divides by zero is passed over" { expect slip_for("3x = 0", "x = 17") is none }
+test "a slip that divides by zero is passed over" {
+  expect slip_for("3x = 0", "x = 17") is none
+  expect slip_for("0x = 5", "x = 0") is none
+}
 
 test "a hint's columns count characters" {
   expect hint_for("2×x − 3 = 7", "2x = 4")
@@ -108,10 +111,10 @@ fn slips_by_hand(a: Int, b: Int, c: Int) -> List<(Slip, (Int, Int, Int))> {
     (:dropped_term, (a, -b, 0)),
     (:subtracted_backwards, (a, 0, -b - c)),
     (:subtracted_backwards, (a, -c, -b)),
-    (:wrong_inverse, (1, -b, c * a)),
     (:subtracted_coefficient, (1, -b, c - a)),
   ]
-  if a % c == 0 { lines.push((:divided_backwards, (1, -b, a / c))) }
+  if b % a == 0 { lines.push((:wrong_inverse, (1, -b / a, c * a))) }
+  if b % a == 0 and a % c == 0 { lines.push((:divided_backwards, (1, -b / a, a / c))) }
   if b % a == 0 { lines.push((:scaled_one_side, (1, -b / a, c))) }
   if c % a == 0 { lines.push((:scaled_one_term, (1, -b, c / a))) }
   lines

@@ -36,15 +36,16 @@ pub fn Slip.apply(self, line: Str, site: Site) -> Text? {
 
     (_, :term(some(core))) => {
       coefficient = "({line[site.span.start..core.start]}(1){line[core.end..site.span.end]})"
-      cleared = "{before} + {core.of(line)}{after}"
+      side_divided = "({before}{part}{after})/{coefficient}"
+      term_divided = "{before} + {core.of(line)}{after}"
       has_minus = starts_with_minus(part) or starts_with_minus(other)
       match self {
-        :lost_minus_dividing if has_minus => "{cleared} = -({other})/{coefficient}"
-        :wrong_inverse => "{cleared} = ({other}){coefficient}"
-        :subtracted_coefficient => "{cleared} = {other} - {coefficient}"
-        :divided_backwards => "{cleared} = {coefficient}/({other})"
-        :scaled_one_side => "({before}{part}{after})/{coefficient} = {other}"
-        :scaled_one_term => "{cleared} = ({other})/{coefficient}"
+        :lost_minus_dividing if has_minus => "{side_divided} = -({other})/{coefficient}"
+        :wrong_inverse => "{side_divided} = ({other}){coefficient}"
+        :subtracted_coefficient => "{term_divided} = {other} - {coefficient}"
+        :divided_backwards => "{side_divided} = {coefficient}/({other})"
+        :scaled_one_side => "{side_divided} = {other}"
+        :scaled_one_term => "{term_divided} = ({other})/{coefficient}"
         else => none
       }
     }
