@@ -57,6 +57,12 @@ fn hint_at(slip: Slip, first_column: Int, last_column: Int) -> Hint? {
   Hint { slip, first_column, last_column }
 }
 
+expect hint_for("2x + 6 = 0", "2x = 6") == hint_at(:kept_sign, 4, 6)
+expect hint_for("2x + 6 = 0", "6 = 2x") == hint_at(:kept_sign, 1, 2)
+expect hint_for("0 = 3x - 12", "-12 = 3x") == hint_at(:kept_sign, 8, 11)
+expect hint_for("x - 5 = 0", "x = -5") == hint_at(:kept_sign, 3, 5)
+expect hint_for("2x + 3 = 11", "14 = 2x") == hint_at(:kept_sign, 4, 6)
+
 expect hint_for("-2x + 4 = 10", "x - 2 = 5") == hint_at(:lost_minus_dividing, 1, 3)
 expect hint_for("2x + 4 = 10", "x + 2 = 20") == hint_at(:wrong_inverse, 1, 2)
 expect hint_for("2x + 4 = 10", "x + 2 = 1/5") == hint_at(:divided_backwards, 1, 2)
