@@ -155,20 +155,16 @@ fn mixtures(slips: [Slipped]) -> List<Sides> {
   lines
 }
 
-test "a line gets a hint just if one slip gives it, and the hint names such a slip" (
+test "the hint is the first slip that gives the line as written, or else with its sides swapped" (
   above: Line,
   term: Size,
 ) {
   by_term = above.slips_by_term()
   all = by_term.flat_map(slips => slips)
   for line in mixtures(by_term[term % by_term.size]) {
-    fitting = all
-      .filter(slipped => slipped.sides.equals(line) or slipped.sides.equals(line.swapped()))
-      .map(slipped => slipped.hint)
-    match hint_for(above.text(), line.text()) {
-      some(hint) => expect fitting.has(hint)
-      none => expect fitting == []
-    }
+    as_written = all.first_where(slipped => slipped.sides.equals(line))?.hint
+    swapped = all.first_where(slipped => slipped.sides.equals(line.swapped()))?.hint
+    expect hint_for(above.text(), line.text()) == (as_written else swapped)
   }
 }
 

@@ -1,4 +1,5 @@
 import ./helpers { long_line }
+import ./hints { Hint }
 import ./reader { Problem }
 
 fn sheet_of(lines: [Str]) -> Worksheet {
@@ -96,6 +97,29 @@ test "a search that runs out of time gives no hint, and holds up no verdict"
     :verdict(3, :right),
     :hint(2, :nothing_found),
   ]
+}
+
+// The outcomes of line 2's search under longer and longer time limits, without repeats.
+fn outcomes_as_time_grows(above: Str, line: Str) -> List<Outcome> {
+  var outcomes = List<Outcome>()
+  for ms in 1..=100 {
+    var sheet = sheet_of([above, line])
+    for news in sheet.finish(Duration.from_ms(ms)) {
+      if news is :hint(_, outcome) { outcomes.push(outcome) }
+    }
+  }
+
+  outcomes.dedup()
+  outcomes
+}
+
+test "a search that runs out of time gives the best hint that it has found"
+    with Clock = TickingClock {} {
+  zeros = " + 0".repeat(20)
+  above = "0{zeros} + 2x{zeros} + 6 = 0"
+  moved_2x = Outcome.found(Hint { slip: :kept_sign, first_column: 83, last_column: 86 })
+  moved_6 = Outcome.found(Hint { slip: :kept_sign, first_column: 168, last_column: 170 })
+  expect outcomes_as_time_grows(above, "2x = 6") == [:nothing_found, moved_2x, moved_6]
 }
 
 test "rewriting either line of a wrong step cancels the search for its hint" {
