@@ -15,6 +15,7 @@
 4. Someone else's enormous expression doesn't hold me up. Nobody gets two turns while I wait for one.
 5. Once I rewrite a line, I hear nothing more about what it used to say.
 6. The line that I'm told is my first faulty one is faulty, and every line above it is sound.
+7. If a slip explains my line as I wrote it, and the search has time to finish, I'm never sent to one that needs my sides swapped.
 
 ## Other rules
 - A line is compared only with the one just above it, so a sound step from a wrong line is right.
@@ -25,7 +26,8 @@
 - A wrong line's verdict is sent before its hint is looked for, and stands if that search runs out of time.
 - A student's lines are checked from the top, and their hints wait until all of their verdicts are out.
 - In `lost_minus_dividing`, `wrong_inverse` and `divided_backwards`, every term of the side that holds the coefficient is divided by it correctly. Only the other side is wrong: it gets the wrong sign, is multiplied by the coefficient, or is divided into it.
-- If several slips reproduce a line, the first that's found is named.
+- A slip that gives a line as written, left for left and right for right, is named ahead of any that needs its sides swapped. Among slips that are equal in this, the first that's found is named.
+- A slip that needs the sides swapped is named if no better one is found, also when the search runs out of time after finding it.
 - The first fault is sent after a change as soon as it's known, which may be before the changed line's verdict. Several quick changes may share one report.
 - An app that closes only its sending side still gets its results, though a last command with no line ending is dropped. A shutdown drops unfinished checks.
 - A connection that's silent for a minute in the middle of a command is closed.

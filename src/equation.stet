@@ -25,10 +25,14 @@ pub fn have_same_solutions(a: Equation, b: Equation) -> Bool {
   have_same_roots(a.difference(), b.difference())
 }
 
-// Whether they're the same line once each side is simplified, with the sides either way round.
+// Whether they're the same line once each side is simplified, left for left and right for right.
 pub fn have_same_sides(a: Equation, b: Equation) -> Bool {
-  (a.left.is_same_as(b.left) and a.right.is_same_as(b.right))
-    or (a.left.is_same_as(b.right) and a.right.is_same_as(b.left))
+  a.left.is_same_as(b.left) and a.right.is_same_as(b.right)
+}
+
+// Whether each has on its left what the other has on its right, once each side is simplified.
+pub fn have_swapped_sides(a: Equation, b: Equation) -> Bool {
+  a.left.is_same_as(b.right) and a.right.is_same_as(b.left)
 }
 
 spec fn is_root(expression: Linear, x: Fraction) -> Bool {

@@ -1,7 +1,7 @@
 // Looks for a slip that explains a wrong line. It makes each slip at each site of the line above,
 // reads the result, and compares that with what the student wrote.
 import ./effort { Effort }
-import ./equation { Equation, have_same_sides }
+import ./equation { Equation, have_same_sides, have_swapped_sides }
 import ./reader { Reader }
 import ./sites { Finder, Site }
 import ./slips { Slip }
@@ -16,12 +16,15 @@ type Guess { slip: Slip, site: Site }
 // A guess, and the reading of the line that it gives.
 type Trial { guess: Guess, reading: Reader }
 
+// `fallback` is the first guess that gave the student's line with its sides swapped. The search
+// goes on after that, since a later guess may give the line as written.
 pub type Search {
   pub readonly above: Text,
   pub readonly written: Equation,
   finder: Finder = Finder(),
   guesses: Deque<Guess> = Deque(),
   trial: Trial? = none,
+  fallback: Guess? = none,
 }
 
 // `above` has to be a readable equation.
@@ -35,7 +38,7 @@ pub fn Search.advance(edit self, edit effort: Effort) -> Outcome? {
     } else if @guesses.pop_front() is some(guess) {
       @begin_trial(guess, edit effort)
     } else if @finder.is_finished() {
-      return :nothing_found
+      return @best_so_far()
     } else {
       for site in @finder.advance(@above, edit effort) {
         for slip in Slip.all { @guesses.push_back(Guess { slip, site }) }
@@ -44,6 +47,11 @@ pub fn Search.advance(edit self, edit effort: Effort) -> Outcome? {
   }
 
   none
+}
+
+// The outcome if the search goes no further, when `advance` hasn't returned one.
+pub fn Search.best_so_far(self) -> Outcome {
+  if @fallback is some(guess) { :found(@hint(guess)) } else { :nothing_found }
 }
 
 fn Search.begin_trial(edit self, guess: Guess, edit effort: Effort) {
@@ -55,7 +63,7 @@ fn Search.begin_trial(edit self, guess: Guess, edit effort: Effort) {
   @trial = Trial { guess, reading: Reader(line, limits_depth: false) }
 }
 
-// Returns the guess if it has turned out to reproduce the student's line.
+// Returns the guess if it has turned out to give the student's line as written.
 fn Search.continue_trial(edit self, take trial: Trial, edit effort: Effort) -> Guess? {
   // A slip can give a line that's unreadable, as by dividing by zero. The student's line isn't.
   finished = trial.reading.advance(edit effort) catch _ { return none }
@@ -65,7 +73,9 @@ fn Search.continue_trial(edit self, take trial: Trial, edit effort: Effort) -> G
   }
 
   effort.spend_on_words(slipped.word_count() * @written.word_count())
-  if have_same_sides(slipped, @written) { trial.guess } else { none }
+  if have_same_sides(slipped, @written) { return trial.guess }
+  if @fallback is none and have_swapped_sides(slipped, @written) { @fallback = trial.guess }
+  none
 }
 
 fn Search.hint(self, guess: Guess) -> Hint {

@@ -20,19 +20,25 @@ pub table Slip           | question: Str {
   scaled_one_term        | "Did you leave out the other terms on this side when you cleared this coefficient?"
 }
 
-// Returns the line with the slip made at `site`, or none if it can't be made there. The side that
-// holds the site comes first.
+// Returns the line with the slip made at `site`, or none if it can't be made there. Each side stays
+// where it was.
 pub fn Slip.apply(self, line: Str, site: Site) -> Text? {
+  (own, other) = try @new_sides(line, site)
+  if site.span.start <= find_equals(line) { "{own} = {other}" } else { "{other} = {own}" }
+}
+
+// Returns what becomes of the side that holds the site, and of the other side.
+fn Slip.new_sides(self, line: Str, site: Site) -> (Text, Text)? {
   Parts { before, part, after, other } = split_around(line, site.span)
   match (self, site.role) {
-    (:partial_bracket, :inner_sign) => "{before}) + ({part}{after} = {other}"
-    (:lost_minus, :sign | :inner_sign) if starts_with_minus(part) => "{before}+{after} = {other}"
-    (:flipped_plus, :sign | :inner_sign) if part == "+" => "{before}-{after} = {other}"
+    (:partial_bracket, :inner_sign) => ("{before}) + ({part}{after}", other)
+    (:lost_minus, :sign | :inner_sign) if starts_with_minus(part) => ("{before}+{after}", other)
+    (:flipped_plus, :sign | :inner_sign) if part == "+" => ("{before}-{after}", other)
 
-    (:kept_sign, :term(_)) => "{before} + 0 {after} = {other} + ({part})"
-    (:dropped_term, :term(_)) => "{before} + 0 {after} = {other}"
-    (:lost_minus_moving, :term(_)) => "{before} + {try strip_minus(after)} = {other} - ({part})"
-    (:subtracted_backwards, :term(_)) => "{before} + 0 {after} = {part} - ({other})"
+    (:kept_sign, :term(_)) => ("{before} + 0 {after}", "{other} + ({part})")
+    (:dropped_term, :term(_)) => ("{before} + 0 {after}", other)
+    (:lost_minus_moving, :term(_)) => ("{before} + {try strip_minus(after)}", "{other} - ({part})")
+    (:subtracted_backwards, :term(_)) => ("{before} + 0 {after}", "{part} - ({other})")
 
     (_, :term(some(core))) => {
       coefficient = "({line[site.span.start..core.start]}(1){line[core.end..site.span.end]})"
@@ -40,12 +46,12 @@ pub fn Slip.apply(self, line: Str, site: Site) -> Text? {
       term_divided = "{before} + {core.of(line)}{after}"
       has_minus = starts_with_minus(part) or starts_with_minus(other)
       match self {
-        :lost_minus_dividing if has_minus => "{side_divided} = -({other})/{coefficient}"
-        :wrong_inverse => "{side_divided} = ({other}){coefficient}"
-        :subtracted_coefficient => "{term_divided} = {other} - {coefficient}"
-        :divided_backwards => "{side_divided} = {coefficient}/({other})"
-        :scaled_one_side => "{side_divided} = {other}"
-        :scaled_one_term => "{term_divided} = ({other})/{coefficient}"
+        :lost_minus_dividing if has_minus => (side_divided, "-({other})/{coefficient}")
+        :wrong_inverse => (side_divided, "({other}){coefficient}")
+        :subtracted_coefficient => (term_divided, "{other} - {coefficient}")
+        :divided_backwards => (side_divided, "{coefficient}/({other})")
+        :scaled_one_side => (side_divided, other)
+        :scaled_one_term => (term_divided, "({other})/{coefficient}")
         else => none
       }
     }
@@ -58,7 +64,7 @@ pub fn Slip.apply(self, line: Str, site: Site) -> Text? {
 type Parts { before: Str, part: Str, after: Str, other: Str }
 
 fn split_around(line: Str, span: Span) -> Parts {
-  equals = line.find('=') else panic("slips are only made on equations")
+  equals = find_equals(line)
   part = span.of(line)
   if span.start <= equals {
     Parts {
@@ -75,6 +81,10 @@ fn split_around(line: Str, span: Span) -> Parts {
       other: line[..equals],
     }
   }
+}
+
+fn find_equals(line: Str) -> Size {
+  line.find('=') else panic("slips are only made on equations")
 }
 
 fn strip_minus(text: Str) -> Str? {

@@ -156,8 +156,9 @@ fn Line.search_more(edit self, time_limit: Duration) -> Outcome? {
   @time_spent += Clock.monotonic() - started
   if outcome is none and @time_spent < time_limit { return none }
 
+  best = outcome else search.best_so_far()
   @search = none
-  outcome else :nothing_found
+  best
 }
 
 // Gives a line its verdict, if that's known, and starts the search for a hint if it's wrong.
