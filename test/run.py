@@ -102,6 +102,19 @@ def a_full_classroom_is_served():
     assert sum(reply.startswith("right") for reply in App().exchange(lines)) == 64 * 4
 
 
+def the_longest_lines_get_their_hints():
+    n = "7" * 49_996
+    above = f"{n}x + {n} = 1"
+    assert len(above) == 100_000
+    for line, hint in [
+        (f"{n}x = 1 + {n}", "kept_sign 49999-99996"),
+        (f"1 + {n} = {n}x", "kept_sign 49999-99996"),
+        (f"x + 1 = {n}", "wrong_inverse 1-49997"),
+    ]:
+        replies = App().exchange([("ann", 1, above), ("ann", 2, line)])
+        assert replies[-1].startswith(f"hint ann 2 {hint} "), replies
+
+
 def enormous_lines_hold_nobody_up():
     app = App()
     for student in range(29):
@@ -131,6 +144,7 @@ def a_slow_wrong_line_times_out():
 with server("60s"):
     verdicts_match_pythons_fractions()
     a_full_classroom_is_served()
+    the_longest_lines_get_their_hints()
     enormous_lines_hold_nobody_up()  # The server is still busy with these when it's stopped.
 with server("5ms"):
     a_slow_wrong_line_times_out()
