@@ -50,7 +50,7 @@ Results are sent as they're ready, so the app has to keep reading.
 | `unreadable STUDENT N COLUMN MESSAGE` | The line couldn't be read as a linear equation. |
 | `timeout STUDENT N` | The check ran out of time. Sending the line again starts a new one. |
 | `unchecked STUDENT N MESSAGE` | The line above is unreadable, timed out or has a different unknown. |
-| `hint STUDENT N SLIP FIRST-LAST QUESTION` | Making SLIP at those columns of the line **above** gives wrong line N. [src/slips.stet](src/slips.stet) lists the slips. |
+| `hint STUDENT N SLIP FIRST-LAST QUESTION` | Making SLIP at those columns of the line **above** gives wrong line N. A slip that gives it as written is named ahead of one that gives it with its sides swapped. [src/slips.stet](src/slips.stet) lists the slips. |
 | `no_hint STUDENT N` | No slip explains wrong line N, or none was found in time. |
 | `first_fault STUDENT N` | Line N is the first that's wrong or unreadable. In place of N, `none` means that all are sound, and `unknown N` that they're sound down to a line N that couldn't be checked. |
 | `bye idle`, `bye full`, `bye shutdown` | The server is closing the connection. A classroom may be silent for two hours. |
@@ -69,6 +69,6 @@ Proved:
 - Rewriting a line starts it afresh, and no verdict or search for a hint outlives the lines that it was about.
 - The line that's named as the first fault is wrong or unreadable, and every line above it was accepted.
 
-Checked on every call: a slip is named only after it has been made on the line above, and the result has been read and compared with the student's line, side by side. That each slip does what its name says is only tested.
+Checked on every call: a slip is named only after it has been made on the line above, and the result has been read and compared with the student's line, side by side. That each slip does what its name says and no more, and which one is named when several fit, is only tested, against the plain model in src/model.tests.
 
 The protocol, the quotas and shutting down are only tested. test/run.py also runs the built server at full size, and compares its verdicts with Python's fractions.
