@@ -27,11 +27,15 @@ pub fn have_same_solutions(a: Equation, b: Equation) -> Bool {
 
 // Whether they're the same line once each side is simplified, left for left and right for right.
 pub fn have_same_sides(a: Equation, b: Equation) -> Bool {
+  claim result == (a.left.always_equals(b.left) and a.right.always_equals(b.right))
+
   a.left.is_same_as(b.left) and a.right.is_same_as(b.right)
 }
 
 // Whether each has on its left what the other has on its right, once each side is simplified.
 pub fn have_swapped_sides(a: Equation, b: Equation) -> Bool {
+  claim result == (a.left.always_equals(b.right) and a.right.always_equals(b.left))
+
   a.left.is_same_as(b.right) and a.right.is_same_as(b.left)
 }
 

@@ -19,3 +19,13 @@ test "equations that are always true, or never" {
   expect have_same_solutions(simple(0, 3, 4), simple(0, 0, 9))
   expect not have_same_solutions(simple(0, 3, 4), simple(0, 0, 0))
 }
+
+test "having the same solutions isn't having the same sides" {
+  line = simple(2, 0, 14)
+  swapped = Equation { ..line, left: line.right, right: line.left }
+  expect have_same_sides(line, line) and not have_swapped_sides(line, line)
+  expect have_swapped_sides(line, swapped) and not have_same_sides(line, swapped)
+
+  other = each(simple(1, 0, 7), simple(2, 1, 15))
+  expect not have_same_sides(line, other) and not have_swapped_sides(swapped, other)
+}

@@ -21,6 +21,10 @@ pub spec fn Linear.at(self, x: Fraction) -> Fraction {
   }
 }
 
+pub spec fn Linear.always_equals(self, other: Linear) -> Bool {
+  every x: Fraction { @at(x).equals(other.at(x)) }
+}
+
 pub fn Linear.fraction(take top: Integer, take bottom: Integer) -> Linear {
   require not bottom.is_zero()
   claim every x: Fraction {
@@ -99,10 +103,20 @@ pub fn Linear.over(self, divisor: Linear) -> Linear fails ArithmeticError {
 }
 
 pub fn Linear.is_same_as(self, other: Linear) -> Bool {
-  claim if result {
-    every x: Fraction { @at(x).equals(other.at(x)) }
-  }
+  claim result == @always_equals(other)
 
   difference = @minus(other)
+
+  // Two that differ anywhere differ at 0 or at 1.
+  spec zero = Fraction { top: 0, bottom: 1 }
+  spec one = Fraction { top: 1, bottom: 1 }
+  prove @at(zero).equals(other.at(zero)) == difference.offset.is_zero()
+  prove @at(one).equals(other.at(one))
+    == (difference.slope.value() + difference.offset.value() == 0)
+  prove every x: Fraction {
+    @at(x).top * other.at(x).bottom - other.at(x).top * @at(x).bottom
+      == difference.at(x).top * x.bottom
+  }
+
   difference.slope.is_zero() and difference.offset.is_zero()
 }
