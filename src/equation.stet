@@ -1,40 +1,39 @@
 // Linear equations, and whether two of them have the same solutions.
 import ./fractions { Fraction }
 import ./linear { Linear }
+import ./meanings { Meaning }
 
 // `letter` is the name of the unknown, if the equation mentions one.
 pub data Equation { left: Linear, right: Linear, letter: Char? }
 
+pub spec fn Equation.meaning(self) -> Meaning {
+  Meaning { left: @left.form(), right: @right.form(), letter: @letter }
+}
+
 pub fn Equation.word_count(self) -> Int { @left.word_count() + @right.word_count() }
 
 pub fn Equation.agrees_on_letter(self, other: Equation) -> Bool {
+  claim result == not @meaning().changes_letter_of(other.meaning())
+
   @letter is none or other.letter is none or @letter == other.letter
 }
 
-pub spec fn Equation.is_solved_by(self, x: Fraction) -> Bool {
-  x.bottom != 0 and @left.at(x).equals(@right.at(x))
-}
-
-pub spec fn are_equivalent(a: Equation, b: Equation) -> Bool {
-  every x: Fraction { a.is_solved_by(x) == b.is_solved_by(x) }
-}
-
 pub fn have_same_solutions(a: Equation, b: Equation) -> Bool {
-  claim result == are_equivalent(a, b)
+  claim result == a.meaning().is_equivalent_to(b.meaning())
 
   have_same_roots(a.difference(), b.difference())
 }
 
 // Whether they're the same line once each side is simplified, left for left and right for right.
 pub fn have_same_sides(a: Equation, b: Equation) -> Bool {
-  claim result == (a.left.always_equals(b.left) and a.right.always_equals(b.right))
+  claim result == a.meaning().has_sides_of(b.meaning())
 
   a.left.is_same_as(b.left) and a.right.is_same_as(b.right)
 }
 
 // Whether each has on its left what the other has on its right, once each side is simplified.
 pub fn have_swapped_sides(a: Equation, b: Equation) -> Bool {
-  claim result == (a.left.always_equals(b.right) and a.right.always_equals(b.left))
+  claim result == a.meaning().has_sides_of(b.meaning().swapped())
 
   a.left.is_same_as(b.right) and a.right.is_same_as(b.left)
 }
@@ -44,10 +43,10 @@ spec fn is_root(expression: Linear, x: Fraction) -> Bool {
 }
 
 fn Equation.difference(self) -> Linear {
-  claim every x: Fraction { is_root(result, x) == @is_solved_by(x) }
+  claim every x: Fraction { is_root(result, x) == @meaning().is_solved_by(x) }
 
   difference = @left.minus(@right)
-  prove every x: Fraction { is_root(difference, x) == @is_solved_by(x) } by {
+  prove every x: Fraction { is_root(difference, x) == @meaning().is_solved_by(x) } by {
     spec left = @left.at(x)
     spec right = @right.at(x)
     zero_together(

@@ -1,6 +1,7 @@
 // Exact arithmetic on expressions that are linear in one unknown.
 import big { Integer }
 import ./fractions { Fraction }
+import ./meanings { Form }
 
 // The expression (slope * x + offset) / denominator. It isn't kept in lowest terms, because finding
 // the common factor of two enormous numbers would take far longer than a student's turn.
@@ -13,20 +14,15 @@ pub type Linear {
 
 pub type ArithmeticError = not_linear | division_by_zero
 
-// The expression's value when the unknown is `x`.
-pub spec fn Linear.at(self, x: Fraction) -> Fraction {
-  Fraction {
-    top: @slope.value() * x.top + @offset.value() * x.bottom,
-    bottom: @denominator.value() * x.bottom,
-  }
+pub spec fn Linear.form(self) -> Form {
+  Form { slope: @slope.value(), offset: @offset.value(), denominator: @denominator.value() }
 }
 
-pub spec fn Linear.always_equals(self, other: Linear) -> Bool {
-  every x: Fraction { @at(x).equals(other.at(x)) }
-}
+pub spec fn Linear.at(self, x: Fraction) -> Fraction { @form().at(x) }
 
 pub fn Linear.fraction(take top: Integer, take bottom: Integer) -> Linear {
   require not bottom.is_zero()
+  claim result.form() == Form { offset: top.value(), denominator: bottom.value() }
   claim every x: Fraction {
     result.at(x).equals(Fraction { top: top.value(), bottom: bottom.value() })
   }
@@ -35,10 +31,13 @@ pub fn Linear.fraction(take top: Integer, take bottom: Integer) -> Linear {
 }
 
 pub fn Linear.of(number: Int) -> Linear {
+  claim result.form() == Form { offset: number }
+
   Linear.fraction(Integer.from_int(number), Integer.from_int(1))
 }
 
 pub fn Linear.unknown() -> Linear {
+  claim result.form() == Form { slope: 1 }
   claim every x: Fraction { result.at(x).equals(x) }
 
   Linear {
@@ -56,12 +55,14 @@ pub fn Linear.word_count(self) -> Int {
 }
 
 pub fn Linear.negated(self) -> Linear {
+  claim result.form() == @form().negated()
   claim every x: Fraction { result.at(x).equals(@at(x).negated()) }
 
   Linear { slope: @slope.neg(), offset: @offset.neg(), denominator: copy @denominator }
 }
 
 pub fn Linear.plus(self, other: Linear) -> Linear {
+  claim result.form() == @form().plus(other.form())
   claim every x: Fraction { result.at(x).equals(@at(x).plus(other.at(x))) }
 
   Linear {
@@ -75,6 +76,7 @@ pub fn Linear.minus(self, other: Linear) -> Linear { @plus(other.negated()) }
 
 pub fn Linear.times(self, other: Linear) -> Linear fails ArithmeticError {
   claim succeeds == (@is_constant() or other.is_constant())
+  claim if succeeds { @form().times(other.form()) == result.form() }
   claim if succeeds {
     every x: Fraction { result.at(x).equals(@at(x).times(other.at(x))) }
   }
@@ -89,6 +91,7 @@ pub fn Linear.times(self, other: Linear) -> Linear fails ArithmeticError {
 
 pub fn Linear.over(self, divisor: Linear) -> Linear fails ArithmeticError {
   claim succeeds == (divisor.is_constant() and divisor.offset.value() != 0)
+  claim if succeeds { @form().over(divisor.form()) == result.form() }
   claim if succeeds {
     every x: Fraction { result.at(x).equals(@at(x).over(divisor.at(x))) }
   }
@@ -103,7 +106,7 @@ pub fn Linear.over(self, divisor: Linear) -> Linear fails ArithmeticError {
 }
 
 pub fn Linear.is_same_as(self, other: Linear) -> Bool {
-  claim result == @always_equals(other)
+  claim result == @form().always_equals(other.form())
 
   difference = @minus(other)
 

@@ -1,5 +1,5 @@
 // What a student is told about a line.
-import ./equation { Equation, are_equivalent, have_same_solutions }
+import ./equation { Equation, have_same_solutions }
 import ./reader { Problem }
 
 // How the reading of a line ended.
@@ -28,7 +28,8 @@ pub fn judge_step(above: Reading, line: Reading) -> Verdict {
   claim if above is :equation(before)
       and line is :equation(after)
       and before.agrees_on_letter(after) {
-    result == if are_equivalent(before, after) { Verdict.right } else { Verdict.wrong }
+    is_sound = before.meaning().is_equivalent_to(after.meaning())
+    result == if is_sound { Verdict.right } else { Verdict.wrong }
   }
 
   // Nobody is marked on a line that wasn't read to its end, or on a comparison with one.
