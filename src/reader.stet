@@ -1,9 +1,10 @@
 // Reads a line as an equation, and simplifies each side as it goes. It can stop after any token and
 // carry on in a later turn, so it keeps a stack of its own and doesn't recurse.
-import big { Integer }
+import big { Integer, Nat }
 import ./effort { Effort }
 import ./equation { Equation }
 import ./linear { ArithmeticError, Linear }
+import ./symbols { number_value }
 import ./tokens { Kind, Token }
 
 const max_open_brackets = 200
@@ -144,8 +145,10 @@ fn Group.total(self, edit effort: Effort) -> Linear {
 
 // Reads digits, which may have a decimal point among them.
 fn parse_number(text: Str) -> Linear? {
+  claim number_value(text) == if result is some(number) { number.form() } else { none }
+
   (whole, after_point) = text.cut('.')
   places = after_point else ""
-  digits = try Integer.parse_decimal(whole + places, max_digits: text.size)
-  Linear.fraction(digits, Integer.from_int(10).pow(places.size))
+  digits = try Nat.parse_decimal(whole + places, max_digits: text.size)
+  Linear.fraction(digits.to_integer(), Integer.from_int(10).pow(places.size))
 }

@@ -1,4 +1,5 @@
 // Splits a line into numbers, letters and symbols.
+import ./symbols { Symbol, symbol_at }
 
 // A range of bytes in a line.
 pub data Span { start: Size, end: Size }
@@ -45,6 +46,9 @@ table kind_of(first: Char) -> Kind {
 
 // Returns the first token at or after `position`.
 pub fn next(line: Str, position: Size) -> Token {
+  claim symbol_at(line, position)
+    == Symbol { kind: result.kind, start: result.span.start, end: result.span.end }
+
   start = line.skip(position, blanks)
   (first, size) = line.decode_char(start)
     else return Token { kind: :end, span: Span { start, end: start } }
