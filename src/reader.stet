@@ -1,10 +1,14 @@
 // Reads a line as an equation, and simplifies each side as it goes. It can stop after any token and
 // carry on in a later turn, so it keeps a stack of its own and doesn't recurse.
+part proofs/reader
+
 import big { Integer, Nat }
 import ./effort { Effort }
 import ./equation { Equation }
+import ./grammar { Phrase, ended_by, line_meaning, meaning_at_any_depth }
 import ./linear { ArithmeticError, Linear }
-import ./symbols { number_value }
+import ./meanings { Form, Meaning }
+import ./symbols { Symbol, number_value, symbol_at }
 import ./tokens { Kind, Token }
 
 const max_open_brackets = 200
@@ -41,13 +45,44 @@ pub type Reader {
   letter: Char? = none,
 }
 
+// Whether the reading will end in an equation with this meaning, or for none, in a Problem.
+pub spec fn Reader.will_find(self, meaning: Meaning?) -> Bool {
+  opaque
+
+  @is_settled(@previous) and @finished_by_grammar(@position, @previous) == meaning
+}
+
 pub fn Reader.new(take line: Text, limits_depth: Bool = true) -> Reader {
+  claim result.will_find(if limits_depth { line_meaning(line) } else { meaning_at_any_depth(line) })
+
   Reader { line, limits_depth }
 }
 
 // Returns none if the effort runs out first, and can then be called again.
 pub fn Reader.advance(edit self, edit effort: Effort) -> Equation? fails Problem {
+  claim every meaning: Meaning? {
+    if (old self).will_find(meaning) {
+      if fails {
+        meaning is none
+      } else if result is some(found) {
+        meaning == found.meaning()
+      } else {
+        @will_find(meaning)
+      }
+    }
+  }
+
+  // A turn always gets further through the line.
+  claim if succeeds and result is none and (old effort).remains() {
+    old @position < @position <= @line.size
+  }
+
+  spec whole = @finished_by_grammar(@position, @previous)
   while effort.remains() {
+    invariant (effort == old effort and @position == old @position)
+      or old @position < @position <= @line.size
+    invariant if (old self).will_find(whole) { @will_find(whole) }
+
     token = tokens.next(@line, @position)
     effort.spend(token.span.end - @position)
     equation = @accept(token, edit effort) catch reason {
@@ -65,6 +100,21 @@ pub fn Reader.advance(edit self, edit effort: Effort) -> Equation? fails Problem
 
 // Returns the equation if the token ends it.
 fn Reader.accept(edit self, token: Token, edit effort: Effort) -> Equation? fails Reason {
+  spec whole = (old self).finished_by_grammar(old @position, old @previous)
+  proved require symbol_at(@line, @position)
+    == Symbol { kind: token.kind, start: token.span.start, end: token.span.end }
+  claim if (old self).is_settled(old @previous) {
+    if fails {
+      whole is none
+    } else if result is some(found) {
+      whole == found.meaning()
+    } else {
+      @is_settled(token.kind) and whole == @finished_by_grammar(token.span.end, token.kind)
+    }
+  }
+
+  proof if @is_settled(@previous) { one_symbol(@line, @position, @previous, @group) }
+
   match token.kind {
     :number => {
       // "1 1/2" and "x2" are unlikely to mean products, so they aren't guessed at.
@@ -106,6 +156,12 @@ fn Reader.accept(edit self, token: Token, edit effort: Effort) -> Equation? fail
     :other => fail :unknown_symbol
   }
 
+  // The side that's being read will come to the same value as before.
+  prove if (old self).is_settled(old @previous) and token.kind is not :equals {
+    @side_by_grammar(token.span.end, token.kind)
+      == (old self).side_by_grammar(old @position, old @previous)
+  }
+
   none
 }
 
@@ -122,6 +178,9 @@ fn Reader.end_side(edit self, edit effort: Effort) -> Linear fails Reason {
 }
 
 fn Group.add_factor(edit self, factor: Linear, edit effort: Effort) fails Reason {
+  claim (old self).term_with(factor.form()) == if succeeds { @term.form() } else { none }
+  claim if succeeds { @sum == old @sum and not @is_dividing }
+
   effort.spend_on_words(@term.word_count() * factor.word_count())
   @term = (if @is_dividing { @term.over(factor) } else { @term.times(factor) }) catch error {
     match error {
