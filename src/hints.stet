@@ -2,6 +2,8 @@
 // reads the result, and compares that with what the student wrote.
 import ./effort { Effort }
 import ./equation { Equation, have_same_sides, have_swapped_sides }
+import ./grammar { meaning_at_any_depth }
+import ./meanings { Meaning }
 import ./reader { Reader }
 import ./sites { Finder, Site }
 import ./slips { Slip }
@@ -13,8 +15,35 @@ pub type Outcome = found(Hint) | nothing_found
 
 type Guess { slip: Slip, site: Site }
 
+// Whether making the slip at those columns of `above` gives `line`, left for left and right for
+// right.
+pub spec fn Hint.gives(self, above: Str, line: Meaning) -> Bool {
+  opaque
+
+  any site: Site {
+    site.span.first_column(above) == @first_column
+      and site.span.last_column(above) == @last_column
+      and Guess { slip: @slip, site }.gives(above, line)
+  }
+}
+
+pub spec fn Hint.reproduces(self, above: Str, line: Meaning) -> Bool {
+  @gives(above, line) or @gives(above, line.swapped())
+}
+
+spec fn Guess.gives(self, above: Str, line: Meaning) -> Bool {
+  @slip.apply(above, @site) is some(text)
+    and meaning_at_any_depth(text) is some(slipped)
+    and slipped.has_sides_of(line)
+}
+
 // A guess, and the reading of the line that it gives.
 type Trial { guess: Guess, reading: Reader }
+
+spec fn Trial.is_made_on(self, above: Str) -> Bool {
+  @guess.slip.apply(above, @guess.site) is some(text)
+    and @reading.will_find(meaning_at_any_depth(text))
+}
 
 // `fallback` is the first guess that gave the student's line with its sides swapped. The search
 // goes on after that, since a later guess may give the line as written.
@@ -26,12 +55,17 @@ pub type Search {
   trial: Trial? = none,
   fallback: Guess? = none,
 }
+  claim if @trial is some(trial) { trial.is_made_on(@above) }
+  claim if @fallback is some(guess) { guess.gives(@above, @written.meaning().swapped()) }
 
 // `above` has to be a readable equation.
 pub fn Search.new(take above: Text, take written: Equation) -> Search { Search { above, written } }
 
 // Returns none if the effort runs out first, and can then be called again.
 pub fn Search.advance(edit self, edit effort: Effort) -> Outcome? {
+  claim @above == old @above and @written == old @written
+  claim if result is some(:found(hint)) { hint.reproduces(@above, @written.meaning()) }
+
   while effort.remains() {
     if @trial.take() is some(trial) {
       if @continue_trial(trial, edit effort) is some(guess) { return :found(@hint(guess)) }
@@ -51,6 +85,8 @@ pub fn Search.advance(edit self, edit effort: Effort) -> Outcome? {
 
 // The outcome if the search goes no further, when `advance` hasn't returned one.
 pub fn Search.best_so_far(self) -> Outcome {
+  claim if result is :found(hint) { hint.gives(@above, @written.meaning().swapped()) }
+
   if @fallback is some(guess) { :found(@hint(guess)) } else { :nothing_found }
 }
 
@@ -65,6 +101,9 @@ fn Search.begin_trial(edit self, guess: Guess, edit effort: Effort) {
 
 // Returns the guess if it has turned out to give the student's line as written.
 fn Search.continue_trial(edit self, take trial: Trial, edit effort: Effort) -> Guess? {
+  proved require trial.is_made_on(@above)
+  claim if result is some(guess) { guess.gives(@above, @written.meaning()) }
+
   // A slip can give a line that's unreadable, as by dividing by zero. The student's line isn't.
   finished = trial.reading.advance(edit effort) catch _ { return none }
   slipped = finished else {
@@ -79,6 +118,11 @@ fn Search.continue_trial(edit self, take trial: Trial, edit effort: Effort) -> G
 }
 
 fn Search.hint(self, guess: Guess) -> Hint {
+  spec line = @written.meaning()
+  proved require guess.gives(@above, line) or guess.gives(@above, line.swapped())
+  claim if guess.gives(@above, line) { result.gives(@above, line) }
+  claim if guess.gives(@above, line.swapped()) { result.gives(@above, line.swapped()) }
+
   span = guess.site.span
   Hint {
     slip: guess.slip,
