@@ -5,8 +5,9 @@ import ./equation { Equation, have_same_sides, have_swapped_sides }
 import ./grammar { meaning_at_any_depth }
 import ./meanings { Meaning }
 import ./reader { Reader }
-import ./sites { Finder, Site }
+import ./sites { Finder, Site, is_site }
 import ./slips { Slip }
+import ./tokens { Span }
 
 // The columns are those of the line above, and include both ends.
 pub data Hint { slip: Slip, first_column: Int, last_column: Int }
@@ -21,18 +22,39 @@ pub spec fn Hint.gives(self, above: Str, line: Meaning) -> Bool {
   opaque
 
   any site: Site {
-    site.span.first_column(above) == @first_column
-      and site.span.last_column(above) == @last_column
-      and Guess { slip: @slip, site }.gives(above, line)
+    @marks(above, site.span) and Guess { slip: @slip, site }.gives(above, line)
   }
+}
+
+spec fn Hint.marks(self, above: Str, span: Span) -> Bool {
+  max(span.start, span.end) <= above.size
+    and @first_column == above[..span.start].char_count() + 1
+    and @last_column == above[..span.end].char_count()
 }
 
 pub spec fn Hint.reproduces(self, above: Str, line: Meaning) -> Bool {
   @gives(above, line) or @gives(above, line.swapped())
 }
 
+// Whether no slip at any site of `above` would have made a better outcome.
+pub spec fn Outcome.is_best(self, above: Str, line: Meaning) -> Bool {
+  match self {
+    :found(hint) => hint.gives(above, line) or no_slip_gives(above, line)
+    :nothing_found => no_slip_gives(above, line) and no_slip_gives(above, line.swapped())
+  }
+}
+
+spec fn no_slip_gives(above: Str, line: Meaning) -> Bool {
+  every guess: Guess {
+    if is_site(above, guess.site) { not guess.gives(above, line) }
+  }
+}
+
 spec fn Guess.gives(self, above: Str, line: Meaning) -> Bool {
-  @slip.apply(above, @site) is some(text)
+  opaque
+
+  @slip.apply(above, @site) returns _
+    and @slip.apply(above, @site) is some(text)
     and meaning_at_any_depth(text) is some(slipped)
     and slipped.has_sides_of(line)
 }
@@ -41,7 +63,8 @@ spec fn Guess.gives(self, above: Str, line: Meaning) -> Bool {
 type Trial { guess: Guess, reading: Reader }
 
 spec fn Trial.is_made_on(self, above: Str) -> Bool {
-  @guess.slip.apply(above, @guess.site) is some(text)
+  @guess.slip.apply(above, @guess.site) returns _
+    and @guess.slip.apply(above, @guess.site) is some(text)
     and @reading.will_find(meaning_at_any_depth(text))
 }
 
@@ -58,15 +81,48 @@ pub type Search {
   claim if @trial is some(trial) { trial.is_made_on(@above) }
   claim if @fallback is some(guess) { guess.gives(@above, @written.meaning().swapped()) }
 
+// Whether each slip at each site has been tried, or is still to come.
+pub spec fn Search.has_missed_nothing(self) -> Bool {
+  every guess: Guess {
+    if is_site(@above, guess.site) { @accounts_for(guess) }
+  }
+}
+
+spec fn Search.accounts_for(self, guess: Guess) -> Bool {
+  @is_still_to_try(guess) or not @could_improve_by(guess)
+}
+
+spec fn Search.is_still_to_try(self, guess: Guess) -> Bool {
+  @finder.will_report(@above, guess.site) or @guesses.items().has(guess) or @trial?.guess == guess
+}
+
+spec fn Search.could_improve_by(self, guess: Guess) -> Bool {
+  line = @written.meaning()
+  guess.gives(@above, line) or (@fallback is none and guess.gives(@above, line.swapped()))
+}
+
 // `above` has to be a readable equation.
-pub fn Search.new(take above: Text, take written: Equation) -> Search { Search { above, written } }
+pub fn Search.new(take above: Text, take written: Equation) -> Search {
+  claim result.has_missed_nothing()
+
+  Search { above, written }
+}
 
 // Returns none if the effort runs out first, and can then be called again.
 pub fn Search.advance(edit self, edit effort: Effort) -> Outcome? {
   claim @above == old @above and @written == old @written
   claim if result is some(:found(hint)) { hint.reproduces(@above, @written.meaning()) }
+  claim if (old self).has_missed_nothing() {
+    if result is some(outcome) {
+      outcome.is_best(@above, @written.meaning())
+    } else {
+      @has_missed_nothing()
+    }
+  }
 
   while effort.remains() {
+    invariant if (old self).has_missed_nothing() { @has_missed_nothing() }
+
     if @trial.take() is some(trial) {
       if @continue_trial(trial, edit effort) is some(guess) { return :found(@hint(guess)) }
     } else if @guesses.pop_front() is some(guess) {
@@ -74,9 +130,7 @@ pub fn Search.advance(edit self, edit effort: Effort) -> Outcome? {
     } else if @finder.is_finished() {
       return @best_so_far()
     } else {
-      for site in @finder.advance(@above, edit effort) {
-        for slip in Slip.all { @guesses.push_back(Guess { slip, site }) }
-      }
+      @add_guesses(edit effort)
     }
   }
 
@@ -87,10 +141,50 @@ pub fn Search.advance(edit self, edit effort: Effort) -> Outcome? {
 pub fn Search.best_so_far(self) -> Outcome {
   claim if result is :found(hint) { hint.gives(@above, @written.meaning().swapped()) }
 
+  // A slip that has been found to fit isn't forgotten.
+  claim if result is :nothing_found and @has_missed_nothing() {
+    every guess: Guess {
+      if is_site(@above, guess.site) and not @is_still_to_try(guess) {
+        not guess.gives(@above, @written.meaning())
+          and not guess.gives(@above, @written.meaning().swapped())
+      }
+    }
+  }
+
   if @fallback is some(guess) { :found(@hint(guess)) } else { :nothing_found }
 }
 
+fn Search.add_guesses(edit self, edit effort: Effort) {
+  claim every guess: Guess {
+    if (old self).is_still_to_try(guess) { @is_still_to_try(guess) }
+  }
+
+  found = @finder.advance(@above, edit effort)
+  for sites_done, site in found {
+    invariant every guess: Guess {
+      if (old @guesses).items().has(guess) or found[..sites_done].has(guess.site) {
+        @guesses.items().has(guess)
+      }
+    }
+
+    spec earlier = @guesses.items()
+    for slips_done, slip in Slip.all {
+      invariant every guess in earlier { @guesses.items().has(guess) }
+      invariant every other: Slip {
+        if Int(other) < slips_done { @guesses.items().has(Guess { slip: other, site }) }
+      }
+
+      @guesses.push_back(Guess { slip, site })
+    }
+  }
+}
+
 fn Search.begin_trial(edit self, guess: Guess, edit effort: Effort) {
+  proved require @trial is none
+  claim every other: Guess {
+    if other == guess or (old self).accounts_for(other) { @accounts_for(other) }
+  }
+
   effort.spend(1)
   effort.spend_on_words(@above.size)
   line = guess.slip.apply(@above, guess.site) else return
@@ -102,7 +196,13 @@ fn Search.begin_trial(edit self, guess: Guess, edit effort: Effort) {
 // Returns the guess if it has turned out to give the student's line as written.
 fn Search.continue_trial(edit self, take trial: Trial, edit effort: Effort) -> Guess? {
   proved require trial.is_made_on(@above)
+  proved require @trial is none
   claim if result is some(guess) { guess.gives(@above, @written.meaning()) }
+  claim if result is none {
+    every other: Guess {
+      if other == trial.guess or (old self).accounts_for(other) { @accounts_for(other) }
+    }
+  }
 
   // A slip can give a line that's unreadable, as by dividing by zero. The student's line isn't.
   finished = trial.reading.advance(edit effort) catch _ { return none }

@@ -18,12 +18,43 @@ pub fn Finder.new() -> Finder { Finder {} }
 
 pub fn Finder.is_finished(self) -> Bool { @previous is some(:end) }
 
+// Whether a scan of the whole line reports the site. This is defined by the code, so it shows that
+// a search loses none of the sites that are found, and not that the right ones are.
+pub spec fn is_site(line: Str, site: Site) -> Bool { Finder().will_report(line, site) }
+
+pub spec fn Finder.will_report(self, line: Str, site: Site) -> Bool {
+  decreases if @is_finished() { 0 } else { max(line.size - @position, 0) + 1 }
+
+  not @is_finished()
+    and @after_scan(line) returns _
+    and @after_scan(line) is some((next, found))
+    and (found.has(site) or next.will_report(line, site))
+}
+
 // Scans one token, and returns the sites that it completes. Every call has to be given the same
 // line, which has to be a readable equation.
 pub fn Finder.advance(edit self, line: Str, edit effort: Effort) -> List<Site> {
-  token = tokens.next(line, @position)
-  effort.spend(token.span.end - @position)
+  claim every site: Site {
+    if (old self).will_report(line, site) { result.has(site) or @will_report(line, site) }
+  }
 
+  start = @position
+  found = @scan(line)
+  effort.spend(@position - start)
+  found
+}
+
+// Lets a claim call `scan`, which edits its finder.
+fn Finder.after_scan(self, line: Str) -> (Finder, List<Site>)? {
+  var next = self
+  found = next.scan(line)
+  (next, found)
+}
+
+fn Finder.scan(edit self, line: Str) -> List<Site> {
+  claim @is_finished() or old @position < @position <= line.size
+
+  token = tokens.next(line, @position)
   var found = List<Site>()
   is_sign = token.kind is :plus | :minus
   separates_terms = is_sign and @previous is some(kind) and kind.ends_value()
