@@ -1,8 +1,10 @@
 // One student's lines, which are numbered from 1, and the work that's left to do on them. A line
 // holds its own unfinished check, so replacing the line cancels the check.
 import ./effort { Effort }
+import ./grammar { line_meaning }
 import ./hints { Outcome, Search }
 import ./reader { Reader }
+import ./truth { is_faulty, is_sound, is_true_of }
 import ./verdict { FirstFault, Reading, Verdict, judge_first, judge_step }
 
 // These quotas are each student's own, so that nobody can use up another's room.
@@ -29,6 +31,15 @@ type Line {
   search: Search? = none,
   time_spent: Duration = 0s,
 }
+  // The reading is always that of this text.
+  claim match @progress {
+    :underway(reading) => reading.will_find(line_meaning(@text))
+    :ended(:equation(equation)) => line_meaning(@text) == equation.meaning()
+    :ended(:unreadable(_)) => line_meaning(@text) is none
+    :ended(:out_of_time) => true
+  }
+
+spec fn Line.has_timed_out(self) -> Bool { @progress is :ended(:out_of_time) }
 
 fn Line.new(text: Str) -> Line { Line { text, progress: :underway(Reader(text)) } }
 
@@ -56,6 +67,8 @@ pub type Worksheet { lines: List<Line> = [], owes_first_fault: Bool = false }
   }
 
 pub fn Worksheet.new() -> Worksheet { Worksheet {} }
+
+pub spec fn Worksheet.texts(self) -> [Text] { @lines.map(line => line.text) }
 
 pub fn Worksheet.is_empty(self) -> Bool { @lines.is_empty() }
 
@@ -95,10 +108,26 @@ pub fn Worksheet.has_work(self) -> Bool {
 
 // Whether the news is true of the lines as they are now.
 pub spec fn Worksheet.bears_out(self, news: News) -> Bool {
-  match news {
+  is_true_of(news, @texts()) and match news {
     :verdict(number, told) => 1 <= number <= @lines.size and judge(@lines, number - 1) == told
     :hint(number, _) => 1 <= number <= @lines.size and judge(@lines, number - 1) == :wrong
     :first_fault(fault) => @first_fault() == fault
+  }
+}
+
+pub proof fn verdicts_are_fair(sheet: Worksheet) {
+  claim every at, line in sheet.lines {
+    if line.verdict is some(told) { is_true_of(:verdict(at + 1, told), sheet.texts()) }
+  }
+
+  // Only a lack of time keeps a sound line from being accepted, or a faulty one from being marked.
+  claim every at, line in sheet.lines {
+    if line.verdict is some(told)
+        and not line.has_timed_out()
+        and (at == 0 or not sheet.lines[at - 1].has_timed_out()) {
+      (told is :start | :right) == is_sound(sheet.texts(), at + 1)
+        and (told is :wrong | :unreadable(_)) == is_faulty(sheet.texts(), at + 1)
+    }
   }
 }
 
@@ -107,6 +136,7 @@ pub spec fn Worksheet.bears_out(self, news: News) -> Bool {
 pub fn Worksheet.take_turn(edit self, time_limit: Duration) -> News? {
   claim if result is some(news) { @bears_out(news) }
 
+  proof verdicts_are_fair(self)
   if @owes_first_fault and @first_fault() is some(fault) {
     @owes_first_fault = false
     return :first_fault(fault)
