@@ -38,7 +38,11 @@ pub fn Classroom.erase(edit self, name: Str, number: Int) fails Refusal {
   if @students[at].sheet.is_empty() { @students.remove(at) }
 }
 
-pub fn Classroom.has_work(self) -> Bool { @students.any(student => student.sheet.has_work()) }
+pub fn Classroom.has_work(self) -> Bool {
+  claim result == not every student in @students { student.sheet.has_told_all() }
+
+  @students.any(student => student.sheet.has_work())
+}
 
 // Gives a turn to the first student who needs one, who then goes to the back of the queue.
 pub fn Classroom.take_turn(edit self, time_limit: Duration) -> Notice? {

@@ -19,6 +19,10 @@ pub const options: listener.Options = listener.Options {
 
 // Alternates between commands and turns, so that neither can starve the other.
 pub fn serve_classroom(edit connection: Connection, time_limit: Duration) fails EndReason {
+  // It neither waits for a command nor hangs up while a student has something still to hear.
+  claim before Inbox.next(may_wait: waits) { not waits or last Classroom.has_work returned false }
+  claim if succeeds { last Classroom.has_work returned false }
+
   var room = Classroom(), input = Inbox()
   loop {
     connection.mark_idle()
@@ -33,6 +37,11 @@ pub fn serve_classroom(edit connection: Connection, time_limit: Duration) fails 
 
 fn give_turn(edit connection: Connection, edit room: Classroom, time_limit: Duration)
     fails EndReason {
+  // What a turn finds out is sent.
+  claim after Classroom.take_turn returned some(notice) {
+    Connection.send(_, "{protocol.announce(notice)}\n") called
+  }
+
   if room.take_turn(time_limit) is some(notice) { connection.send("{protocol.announce(notice)}\n") }
   connection.flush()
   connection.mark_idle()

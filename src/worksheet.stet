@@ -20,6 +20,17 @@ pub type News =
   | hint(number: Int, outcome: Outcome)
   | first_fault(FirstFault)
 
+// What a piece of news is about.
+pub spec type Topic = verdict(Int) | hint(Int) | first_fault
+
+pub spec fn News.topic(self) -> Topic {
+  match self {
+    :verdict(number, _) => :verdict(number)
+    :hint(number, _) => :hint(number)
+    :first_fault(_) => :first_fault
+  }
+}
+
 type Progress = underway(Reader) | ended(Reading)
 
 // A wrong line has a `search` until it gets its hint. `time_spent` is the time that the reading has
@@ -70,12 +81,38 @@ pub fn Worksheet.new() -> Worksheet { Worksheet {} }
 
 pub spec fn Worksheet.texts(self) -> [Text] { @lines.map(line => line.text) }
 
+// Whether the student is up to date on a topic. The claims below show that only a turn's news makes
+// this true, and that an edit makes it false for just the topics that it touches.
+pub spec fn Worksheet.has_told(self, topic: Topic) -> Bool {
+  match topic {
+    :verdict(number) => @lines.get(number - 1) is some(line) and line.verdict is not none
+    :hint(number) => @is_marked_wrong(number) and @lines[number - 1].search is none
+    :first_fault => not @owes_first_fault
+  }
+}
+
+spec fn Worksheet.is_marked_wrong(self, number: Int) -> Bool {
+  1 <= number <= @lines.size and @lines[number - 1].verdict == :wrong
+}
+
+pub spec fn Worksheet.has_told_all(self) -> Bool {
+  @has_told(:first_fault) and every number in 1..=@lines.size {
+    @has_told(:verdict(number)) and @has_told(:hint(number)) == @is_marked_wrong(number)
+  }
+}
+
 pub fn Worksheet.is_empty(self) -> Bool { @lines.is_empty() }
 
 // Rewrites a line, or adds the one after the last.
 pub fn Worksheet.write(edit self, number: Int, text: Str) fails Refusal {
   claim if fails { self == old self }
   claim if succeeds { @lines[number - 1] == Line(text) }
+  claim if succeeds {
+    every topic: Topic {
+      is_elsewhere = topic is :verdict(other) | :hint(other) and not number <= other <= number + 1
+      @has_told(topic) == ((old self).has_told(topic) and is_elsewhere)
+    }
+  }
 
   if not 1 <= number <= @lines.size + 1 { fail :no_such_line }
   if text.size > max_line_size { fail :line_too_long }
@@ -96,6 +133,12 @@ pub fn Worksheet.write(edit self, number: Int, text: Str) fails Refusal {
 // Erases a line and all those below it.
 pub fn Worksheet.erase(edit self, number: Int) fails Refusal {
   claim if fails { self == old self }
+  claim if succeeds {
+    every topic: Topic {
+      is_above = topic is :verdict(other) | :hint(other) and other < number
+      @has_told(topic) == ((old self).has_told(topic) and is_above)
+    }
+  }
 
   if not 1 <= number <= @lines.size { fail :no_such_line }
   @lines.truncate(number - 1)
@@ -103,6 +146,8 @@ pub fn Worksheet.erase(edit self, number: Int) fails Refusal {
 }
 
 pub fn Worksheet.has_work(self) -> Bool {
+  claim result == not @has_told_all()
+
   @owes_first_fault or @lines.any(line => line.verdict is none or line.search is not none)
 }
 
@@ -135,6 +180,15 @@ pub proof fn verdicts_are_fair(sheet: Worksheet) {
 // between them, so a busy classroom doesn't make anyone run out of time.
 pub fn Worksheet.take_turn(edit self, time_limit: Duration) -> News? {
   claim if result is some(news) { @bears_out(news) }
+  claim @texts() == (old self).texts()
+
+  // Nothing counts as told until it's returned, and nothing is told twice.
+  claim every topic: Topic {
+    is_told_now = result is some(news) and news.topic() == topic
+    @has_told(topic) == ((old self).has_told(topic) or is_told_now)
+  }
+
+  claim if result is some(news) { not (old self).has_told(news.topic()) }
 
   proof verdicts_are_fair(self)
   if @owes_first_fault and @first_fault() is some(fault) {
