@@ -50,6 +50,10 @@ type Line {
     :ended(:out_of_time) => true
   }
 
+  claim if @search is some(search) { search.has_missed_nothing() }
+
+spec fn Line.is_busy(self) -> Bool { @progress is :underway(_) or @search is not none }
+
 spec fn Line.has_timed_out(self) -> Bool { @progress is :ended(:out_of_time) }
 
 fn Line.new(text: Str) -> Line { Line { text, progress: :underway(Reader(text)) } }
@@ -189,6 +193,23 @@ pub fn Worksheet.take_turn(edit self, time_limit: Duration) -> News? {
   }
 
   claim if result is some(news) { not (old self).has_told(news.topic()) }
+
+  // A reading isn't cut short until its time is up, and nor is a search.
+  claim every at, line in @lines {
+    if line.has_timed_out() {
+      (old @lines)[at].has_timed_out() or line.time_spent >= time_limit
+    }
+  }
+
+  claim if result is some(:hint(number, outcome)) and @lines[number - 1].time_spent < time_limit {
+    line_meaning(@lines[number - 1].text) is some(line)
+      and outcome.is_best(@lines[number - 2].text, line)
+  }
+
+  // If there's work, only a reading or a search that has time left can make a turn end in silence.
+  claim if result is none and (old self).has_work() {
+    any line in @lines { line.is_busy() and line.time_spent < time_limit }
+  }
 
   proof verdicts_are_fair(self)
   if @owes_first_fault and @first_fault() is some(fault) {
