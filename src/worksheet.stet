@@ -107,10 +107,36 @@ pub spec fn Worksheet.has_told_all(self) -> Bool {
 
 pub fn Worksheet.is_empty(self) -> Bool { @lines.is_empty() }
 
+pub spec fn with_line(texts: [Text], number: Int, text: Text) -> [Text] {
+  if 1 <= number <= texts.size { texts.with_item_at(number - 1, text) } else { texts + [text] }
+}
+
+// The quotas are written out as README.md gives them, so that a slip in a constant is noticed.
+pub spec fn may_write(texts: [Text], number: Int, text: Str) -> Bool {
+  replaced_size = if 1 <= number <= texts.size { texts[number - 1].size } else { 0 }
+  1 <= number <= min(texts.size + 1, 200)
+    and text.size <= 100_000
+    and texts.sum(line => line.size) - replaced_size + text.size <= 500_000
+}
+
 // Rewrites a line, or adds the one after the last.
 pub fn Worksheet.write(edit self, number: Int, text: Str) fails Refusal {
   claim if fails { self == old self }
   claim if succeeds { @lines[number - 1] == Line(text) }
+  claim succeeds == may_write((old self).texts(), number, text)
+  claim if succeeds { @texts() == with_line((old self).texts(), number, text) }
+
+  // The line below loses only its verdict and its search, and the others lose nothing.
+  claim if succeeds {
+    every at, line in old @lines {
+      if at == number {
+        @lines[at] == Line { ..line, verdict: none, search: none }
+      } else {
+        at == number - 1 or @lines[at] == line
+      }
+    }
+  }
+
   claim if succeeds {
     every topic: Topic {
       is_elsewhere = topic is :verdict(other) | :hint(other) and not number <= other <= number + 1
@@ -137,6 +163,8 @@ pub fn Worksheet.write(edit self, number: Int, text: Str) fails Refusal {
 // Erases a line and all those below it.
 pub fn Worksheet.erase(edit self, number: Int) fails Refusal {
   claim if fails { self == old self }
+  claim succeeds == (1 <= number <= old @lines.size)
+  claim if succeeds { @lines == (old @lines)[..number - 1] }
   claim if succeeds {
     every topic: Topic {
       is_above = topic is :verdict(other) | :hint(other) and other < number
