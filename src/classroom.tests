@@ -1,4 +1,5 @@
 import ./helpers { long_line }
+import ./hints { Hint }
 
 test "a full classroom has room again when a student leaves" {
   var room = Classroom()
@@ -35,4 +36,47 @@ test "a student who keeps rewriting gets no extra turns" {
   expect room.take_turn(2s)?.student == "bob"
   room.write("bob", 1, "x = 2")
   expect room.take_turn(2s)?.student == "ann"
+}
+
+test "a student hears something in every round while 29 enormous lines are searched for hints" {
+  var room = Classroom()
+  for i in 0..29 {
+    room.write("s{i}", 1, long_line(2_000, 1))
+    room.write("s{i}", 2, "x = 2")
+  }
+
+  // The first fault is the last thing that's told before the search begins.
+  var searching = 0
+  while searching < 29 {
+    if room.take_turn(2s)?.news == :first_fault(:at(2)) { searching += 1 }
+  }
+
+  room.write("ann", 1, "x + 3 = 5")
+  room.write("ann", 2, "x = 8")
+  expected: List<News> = [
+    :verdict(1, :start),
+    :verdict(2, :wrong),
+    :first_fault(:at(2)),
+    :hint(2, :found(Hint { slip: :kept_sign, first_column: 3, last_column: 5 })),
+  ]
+  for news in expected {
+    for _ in 0..29 { expect room.take_turn(2s) is none }
+    expect room.take_turn(2s) == Notice { student: "ann", news }
+  }
+
+  // After a round in which she asks for nothing, she's at the front.
+  for _ in 0..29 { expect room.take_turn(2s) is none }
+  room.write("ann", 2, "x = 2")
+  expect room.take_turn(2s) == Notice { student: "ann", news: :verdict(2, :right) }
+  expect room.students.all(student => student.sheet.has_work())
+}
+
+test "a student who leaves and comes back gets no extra turns" {
+  var room = Classroom()
+  for name in ["bob", "ann", "cy"] { room.write(name, 1, "x = 1") }
+  for next in ["bob", "ann", "cy", "ann"] {
+    expect room.take_turn(2s)?.student == next
+    room.erase("bob", 1)
+    room.write("bob", 1, "x = 1")
+  }
 }

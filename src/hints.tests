@@ -184,3 +184,32 @@ test "a student who mends a slip in dividing, as she's told to, isn't marked wro
     }
   }
 }
+
+// How many guesses a search takes up in its first turn. The line above has no minus sign to lose,
+// so `lost_minus` is never read, where `dropped_term` is read and compared.
+fn guesses_in_a_turn(slip: Slip, above: Str, line: Str) -> Int {
+  var search = Search(above, read_equation(line)), turn = Effort {}
+  site = sites_in(above)[0]
+  for _ in 0..5_000 { search.guesses.push_back(Guess { slip, site }) }
+  expect search.advance(edit turn) is none
+  5_000 - search.guesses.size
+}
+
+test "copying an enormous line uses up a search's turn sooner" {
+  expect guesses_in_a_turn(:lost_minus, "x = 1", "x = 2") == 2_000
+  expect guesses_in_a_turn(:lost_minus, "x = 1{" ".repeat(99_995)}", "x = 2") == 2
+}
+
+test "comparing with an enormous number uses up a search's turn sooner" {
+  expect guesses_in_a_turn(:dropped_term, "x = 1", "x = 2") > 100
+  expect guesses_in_a_turn(:dropped_term, "x = 1", "x = {"2".repeat(99_996)}") <= 13
+}
+
+test "a search's turn ends even while it finds no site" {
+  var search = Search("x{"*1".repeat(5_000)} = 1", read_equation("x = 2"))
+  for _ in 0..5 {
+    var turn = Effort {}
+    expect search.advance(edit turn) is none
+    expect search.guesses.is_empty() and search.trial is none
+  }
+}

@@ -96,3 +96,27 @@ test "a generated expression has the value that plain arithmetic gives" (changes
   side = read_equation("{text} = 0").left
   expect side.slope.mul_int(7).add(side.offset).mul(bottom) == top.mul(side.denominator)
 }
+
+fn turns_to_read(line: Str) -> Int {
+  var reading = Reader(line), turns = 1
+  loop {
+    var turn = Effort {}
+    if reading.advance(edit turn) is not none { return turns }
+    turns += 1
+  }
+}
+
+test "a turn reads 2,000 ordinary symbols" {
+  expect turns_to_read("x={"+1".repeat(9_998)}") == 10
+  expect turns_to_read("x={"+1".repeat(10_000)}") == 11
+}
+
+test "enormous numbers use up a turn sooner" {
+  // The steps add, multiply, divide or negate. 50,000 digits fill 2,596 words, so each step costs
+  // at least 25 units, where a small number's costs only its symbols.
+  steps = each("+1".repeat(900), "*1".repeat(900), "/1".repeat(900), "*{"-".repeat(900)}1")
+  enormous = "7".repeat(50_000)
+  expect turns_to_read("x=7{steps}") == 1
+  expect turns_to_read("x={enormous}") == 2
+  expect turns_to_read("x={enormous}{steps}") >= 12
+}
