@@ -4,6 +4,7 @@ import contextlib
 import os
 import random
 import socket
+import statistics
 import subprocess
 import threading
 import time
@@ -14,6 +15,9 @@ ADDRESS = ("127.0.0.1", int(os.environ["PORT"]))
 # A line of the greatest length, in which every term is added to an enormous fraction.
 ENORMOUS = ("x+." + "7" * 49_995 + "+1" * 25_000) + "=1"
 assert len(ENORMOUS) == 100_000
+
+# A line with too many sites for any search to finish.
+MANY_TERMS = "x" + "+1" * 49_998 + "=1"
 
 
 @contextlib.contextmanager
@@ -115,24 +119,54 @@ def the_longest_lines_get_their_hints():
         assert replies[-1].startswith(f"hint ann 2 {hint} "), replies
 
 
+def short_lines_are_prompt(app, load, usual_wait):
+    """Bounds the waits for short lines in a busy classroom and in another, and returns the replies.
+
+    `usual_wait` is in seconds, and is over ten times what was measured, to allow for a slow machine.
+    Any one wait may be two seconds longer, since a shared machine can stall.
+    """
+    replies = []
+    for where, classroom in ("the same", app), ("another", App()):
+        waits = []
+        for number in range(1, 21):
+            started = time.monotonic()
+            classroom.write("ann", number, f"{number}x = {4 * number}")
+            replies += classroom.read_through("first_fault ann none")
+            waits.append(time.monotonic() - started)
+        median, slowest = statistics.median(waits), max(waits)
+        report = f"{load}, {where} classroom: median {median:.4f} s, slowest {slowest:.4f} s"
+        print(report)
+        assert median < usual_wait and slowest < usual_wait + 2, report
+    return replies
+
+
 def enormous_lines_hold_nobody_up():
     app = App()
     for student in range(29):
         app.write(f"hog{student}", 1, ENORMOUS)
     replies = app.read_through("ok hog28")
 
-    slowest = 0
-    for classroom in app, App():
-        for number in range(1, 21):
-            started = time.monotonic()
-            classroom.write("ann", number, f"{number}x = {4 * number}")
-            replies += classroom.read_through("first_fault ann none")
-            slowest = max(slowest, time.monotonic() - started)
-    print(f"beside 29 enormous lines, the slowest short one took {slowest * 1000:.1f} ms")
+    replies += short_lines_are_prompt(app, "29 enormous lines", usual_wait=0.2)
     assert not any(reply.startswith("start hog") for reply in replies)
 
     app.write("hog0", 1, "x =")
     assert app.read_through("first_fault hog0")[-1] == "first_fault hog0 1"
+
+
+def enormous_searches_hold_nobody_up(load, above, line, usual_wait):
+    app = App()
+    for student in range(29):
+        app.write(f"hog{student}", 1, above)
+        app.write(f"hog{student}", 2, line)
+    replies = [reply for _ in range(29) for reply in app.read_through("wrong hog")]
+
+    replies += short_lines_are_prompt(app, load, usual_wait)
+    app.write("bob", 1, "2x + 3 = 11")
+    app.write("bob", 2, "2x = 14")
+    replies += app.read_through("hint bob 2 kept_sign 4-6 ")
+
+    # All 29 searches went on throughout.
+    assert not any(reply.startswith(("hint hog", "no_hint hog")) for reply in replies)
 
 
 def a_slow_wrong_line_times_out():
@@ -146,5 +180,15 @@ with server("60s"):
     a_full_classroom_is_served()
     the_longest_lines_get_their_hints()
     enormous_lines_hold_nobody_up()  # The server is still busy with these when it's stopped.
+with server("60s"):
+    enormous_searches_hold_nobody_up("29 searches of many terms", MANY_TERMS, "x = 17", 0.2)
+with server("60s"):
+    # A step on the longest decimals can't be split, so these have the longest turns.
+    enormous_searches_hold_nobody_up(
+        "29 searches of the longest numbers",
+        f".{'7' * 99_900}(x+1){'+2x' * 30}=1",
+        f".{'3' * 99_900}(x+1)=5",
+        1.5,
+    )
 with server("5ms"):
     a_slow_wrong_line_times_out()
