@@ -210,3 +210,33 @@ test "after any edits, an app shows what it would if the lines had been written 
   expect screen == expected
   expect screen.verdicts.size == lines.size
 }
+
+// Takes turns until this news is told, and returns how many it took since the news before.
+fn Worksheet.turns_until(edit self, wanted: News, time_limit: Duration) -> Int {
+  var turns = 0
+  loop {
+    expect @has_work()
+    turns += 1
+    news = @take_turn(time_limit) else continue
+    if news == wanted { return turns }
+    turns = 0
+  }
+}
+
+test "a check gets just its time limit" with Clock = TickingClock {} {
+  var sheet = sheet_of([long_line(20_000, 1)])
+  expect sheet.turns_until(:verdict(1, :timeout), 20ms) == 20
+}
+
+test "each search gets the whole time limit, whatever its line has used before"
+    with Clock = TickingClock {} {
+  var sheet = sheet_of([long_line(200, 1), long_line(5_000, 2)])
+  expect sheet.turns_until(:hint(2, :nothing_found), 20ms) == 20
+  sheet.write(1, long_line(200, 3))
+  expect sheet.turns_until(:hint(2, :nothing_found), 20ms) == 20
+}
+
+test "the first wrong line gets its hint first" {
+  var sheet = sheet_of(["x = 1", "x = 2", "x = 3"])
+  expect sheet.finish().last_items(2) == [:hint(2, :nothing_found), :hint(3, :nothing_found)]
+}
