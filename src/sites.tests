@@ -16,3 +16,67 @@ expect described("-x = 2*-3") == "sign -, [-x], sign -, [2*-3]"
 expect described("x/2 = (x)") == "[x/2] of x, [(x)]"
 expect described("3(-(x) - 1)/4 = 0") == "sign -, inner -, [3(-(x) - 1)/4] of (-(x) - 1), [0]"
 expect described("(1 + 2)x = 0") == "inner +, [(1 + 2)x] of x, [0]"
+
+type Factor = number | unknown | bracket(Sum)
+data Operand { is_negative: Bool, factor: Factor }
+data Product { first: Operand, others: List<Operand> }
+type Sum = List<Product> where 1 <= it.size <= 3
+
+// Writes out a line from its structure, so it knows each site without scanning for it.
+type Writer { text: Text = "", sites: List<Site> = [] }
+
+fn Writer.span_from(self, start: Size) -> Span { Span { start, end: @text.size } }
+
+fn Writer.add_sign(edit self, sign: Str, role: Role) {
+  start = @text.size
+  @text.add(sign)
+  @sites.push(Site { span: @span_from(start), role })
+}
+
+fn Writer.add_sum(edit self, terms: [Product], is_inner: Bool, may_hold_unknown: Bool) {
+  for at, term in terms {
+    @text.add(" ")
+    start = @text.size
+    if at > 0 {
+      @add_sign(if at == 1 { "+" } else { "−" }, if is_inner { :inner_sign } else { :sign })
+    }
+
+    // Only one factor holds the unknown, so that the line is linear.
+    var core = @add_operand(term.first, may_hold_unknown)
+    for operand in term.others {
+      @text.add("*")
+      core = @add_operand(operand, may_hold_unknown and core is none) else core
+    }
+
+    role: Role = :term(if term.others.is_empty() { none } else { core })
+    if not is_inner { @sites.push(Site { span: @span_from(start), role }) }
+  }
+}
+
+// Returns the factor's span if it holds the unknown.
+fn Writer.add_operand(edit self, operand: Operand, may_hold_unknown: Bool) -> Span? {
+  if operand.is_negative { @add_sign("-", :sign) }
+  start = @text.size
+  match operand.factor {
+    :unknown if may_hold_unknown => @text.add("x")
+    :number | :unknown => @text.add("2.5")
+    :bracket(terms) => {
+      @text.add("(")
+      @add_sum(terms, true, may_hold_unknown)
+      @text.add(")")
+    }
+  }
+
+  if @text[start..].has('x') { @span_from(start) } else { none }
+}
+
+test "the sites are a line's signs and terms, however its brackets nest" (left: Sum, right: Sum) {
+  var line = Writer {}
+  line.add_sum(left, false, true)
+  line.text.add(" =")
+  line.add_sum(right, false, true)
+  expect sites_in(line.text) == line.sites
+}
+
+expect described("x(1 + 2) = 0") == "inner +, [x(1 + 2)] of x, [0]"
+expect described("2(3(x - 1)) = 0") == "inner -, [2(3(x - 1))] of (3(x - 1)), [0]"

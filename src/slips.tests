@@ -1,0 +1,34 @@
+import ./equation { have_same_sides }
+import ./helpers { read_equation, sites_in }
+
+// It has what the lines of model.tests lack: nested brackets, a coefficient in two parts, and the
+// symbols that aren't ASCII. The bracket is 3x - 2, and its coefficient is -4.
+const above = "−8×(3(x − 1) + 1)÷2 − 12 = 20"
+
+// What each slip gives at each site where it can be made, worked out by hand.
+fn by_hand(slip: Slip) -> List<Text> {
+  match slip {
+    :partial_bracket => ["-12x - 12 = 20", "-24x + 12.5 = 20"]
+    :lost_minus => ["12x - 20 = 20", "-12x - 28 = 20", "-12x + 20 = 20"]
+    :flipped_plus => ["-12x + 4 = 20"]
+    :kept_sign => ["-12 = 28 - 12x", "-12x + 8 = 8", "-12x + 16 = 0"]
+    :dropped_term => ["-12 = 20", "-12x + 8 = 20", "-12x - 4 = 0"]
+    :lost_minus_moving => ["12 = 12x + 12"]
+    :subtracted_backwards => ["-12 = -12x - 12", "-12x + 8 = -32", "12x + 24 = 0"]
+    :lost_minus_dividing => ["3x + 1 = 5"]
+    :wrong_inverse => ["3x + 1 = -80"]
+    :subtracted_coefficient => ["3x - 14 = 24"]
+    :divided_backwards => ["3x + 1 = -1/5"]
+    :scaled_one_side => ["3x + 1 = 20"]
+    :scaled_one_term => ["3x - 14 = -5"]
+  }
+}
+
+test "each slip gives the lines that were worked out by hand" {
+  slip = each(Slip.all)
+  lines = sites_in(above).filter_map(site => slip.apply(above, site))
+  expect lines.size == by_hand(slip).size
+  for at, expected in by_hand(slip) {
+    expect have_same_sides(read_equation(lines[at]), read_equation(expected))
+  }
+}
