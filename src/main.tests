@@ -2,6 +2,7 @@
 import tasks
 import server/scenarios { checkpoint, send_sigterm, wait, write_bytes }
 import ./helpers { long_line }
+import ./protocol
 
 fn with_server(time_limit: Str = "2s", scenario: fn()) {
   scenarios.run(
@@ -167,5 +168,27 @@ test "a command that stalls for a minute closes the connection" with scenarios {
     expect send_part("app", "line ann 1 x =") == []
     wait(60s)
     expect send_part("app", "") == ["bye idle"]
+  })
+}
+
+test "the longest name can write the longest line, even if it arrives in parts" with scenarios {
+  with_server(() => {
+    name = "n".repeat(64)
+    command = "line {name} 1 x ={" ".repeat(99_996)}1"
+    expect send_part("app", "{command}\r") == []
+    expect send("app", "") == ["ok {name} 1", "start {name} 1", "first_fault {name} none"]
+    expect send("app", "{command}1") == ["refused {name} 1 line_too_long"]
+  })
+}
+
+test "bytes that aren't UTF-8 make a line unreadable, and a name bad" with scenarios {
+  with_server(() => {
+    commands = concat(["erase a", [0xff], " 1\nline ann 1 −x = 1", [0xe2, 0x88], "\n"])
+    expect write_bytes("app", commands, 1s).bytes().utf8_lossy().lines() == [
+      protocol.bad_command,
+      "ok ann 1",
+      "unreadable ann 1 7 this symbol isn't understood",
+      "first_fault ann 1",
+    ]
   })
 }

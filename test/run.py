@@ -21,12 +21,14 @@ MANY_TERMS = "x" + "+1" * 49_998 + "=1"
 
 
 @contextlib.contextmanager
-def server(time_limit):
-    command = [os.environ["PROGRAM"], "--listen", "%s:%d" % ADDRESS, "--time-limit", time_limit]
+def server(time_limit=None):
+    command = [os.environ["PROGRAM"], "--listen", "%s:%d" % ADDRESS]
+    if time_limit:
+        command += ["--time-limit", time_limit]
     with subprocess.Popen(command, stdout=subprocess.PIPE) as process:
         try:
             assert process.stdout.readline().startswith(b"listening")
-            yield
+            yield process
             process.terminate()
             assert process.wait(10) == 0
         finally:
@@ -169,6 +171,30 @@ def enormous_searches_hold_nobody_up(load, above, line, usual_wait):
     assert not any(reply.startswith(("hint hog", "no_hint hog")) for reply in replies)
 
 
+def a_classroom_that_has_stopped_sending_still_gives_way(process):
+    app = App()
+    app.write("hog", 1, MANY_TERMS)
+    app.write("hog", 2, "x = 17")
+    app.socket.shutdown(socket.SHUT_WR)
+    app.read_through("first_fault hog 2")
+
+    started = time.monotonic()
+    assert "start ann 1" in App().exchange([("ann", 1, "x = 1")])
+    assert time.monotonic() - started < 2
+
+    process.terminate()
+    assert app.replies.read() == "bye shutdown\n"
+    assert process.wait(10) == 0
+
+
+def a_search_gets_two_seconds():
+    started = time.monotonic()
+    replies = App().exchange([("ann", 1, MANY_TERMS), ("ann", 2, "x = 17")])
+    taken = time.monotonic() - started
+    assert replies[-3:] == ["wrong ann 2", "first_fault ann 2", "no_hint ann 2"], replies
+    assert 2 <= taken < 10, taken
+
+
 def a_slow_wrong_line_times_out():
     replies = App().exchange([("ann", 1, "x = 1"), ("ann", 2, ENORMOUS)])
     assert replies[-2:] == ["timeout ann 2", "first_fault ann unknown 2"], replies
@@ -190,5 +216,9 @@ with server("60s"):
         f".{'3' * 99_900}(x+1)=5",
         1.5,
     )
+with server("60s") as running:
+    a_classroom_that_has_stopped_sending_still_gives_way(running)
+with server():
+    a_search_gets_two_seconds()
 with server("5ms"):
     a_slow_wrong_line_times_out()
