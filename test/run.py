@@ -175,6 +175,7 @@ def a_classroom_that_has_stopped_sending_still_gives_way(process):
     app = App()
     app.write("hog", 1, MANY_TERMS)
     app.write("hog", 2, "x = 17")
+    app.socket.sendall(b"erase hog 1")  # This is dropped, and mustn't hold back the replies.
     app.socket.shutdown(socket.SHUT_WR)
     app.read_through("first_fault hog 2")
 
@@ -182,8 +183,10 @@ def a_classroom_that_has_stopped_sending_still_gives_way(process):
     assert "start ann 1" in App().exchange([("ann", 1, "x = 1")])
     assert time.monotonic() - started < 2
 
+    started = time.monotonic()
     process.terminate()
     assert app.replies.read() == "bye shutdown\n"
+    assert time.monotonic() - started < 2
     assert process.wait(10) == 0
 
 
