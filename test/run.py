@@ -124,8 +124,8 @@ def the_longest_lines_get_their_hints():
 def short_lines_are_prompt(app, load, usual_wait):
     """Bounds the waits for short lines in a busy classroom and in another, and returns the replies.
 
-    `usual_wait` is in seconds, and is over ten times what was measured, to allow for a slow machine.
-    Any one wait may be two seconds longer, since a shared machine can stall.
+    `usual_wait` is in seconds, and is over ten times what an optimized build took, to allow for a
+    slow machine. Any one wait may be two seconds longer, since a shared machine can stall.
     """
     replies = []
     for where, classroom in ("the same", app), ("another", App()):
