@@ -116,10 +116,6 @@ pub fn Linear.is_same_as(self, other: Linear) -> Bool {
   prove @at(zero).equals(other.at(zero)) == difference.offset.is_zero()
   prove @at(one).equals(other.at(one))
     == (difference.slope.value() + difference.offset.value() == 0)
-  prove every x: Fraction {
-    @at(x).top * other.at(x).bottom - other.at(x).top * @at(x).bottom
-      == difference.at(x).top * x.bottom
-  }
 
   difference.slope.is_zero() and difference.offset.is_zero()
 }

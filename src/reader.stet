@@ -156,7 +156,13 @@ fn Reader.accept(edit self, token: Token, edit effort: Effort) -> Equation? fail
     :other => fail :unknown_symbol
   }
 
-  // The side that's being read will come to the same value as before.
+  // The group that's being read will come to the same value as before, unless it's a new one.
+  prove if (old self).is_settled(old @previous) and token.kind is not (:open | :close | :equals) {
+    @group.finished(@line, token.span.end, token.kind)
+      == (old @group).finished(@line, @position, @previous)
+  }
+
+  // So will the side.
   prove if (old self).is_settled(old @previous) and token.kind is not :equals {
     @side_by_grammar(token.span.end, token.kind)
       == (old self).side_by_grammar(old @position, old @previous)

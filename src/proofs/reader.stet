@@ -132,12 +132,5 @@ proof fn one_symbol(line: [u8], from: Int, previous: Kind?, group: Group) {
     whole == if follows_value { Phrase { value: total.plus(product), end: from } } else { none }
   }
 
-  unfold after_operand(line, from, total, product, previous is some(:close))
-  unfold before_operand(line, from, total, product, group.is_dividing)
   unfold grammar.more_operands(line, from, product, previous is some(:close))
-  unfold grammar.operands(line, from, product, group.is_dividing)
-  unfold grammar.factor(line, from)
-  unfold grammar.more_terms(line, from, total.plus(product))
-  unfold grammar.term(line, from)
-  unfold grammar.operands(line, from, one, false)
 }
