@@ -61,14 +61,18 @@ An equation has one unknown (any letter, a to z or A to Z), whole numbers and de
 
 ## What's proved, and what's tested
 
-Proved:
-- Adding, negating, multiplying and dividing linear expressions is exact.
-- Once two lines have been read as equations in the same unknown, the step is right if exactly the same fractions solve both, and wrong otherwise. Reading the text is only tested.
-- A line whose reading has timed out is marked neither right nor wrong, and nor is the line below it. Keeping the time is only tested.
-- At each turn, every waiting student in the classroom either has that turn or moves up the queue, and writing doesn't change anyone's place. That turns are short is only tested. One step on the largest numbers can take several milliseconds.
-- Rewriting a line starts it afresh, and no verdict or search for a hint outlives the lines that it was about.
-- The line that's named as the first fault is wrong or unreadable, and every line above it was accepted.
+| Proved | Only tested |
+|-|-|
+| **Reading.** A line means what the grammar in [src/grammar.stet](src/grammar.stet) says, wherever its turns end, and is called unreadable only if the grammar rejects it. The arithmetic is exact. | That the grammar is the notation used at school. An unreadable line's column and message. |
+| **Verdicts.** A step between two equations in the same unknown is right if exactly the same fractions solve both, and wrong otherwise, unless either ran out of time. | The reason that's given for `unchecked`. |
+| **Time.** A line whose reading has timed out is marked neither right nor wrong, and nor is the line below it. No reading or search is cut short until the time that's counted against it reaches the limit. | Counting that time, and stopping when it's up. |
+| **The first fault.** The line that's named is wrong or unreadable, and every line above it is sound. After `none`, all are sound. | That it's sent as soon as it's known. |
+| **Hints.** A slip is named only for a wrong line, and only if making it at those columns of the line above gives the student's line, side for side or with the sides swapped. That also holds when the search runs out of time. | That each slip's edit in src/slips.stet does what its name says and no more, against the plain model in src/model.tests and lines worked by hand. |
+| **The choice of hint.** A search that ends in time names a slip if one fits at any of the signs and terms that a scan of the line above finds. It names a swapped one only if none gives the line as written. | That the scan finds the right signs and terms. Which of two equally good slips is named. That a swapped one is still sent if time runs out. |
+| **Nothing left unsaid.** A classroom's work isn't done until every line has had its verdict, every wrong line its hint or `no_hint`, and every student their first fault, each once since the last edit that touched it. Until then the server doesn't wait for a command, or hang up on an app for having stopped sending. | That the work comes to an end, and the order of the results. |
+| **Edits.** A write or an erase is accepted just when the table of reasons allows it. It changes only the lines that it names, except that the line below a rewrite is judged again. No verdict or search for a hint outlives the lines that it was about. Other students' work is untouched. | Which reason a refusal gives. Getting from a command's bytes to the edit. |
+| **Turns.** Each student has one place in the queue, and neither writing nor erasing changes the order of those who stay. At each turn, every waiting student either has that turn or moves up. | That turns are short, that enormous numbers use them up sooner, and that classrooms give way to each other. |
 
-Checked on every call: a slip is named only after it has been made on the line above, and the result has been read and compared with the student's line, side by side. That each slip does what its name says and no more, and which one is named when several fit, is only tested, against the plain model in src/model.tests.
+The proofs stop at the results, so their wording on the wire is only tested, as are the connection's timeouts and shutting down. They don't rule out a panic, which would close that classroom. Indexes and overflows are checked at run time, and tests try some 57,000 odd lines for one.
 
-The protocol, the quotas and shutting down are only tested. test/run.py also runs the built server at full size, and compares its verdicts with Python's fractions.
+test/run.py runs the built server at full size, compares its verdicts with Python's fractions, and fails if a short line waits too long. Beside 29 enormous lines or searches, a student's verdict and first fault took about 15 ms. One step on the largest numbers can't be split and can take several milliseconds, so beside 29 of those they took up to 0.2 s. The test's bounds are over ten times as long, to allow for a slow machine.
