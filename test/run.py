@@ -19,6 +19,9 @@ assert len(ENORMOUS) == 100_000
 # A line with too many sites for any search to finish.
 MANY_TERMS = "x" + "+1" * 49_998 + "=1"
 
+# A wrong step whose search has the longest turns, since a step on these decimals can't be split.
+LONGEST_NUMBERS = f".{'7' * 99_900}(x+1){'+2x' * 30}=1", f".{'3' * 99_900}(x+1)=5"
+
 
 @contextlib.contextmanager
 def server(time_limit=None):
@@ -171,6 +174,20 @@ def enormous_searches_hold_nobody_up(load, above, line, usual_wait):
     assert not any(reply.startswith(("hint hog", "no_hint hog")) for reply in replies)
 
 
+def an_enormous_paste_holds_nobody_up():
+    app = App()
+    for number, line in enumerate(LONGEST_NUMBERS * 2, 1):
+        app.write("hog", number, line)
+    app.read_through("wrong hog 4")
+
+    started = time.monotonic()
+    app.write("hog", 5, MANY_TERMS * 300)
+    app.write("ann", 1, "x = 1")
+    assert "refused hog 5 line_too_long" in app.read_through("start ann 1")
+    taken = time.monotonic() - started
+    assert taken < 2, f"ann waited {taken:.2f} s"
+
+
 def a_classroom_that_has_stopped_sending_still_gives_way(process):
     app = App()
     app.write("hog", 1, MANY_TERMS)
@@ -212,13 +229,9 @@ with server("60s"):
 with server("60s"):
     enormous_searches_hold_nobody_up("29 searches of many terms", MANY_TERMS, "x = 17", 0.2)
 with server("60s"):
-    # A step on the longest decimals can't be split, so these have the longest turns.
-    enormous_searches_hold_nobody_up(
-        "29 searches of the longest numbers",
-        f".{'7' * 99_900}(x+1){'+2x' * 30}=1",
-        f".{'3' * 99_900}(x+1)=5",
-        1.5,
-    )
+    enormous_searches_hold_nobody_up("29 searches of the longest numbers", *LONGEST_NUMBERS, 1.5)
+with server("60s"):
+    an_enormous_paste_holds_nobody_up()
 with server("60s") as running:
     a_classroom_that_has_stopped_sending_still_gives_way(running)
 with server():
