@@ -43,8 +43,11 @@ class App:
         self.socket = socket.create_connection(ADDRESS, timeout=60)
         self.replies = self.socket.makefile(encoding="utf-8")
 
+    def send(self, text):
+        self.socket.sendall(text.encode())
+
     def write(self, student, number, equation):
-        self.socket.sendall(f"line {student} {number} {equation}\n".encode())
+        self.send(f"line {student} {number} {equation}\n")
 
     def read_through(self, prefix):
         replies = []
@@ -188,6 +191,51 @@ def an_enormous_paste_holds_nobody_up():
     assert taken < 2, f"ann waited {taken:.2f} s"
 
 
+# What a student's line may have to queue behind, on the classroom's one connection.
+BACKLOGS = {
+    "a line that's too long": f"line bob 1 {MANY_TERMS * 200}\n",
+    "the longest lines": f"line bob 1 x=1{' ' * 99_997}\n" * 200,
+    "rewrites": "".join(f"line bob 1 x = {n}\n" for n in range(4_000)),
+    "erasures": "line bob 1 x = 1\nerase bob 1\n" * 2_000,
+    "refused commands": "erase nobody 1\n" * 4_000,
+    "bad commands": "hello\n" * 4_000,
+}
+
+
+def wait_behind(app, backlog):
+    """Returns how long it took for a line that was sent just after the backlog to be accepted."""
+    started = time.monotonic()
+    sender = threading.Thread(target=app.send, args=[f"{backlog}line ann 1 x = 1\n"], daemon=True)
+    sender.start()
+    app.read_through("ok ann 1")
+    sender.join()
+    return time.monotonic() - started
+
+
+def commands_are_read_promptly_beside(load, above, line):
+    """Reading should take about twice as long as in a quiet classroom, whatever is being read."""
+    app = App()
+    quiet = {name: wait_behind(app, backlog) for name, backlog in BACKLOGS.items()}
+    for student in range(29):
+        app.write(f"hog{student}", 1, above)
+        app.write(f"hog{student}", 2, line)
+    for _ in range(29):
+        app.read_through("wrong hog")
+
+    late = []
+    for name, backlog in BACKLOGS.items():
+        # The better of two counts, since a shared machine can stall.
+        wait = min(wait_behind(app, backlog) for _ in range(2))
+        if wait > 5 * quiet[name] + 0.5:
+            late.append(f"{name}: {wait:.2f} s, against {quiet[name]:.2f} s when quiet")
+    assert not late, "\n".join([f"beside {load}, behind", *late])
+
+
+def a_flood_of_commands_stops_no_check():
+    lines = [("ann", 1, MANY_TERMS)] + [("nobody", 2, "x = 1")] * 100_000
+    assert App().exchange(lines).index("start ann 1") < 90_000
+
+
 def a_classroom_that_has_stopped_sending_still_gives_way(process):
     app = App()
     app.write("hog", 1, MANY_TERMS)
@@ -230,6 +278,11 @@ with server("60s"):
     enormous_searches_hold_nobody_up("29 searches of many terms", MANY_TERMS, "x = 17", 0.2)
 with server("60s"):
     enormous_searches_hold_nobody_up("29 searches of the longest numbers", *LONGEST_NUMBERS, 1.5)
+with server("60s"):
+    a_flood_of_commands_stops_no_check()
+    commands_are_read_promptly_beside("29 searches of many terms", MANY_TERMS, "x = 17")
+with server("60s"):
+    commands_are_read_promptly_beside("29 searches of the longest numbers", *LONGEST_NUMBERS)
 with server("60s"):
     an_enormous_paste_holds_nobody_up()
 with server("60s") as running:
