@@ -28,6 +28,7 @@
 - In `lost_minus_dividing`, `wrong_inverse` and `divided_backwards`, every term of the side that holds the coefficient is divided by it correctly. Only the other side is wrong: it gets the wrong sign, is multiplied by the coefficient, or is divided into it.
 - A slip that gives a line as written, left for left and right for right, is named ahead of any that needs its sides swapped. Among slips that are equal in this, the first that's found is named.
 - A slip that needs the sides swapped is named if no better one is found, also when the search runs out of time after finding it.
+- Commands are read in the order they were sent, and while any are waiting they get about half of the classroom's time.
 - The first fault is sent after a change as soon as it's known, which may be before the changed line's verdict. Several quick changes may share one report.
 - An app that closes only its sending side still gets its results, though a last command with no line ending is dropped. A shutdown drops unfinished checks.
 - A connection that's silent for a minute in the middle of a command is closed.

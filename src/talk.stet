@@ -17,37 +17,46 @@ pub const options: listener.Options = listener.Options {
   memory_per_connection: 200 << 20,
 }
 
-// Alternates between commands and turns, so that neither can starve the other.
+// Alternates between commands and turns, so that neither can starve the other. Commands that are
+// waiting get as much time as the last turn took, since a long turn is worth hundreds of them.
 pub fn serve_classroom(edit connection: Connection, time_limit: Duration) fails EndReason {
   // It neither waits for a command nor hangs up while a student has something still to hear.
   claim before Inbox.next(may_wait: waits) { not waits or last Classroom.has_work returned false }
   claim if succeeds { last Classroom.has_work returned false }
 
-  var room = Classroom(), input = Inbox()
+  var room = Classroom(), input = Inbox(), next_turn = Clock.monotonic()
   loop {
     connection.mark_idle()
-    received = input.next(edit connection, may_wait: not room.has_work()) catch :closed { break }
-    if received is some(line) { connection.send("{answer(edit room, line)}\n") }
-    give_turn(edit connection, edit room, time_limit)
+    arrival = input.next(edit connection, may_wait: not room.has_work()) catch :closed { break }
+    if arrival is :line(line) { connection.send("{answer(edit room, line)}\n") }
+    if arrival is :nothing or Clock.monotonic() >= next_turn {
+      taken = give_turn(edit connection, edit room, time_limit)
+      next_turn = Clock.monotonic() + taken
+    }
   }
 
   // The app may have closed only its sending side, and still be waiting for verdicts.
-  while room.has_work() { give_turn(edit connection, edit room, time_limit) }
+  while room.has_work() { _ = give_turn(edit connection, edit room, time_limit) }
 }
 
-fn give_turn(edit connection: Connection, edit room: Classroom, time_limit: Duration)
+// Returns how long the turn took.
+fn give_turn(edit connection: Connection, edit room: Classroom, time_limit: Duration) -> Duration
     fails EndReason {
   // What a turn finds out is sent.
   claim after Classroom.take_turn returned some(notice) {
     Connection.send(_, "{protocol.announce(notice)}\n") called
   }
 
-  if room.take_turn(time_limit) is some(notice) { connection.send("{protocol.announce(notice)}\n") }
+  started = Clock.monotonic()
+  told = room.take_turn(time_limit)
+  taken = Clock.monotonic() - started
+  if told is some(notice) { connection.send("{protocol.announce(notice)}\n") }
   connection.flush()
   connection.mark_idle()
 
   // Other classrooms have their turns here.
   if not tasks.yield_now() or listener.is_draining() { fail :draining }
+  taken
 }
 
 // A bad command doesn't close the connection, since that would lose everyone's work.
