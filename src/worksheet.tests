@@ -1,3 +1,4 @@
+import tasks
 import ./helpers { long_line }
 import ./hints { Hint }
 import ./reader { Problem }
@@ -239,6 +240,23 @@ test "each search gets the whole time limit, whatever its line has used before"
 test "the first wrong line gets its hint first" {
   var sheet = sheet_of(["x = 1", "x = 2", "x = 3"])
   expect sheet.finish().last_items(2) == [:hint(2, :nothing_found), :hint(3, :nothing_found)]
+}
+
+// A classroom that passes its 512 MiB is closed, so each of its 64 students may count on 8.
+const students_share = tasks.Limits { memory: 8 << 20 }
+
+test "rewriting deep lines from the bottom up stays within a student's share of memory" {
+  deep = "{"(".repeat(200)}x{"+1".repeat(1_000)}{")".repeat(200)} = 1"
+  tasks.isolated(limits: students_share, () => {
+    var sheet = sheet_of(List.filled(200, "x = 1"))
+    _ = sheet.finish()
+    for number in reverse 1..=200 {
+      sheet.write(number, deep)
+      _ = sheet.take_turn(2s)
+    }
+
+    expect sheet.verdicts().size == 200
+  })
 }
 
 // A panic would end the connection, and so lose the whole classroom's work.
