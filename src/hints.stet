@@ -101,9 +101,11 @@ spec fn Search.could_improve_by(self, guess: Guess) -> Bool {
   guess.gives(@above, line) or (@fallback is none and guess.gives(@above, line.swapped()))
 }
 
+pub spec fn Search.is_in_trial(self) -> Bool { @trial is not none }
+
 // `above` has to be a readable equation.
 pub fn Search.new(take above: Text, take written: Equation) -> Search {
-  claim result.has_missed_nothing()
+  claim result.has_missed_nothing() and not result.is_in_trial()
 
   Search { above, written }
 }

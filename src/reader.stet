@@ -54,9 +54,12 @@ pub spec fn Reader.will_find(self, meaning: Meaning?) -> Bool {
 
 pub fn Reader.new(take line: Text, limits_depth: Bool = true) -> Reader {
   claim result.will_find(if limits_depth { line_meaning(line) } else { meaning_at_any_depth(line) })
+  claim not result.has_begun()
 
   Reader { line, limits_depth }
 }
+
+pub fn Reader.has_begun(self) -> Bool { @position > 0 }
 
 // Returns none if the effort runs out first, and can then be called again.
 pub fn Reader.advance(edit self, edit effort: Effort) -> Equation? fails Problem {

@@ -56,6 +56,10 @@ spec fn Line.is_busy(self) -> Bool { @progress is :underway(_) or @search is not
 
 spec fn Line.has_timed_out(self) -> Bool { @progress is :ended(:out_of_time) }
 
+spec fn Line.is_half_read(self) -> Bool { @progress is :underway(reading) and reading.has_begun() }
+
+spec fn Line.is_in_trial(self) -> Bool { @search is some(search) and search.is_in_trial() }
+
 fn Line.new(text: Str) -> Line { Line { text, progress: :underway(Reader(text)) } }
 
 pub type Worksheet { lines: List<Line> = [], owes_first_fault: Bool = false }
@@ -78,6 +82,15 @@ pub type Worksheet { lines: List<Line> = [], owes_first_fault: Bool = false }
       at > 0
         and line.progress is :ended(:equation(_))
         and @lines[at - 1].progress is :ended(:equation(_))
+    }
+  }
+
+  // Open brackets take far more memory than the quotas count them for. So a student has at most one
+  // line that's half read, and one search that's partway through reading a slipped line.
+  claim every at, line in @lines {
+    every above in 0..at {
+      not (line.is_half_read() and @lines[above].is_half_read())
+        and not (line.is_in_trial() and @lines[above].is_in_trial())
     }
   }
 
