@@ -25,6 +25,7 @@
 - `x` and `X` are different unknowns.
 - A wrong line's verdict is sent before its hint is looked for, and stands if that search runs out of time.
 - A student's lines are checked from the top, and their hints wait until all of their verdicts are out.
+- A line that's half read when one above it is rewritten is read again from its start, with its whole time limit.
 - In `lost_minus_dividing`, `wrong_inverse` and `divided_backwards`, every term of the side that holds the coefficient is divided by it correctly. Only the other side is wrong: it gets the wrong sign, is multiplied by the coefficient, or is divided into it.
 - A slip that gives a line as written, left for left and right for right, is named ahead of any that needs its sides swapped. Among slips that are equal in this, the first that's found is named.
 - A slip that needs the sides swapped is named if no better one is found, also when the search runs out of time after finding it.

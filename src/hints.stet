@@ -139,6 +139,14 @@ pub fn Search.advance(edit self, edit effort: Effort) -> Outcome? {
   none
 }
 
+// Frees the reading of a slipped line. The search takes up that guess again when it carries on.
+pub fn Search.put_off_trial(edit self) {
+  claim @above == old @above and @written == old @written and not @is_in_trial()
+  claim if (old self).has_missed_nothing() { @has_missed_nothing() }
+
+  if @trial.take() is some(trial) { @guesses.push_front(trial.guess) }
+}
+
 // The outcome if the search goes no further, when `advance` hasn't returned one.
 pub fn Search.best_so_far(self) -> Outcome {
   claim if result is :found(hint) { hint.gives(@above, @written.meaning().swapped()) }

@@ -259,12 +259,14 @@ pub fn Worksheet.take_turn(edit self, time_limit: Duration) -> News? {
   }
 
   if @lines.find_where(line => line.verdict is none) is some(at) {
+    @set_aside_below(at)
     @lines[at].read_more(time_limit)
     return :verdict(at + 1, try @mark(at))
   }
 
   // Hints come last, so that a long search never holds up a verdict.
   at = try @lines.find_where(line => line.search is not none)
+  @set_aside_below(at)
   :hint(at + 1, try @lines[at].search_more(time_limit))
 }
 
@@ -275,6 +277,46 @@ fn Worksheet.first_fault(self) -> FirstFault? {
   }
 
   verdict.first_fault(@lines.map(line => line.verdict))
+}
+
+// Work goes from the top, so an edit can send it back above a line that it has begun on.
+fn Worksheet.set_aside_below(edit self, at: Size) {
+  claim @lines.size == old @lines.size and @owes_first_fault == old @owes_first_fault
+  claim every i, line in @lines {
+    if i > at { line.is_set_aside_from((old @lines)[i]) } else { line == (old @lines)[i] }
+  }
+
+  for below in at + 1..@lines.size {
+    invariant @lines.size == old @lines.size
+    invariant every i, line in @lines {
+      if at < i < below { line.is_set_aside_from((old @lines)[i]) } else { line == (old @lines)[i] }
+    }
+
+    @lines[below].set_aside()
+  }
+}
+
+spec fn Line.is_set_aside_from(self, before: Line) -> Bool {
+  @text == before.text
+    and @verdict == before.verdict
+    and (@progress == before.progress
+      or (@progress is :underway(_) and before.progress is :underway(_)))
+    and (@progress is :underway(_) or @time_spent == before.time_spent)
+    and @search?.above == before.search?.above
+    and @search?.written == before.search?.written
+    and not @is_half_read()
+    and not @is_in_trial()
+}
+
+// A half-read line will be read again from its start, with the whole of its time.
+fn Line.set_aside(edit self) {
+  claim @is_set_aside_from(old self)
+
+  if edit @search is some(search) { search.put_off_trial() }
+  if @progress is :underway(reading) and reading.has_begun() {
+    @progress = :underway(Reader(@text))
+    @time_spent = 0s
+  }
 }
 
 fn Line.read_more(edit self, time_limit: Duration) {

@@ -237,6 +237,26 @@ test "each search gets the whole time limit, whatever its line has used before"
   expect sheet.turns_until(:hint(2, :nothing_found), 20ms) == 20
 }
 
+test "a line that's set aside for one above it still gets its whole time limit"
+    with Clock = TickingClock {} {
+  var sheet = sheet_of(["x = 1", long_line(20_000, 1)])
+  for _ in 0..10 { _ = sheet.take_turn(20ms) }
+  sheet.write(1, "x = 2")
+  expect sheet.turns_until(:verdict(2, :timeout), 20ms) == 20
+}
+
+test "a search that's set aside, at whatever turn, finds the same hint" {
+  above = "2x + 3({"1 * ".repeat(1_000)}1) = 11"
+  var sheet = sheet_of(["x = 4", "x = 4", above, "2x = 14"])
+  hint = Hint { slip: :kept_sign, first_column: 4, last_column: 4_009 }
+  while sheet.has_work() {
+    var edited = copy sheet
+    edited.write(1, "2x = 8")
+    expect edited.finish().last() == :hint(4, :found(hint))
+    _ = sheet.take_turn(2s)
+  }
+}
+
 test "the first wrong line gets its hint first" {
   var sheet = sheet_of(["x = 1", "x = 2", "x = 3"])
   expect sheet.finish().last_items(2) == [:hint(2, :nothing_found), :hint(3, :nothing_found)]
