@@ -43,6 +43,16 @@ test "a slip isn't named just because it leads to the same answer" {
 
 test "a minus that was never there can't be lost" { expect slip_for("2x = 6", "x = -3") is none }
 
+test "a side that only begins with a minus has none to lose in dividing" {
+  expect slip_for("2x = -4 + 10", "x = -3") is none
+  expect slip_for("3x = -x + 8", "x = x/3 - 8/3") is none
+}
+
+test "a minus can be lost in dividing, wherever it's written" {
+  expect slip_for(each("(-2)x = 6", "2x = (-6)", "2x = 4 - 10"), "x = 3") == :lost_minus_dividing
+  expect slip_for(each("x/(-2) = 3", "x/-2 = 3"), "x = 6") == :lost_minus_dividing
+}
+
 test "a slip that divides by zero is passed over" {
   expect slip_for("3x = 0", "x = 17") is none
   expect slip_for("0x = 5", "x = 0") is none
