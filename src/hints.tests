@@ -195,6 +195,21 @@ test "a student who mends a slip in dividing, as she's told to, isn't marked wro
   }
 }
 
+// Ways to write a number, most of which don't begin with its sign.
+fn spellings(n: Int) -> List<Text> {
+  ["{n}", "({n})", "-({-n})", "{-n}/-1", "1×{n}", "(-9 + {n + 9})", "(9 − {9 - n})"]
+}
+
+test "a minus can be lost in dividing just if a number is negative, however it's written" {
+  (a, c) = (each(2, -2), each(6, -6))
+  coefficient = each(spellings(a))
+  for other in spellings(c) + ["-9 + {c + 9}", "9 - {9 - c}"] {
+    expected: Slip? = if a < 0 or c < 0 { :lost_minus_dividing } else { none }
+    expect slip_for("{coefficient}x = {other}", "x = {-c / a}") == expected
+    expect slip_for("{other} = x*{coefficient}", "{-c / a} = x") == expected
+  }
+}
+
 // How many guesses a search takes up in its first turn. The line above has no minus sign to lose,
 // so `lost_minus` is never read, where `dropped_term` is read and compared.
 fn guesses_in_a_turn(slip: Slip, above: Str, line: Str) -> Int {

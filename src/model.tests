@@ -78,7 +78,7 @@ fn slips_in_term(side: [Term], at: Size, other_side: [Term], margin: Int) -> Lis
   if term.shape is :multiple(_) | :fraction(_) | :bracket(_) {
     all_divided = whole.over(coefficient)
     one_divided = rest.plus(value.over(coefficient))
-    if term.is_negative or other_side[0].is_negative {
+    if is_negative(coefficient) or is_negative(other) {
       results.push((:lost_minus_dividing, all_divided, other.over(coefficient).negated()))
     }
 
@@ -122,6 +122,15 @@ fn Term.value(self) -> Linear {
     :unknown | :multiple(_) | :fraction(_) => @coefficient().times(Linear.unknown())
     :bracket(_) => @coefficient().times(Linear.unknown().plus(Linear.of(1)))
   }
+}
+
+// Whether it's below 0 for every positive x. The numbers here are far too small for it to change
+// sign outside these two.
+fn is_negative(value: Linear) -> Bool {
+  [(1, 1_000_000), (1_000_000, 1)].all(((top, bottom)) => {
+    numerator = value.slope.mul_int(top).add(value.offset.mul_int(bottom))
+    numerator.mul(value.denominator).negative
+  })
 }
 
 fn total(side: [Term]) -> Linear {
