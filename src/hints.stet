@@ -53,19 +53,46 @@ spec fn no_slip_gives(above: Str, line: Meaning) -> Bool {
 spec fn Guess.gives(self, above: Str, line: Meaning) -> Bool {
   opaque
 
-  @slip.apply(above, @site) returns _
+  @has_its_minus(above)
+    and @slip.apply(above, @site) returns _
     and @slip.apply(above, @site) is some(text)
     and meaning_at_any_depth(text) is some(slipped)
     and slipped.has_sides_of(line)
 }
 
-// A guess, and the reading of the line that it gives.
-type Trial { guess: Guess, reading: Reader }
+// Whether there's a minus to lose, if the slip needs one.
+spec fn Guess.has_its_minus(self, above: Str) -> Bool {
+  @slip.needs_minus_in(above, @site) returns _
+    and if @slip.needs_minus_in(above, @site) is some(text) {
+      meaning_at_any_depth(text) is some(sides)
+        and (sides.left.is_negative() or sides.right.is_negative())
+    } else {
+      true
+    }
+}
+
+// A guess, and the reading of the line that it gives. If the slip needs a minus, the line that has
+// to hold it is read first.
+type Trial { guess: Guess, stage: Stage, reading: Reader }
+
+type Stage = finding_minus | comparing
 
 spec fn Trial.is_made_on(self, above: Str) -> Bool {
-  @guess.slip.apply(above, @guess.site) returns _
-    and @guess.slip.apply(above, @guess.site) is some(text)
-    and @reading.will_find(meaning_at_any_depth(text))
+  Guess { slip, site } = @guess
+  match @stage {
+    :finding_minus => slip.needs_minus_in(above, site) returns _
+      and slip.needs_minus_in(above, site) is some(text)
+      and @reading.will_find(meaning_at_any_depth(text))
+    :comparing => @guess.has_its_minus(above)
+      and slip.apply(above, site) returns _
+      and slip.apply(above, site) is some(text)
+      and @reading.will_find(meaning_at_any_depth(text))
+  }
+}
+
+// The line above may be as deep as a student's can be, and a slip adds brackets of its own.
+fn Trial.new(guess: Guess, stage: Stage, take line: Text) -> Trial {
+  Trial { guess, stage, reading: Reader(line, limits_depth: false) }
 }
 
 // `fallback` is the first guess that gave the student's line with its sides swapped. The search
@@ -197,10 +224,17 @@ fn Search.begin_trial(edit self, guess: Guess, edit effort: Effort) {
 
   effort.spend(1)
   effort.spend_on_words(@above.size)
-  line = guess.slip.apply(@above, guess.site) else return
+  if guess.slip.needs_minus_in(@above, guess.site) is some(line) {
+    @trial = Trial(guess, :finding_minus, line)
+  } else {
+    @make_slip(guess)
+  }
+}
 
-  // The line above may be as deep as a student's can be, and a slip adds brackets of its own.
-  @trial = Trial { guess, reading: Reader(line, limits_depth: false) }
+fn Search.make_slip(edit self, guess: Guess) {
+  proved require guess.has_its_minus(@above)
+
+  @trial = guess.slip.apply(@above, guess.site).map(line => Trial(guess, :comparing, line))
 }
 
 // Returns the guess if it has turned out to give the student's line as written.
@@ -216,14 +250,19 @@ fn Search.continue_trial(edit self, take trial: Trial, edit effort: Effort) -> G
 
   // A slip can give a line that's unreadable, as by dividing by zero. The student's line isn't.
   finished = trial.reading.advance(edit effort) catch _ { return none }
-  slipped = finished else {
+  found = finished else {
     @trial = trial
     return none
   }
 
-  effort.spend_on_words(slipped.word_count() * @written.word_count())
-  if have_same_sides(slipped, @written) { return trial.guess }
-  if @fallback is none and have_swapped_sides(slipped, @written) { @fallback = trial.guess }
+  if trial.stage is :finding_minus {
+    if found.left.is_negative() or found.right.is_negative() { @make_slip(trial.guess) }
+    return none
+  }
+
+  effort.spend_on_words(found.word_count() * @written.word_count())
+  if have_same_sides(found, @written) { return trial.guess }
+  if @fallback is none and have_swapped_sides(found, @written) { @fallback = trial.guess }
   none
 }
 

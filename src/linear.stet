@@ -49,6 +49,13 @@ pub fn Linear.unknown() -> Linear {
 
 pub fn Linear.is_constant(self) -> Bool { @slope.is_zero() }
 
+pub fn Linear.is_negative(self) -> Bool {
+  claim result == @form().is_negative()
+
+  sign = @denominator.sign()
+  @slope.sign() != sign and @offset.sign() != sign and not (@slope.is_zero() and @offset.is_zero())
+}
+
 // The number of 64-bit words that it takes up.
 pub fn Linear.word_count(self) -> Int {
   @slope.magnitude.limbs.size + @offset.magnitude.limbs.size + @denominator.magnitude.limbs.size

@@ -13,6 +13,11 @@ pub spec fn Form.always_equals(self, other: Form) -> Bool {
   every x: Fraction { @at(x).equals(other.at(x)) }
 }
 
+// Whether it's below 0 for every positive value of the unknown, like -6 or -2x - 1.
+pub spec fn Form.is_negative(self) -> Bool {
+  @slope * @denominator <= 0 and @offset * @denominator <= 0 and (@slope != 0 or @offset != 0)
+}
+
 pub spec fn Form.negated(self) -> Form {
   Form { slope: -@slope, offset: -@offset, denominator: @denominator }
 }

@@ -27,6 +27,14 @@ pub fn Slip.apply(self, line: Str, site: Site) -> Text? {
   if site.span.start <= find_equals(line) { "{own} = {other}" } else { "{other} = {own}" }
 }
 
+// A minus can't be lost in dividing unless the coefficient or the other side is negative, and the
+// text doesn't show that, as in `-4 + 10`. For that slip, this returns a line with those two as its
+// sides, for the caller to read.
+pub fn Slip.needs_minus_in(self, line: Str, site: Site) -> Text? {
+  (:lost_minus_dividing, :term(some(core))) = (self, site.role) else return none
+  "{coefficient_of(line, site.span, core)} = {split_around(line, site.span).other}"
+}
+
 // Returns what becomes of the side that holds the site, and of the other side.
 fn Slip.new_sides(self, line: Str, site: Site) -> (Text, Text)? {
   Parts { before, part, after, other } = split_around(line, site.span)
@@ -41,12 +49,11 @@ fn Slip.new_sides(self, line: Str, site: Site) -> (Text, Text)? {
     (:subtracted_backwards, :term(_)) => ("{before} + 0 {after}", "{part} - ({other})")
 
     (_, :term(some(core))) => {
-      coefficient = "({line[site.span.start..core.start]}(1){line[core.end..site.span.end]})"
+      coefficient = coefficient_of(line, site.span, core)
       side_divided = "({before}{part}{after})/{coefficient}"
       term_divided = "{before} + {core.of(line)}{after}"
-      has_minus = starts_with_minus(part) or starts_with_minus(other)
       match self {
-        :lost_minus_dividing if has_minus => (side_divided, "-({other})/{coefficient}")
+        :lost_minus_dividing => (side_divided, "-({other})/{coefficient}")
         :wrong_inverse => (side_divided, "({other}){coefficient}")
         :subtracted_coefficient => (term_divided, "{other} - {coefficient}")
         :divided_backwards => (side_divided, "{coefficient}/({other})")
@@ -58,6 +65,10 @@ fn Slip.new_sides(self, line: Str, site: Site) -> (Text, Text)? {
 
     else => none
   }
+}
+
+fn coefficient_of(line: Str, term: Span, core: Span) -> Text {
+  "({line[term.start..core.start]}(1){line[core.end..term.end]})"
 }
 
 // One side of an equation is `before`, `part` and `after`, and `other` is its other side.
