@@ -53,6 +53,12 @@ test "a minus can be lost in dividing, wherever it's written" {
   expect slip_for(each("x/(-2) = 3", "x/-2 = 3"), "x = 6") == :lost_minus_dividing
 }
 
+test "a divisor isn't a bracket to multiply out, or one that has a coefficient" {
+  expect slip_for("x/(2 + 3) = 1", "x/2 + 3 = 1") is none
+  expect slip_for("x = 12/(2 + 4)", "x = 10") is none
+  expect slip_for("6/(0x + 2) = 12", "2 = 2") is none
+}
+
 test "a slip that divides by zero is passed over" {
   expect slip_for("3x = 0", "x = 17") is none
   expect slip_for("0x = 5", "x = 0") is none
