@@ -201,6 +201,15 @@ test "a student who mends a slip in dividing, as she's told to, isn't marked wro
   }
 }
 
+test "a student is told to multiply out a bracket just if that would mend her line" {
+  before = each("-", "6", "6*-", "6/", "6÷-", "6/+-", "6/2", "6/2*", "6/(2)", "6/(1/2)")
+  (open, close) = each(("", ""), ("5(", ")"), ("5/(", ")"))
+  above = "x = {open}{before}(3 + 4){close}"
+  mended = "x = {open}{before}(3) + {before}(4){close}"
+  is_mended = equation.have_same_solutions(read_equation(above), read_equation(mended))
+  expect (slip_for(above, "x = {open}{before}(3) + 4{close}") == :partial_bracket) == is_mended
+}
+
 // Ways to write a number, most of which don't begin with its sign.
 fn spellings(n: Int) -> List<Text> {
   ["{n}", "({n})", "-({-n})", "{-n}/-1", "1×{n}", "(-9 + {n + 9})", "(9 − {9 - n})"]

@@ -19,7 +19,8 @@ expect described("(1 + 2)x = 0") == "inner +, [(1 + 2)x] of x, [0]"
 
 type Factor = number | unknown | bracket(Sum)
 data Operand { is_negative: Bool, factor: Factor }
-data Product { first: Operand, others: List<Operand> }
+type Operator = times | divide
+data Product { first: Operand, others: List<(Operator, Operand)> }
 type Sum = List<Product> where 1 <= it.size <= 3
 
 // Writes out a line from its structure, so it knows each site without scanning for it.
@@ -33,28 +34,43 @@ fn Writer.add_sign(edit self, sign: Str, role: Role) {
   @sites.push(Site { span: @span_from(start), role })
 }
 
-fn Writer.add_sum(edit self, terms: [Product], is_inner: Bool, may_hold_unknown: Bool) {
+// Where a sum stands: as a whole side, or as a bracket that multiplies or divides.
+type Place = side | bracket(Operator)
+
+fn Writer.add_sum(edit self, terms: [Product], place: Place, may_hold_unknown: Bool) {
   for at, term in terms {
     @text.add(" ")
     start = @text.size
     if at > 0 {
-      @add_sign(if at == 1 { "+" } else { "−" }, if is_inner { :inner_sign } else { :sign })
+      sign = if at == 1 { "+" } else { "−" }
+      @add_sign(sign, if place is :bracket(:times) { :inner_sign } else { :sign })
     }
 
-    // Only one factor holds the unknown, so that the line is linear.
-    var core = @add_operand(term.first, may_hold_unknown)
-    for operand in term.others {
-      @text.add("*")
-      core = @add_operand(operand, may_hold_unknown and core is none) else core
+    // Only one factor holds the unknown, so that the line is linear. A divisor may mention it too,
+    // as `(0x + 2)` does.
+    var core = @add_operand(:times, term.first, may_hold_unknown)
+    for (operator, operand) in term.others {
+      if operator is :times {
+        @text.add("*")
+        core = @add_operand(operator, operand, may_hold_unknown and core is none) else core
+      } else {
+        @text.add("/")
+        _ = @add_operand(operator, operand, may_hold_unknown)
+      }
     }
 
     role: Role = :term(if term.others.is_empty() { none } else { core })
-    if not is_inner { @sites.push(Site { span: @span_from(start), role }) }
+    if place is :side { @sites.push(Site { span: @span_from(start), role }) }
   }
 }
 
 // Returns the factor's span if it holds the unknown.
-fn Writer.add_operand(edit self, operand: Operand, may_hold_unknown: Bool) -> Span? {
+fn Writer.add_operand(
+  edit self,
+  operator: Operator,
+  operand: Operand,
+  may_hold_unknown: Bool,
+) -> Span? {
   if operand.is_negative { @add_sign("-", :sign) }
   start = @text.size
   match operand.factor {
@@ -62,7 +78,7 @@ fn Writer.add_operand(edit self, operand: Operand, may_hold_unknown: Bool) -> Sp
     :number | :unknown => @text.add("2.5")
     :bracket(terms) => {
       @text.add("(")
-      @add_sum(terms, true, may_hold_unknown)
+      @add_sum(terms, :bracket(operator), may_hold_unknown)
       @text.add(")")
     }
   }
@@ -72,9 +88,9 @@ fn Writer.add_operand(edit self, operand: Operand, may_hold_unknown: Bool) -> Sp
 
 test "the sites are a line's signs and terms, however its brackets nest" (left: Sum, right: Sum) {
   var line = Writer {}
-  line.add_sum(left, false, true)
+  line.add_sum(left, :side, true)
   line.text.add(" =")
-  line.add_sum(right, false, true)
+  line.add_sum(right, :side, true)
   expect sites_in(line.text) == line.sites
 }
 
