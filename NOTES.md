@@ -28,6 +28,7 @@
 - A line that's half read when one above it is rewritten is read again from its start, with its whole time limit.
 - In `lost_minus_dividing`, `wrong_inverse` and `divided_backwards`, every term of the side that holds the coefficient is divided by it correctly. Only the other side is wrong: it gets the wrong sign, is multiplied by the coefficient, or is divided into it.
 - `lost_minus_dividing` needs a coefficient or another side that's negative once it's simplified, like `4 - 10` or `-2x - 1`. `-4 + 10` and `-x + 8` aren't.
+- `partial_bracket` is never named for a bracket that divides, as in `x/(2 + 3)`, since it can't be multiplied out.
 - A slip that gives a line as written, left for left and right for right, is named ahead of any that needs its sides swapped. Among slips that are equal in this, the first that's found is named.
 - A slip that needs the sides swapped is named if no better one is found, also when the search runs out of time after finding it.
 - Commands are read in the order they were sent, and while any are waiting they get about half of the classroom's time.

@@ -4,7 +4,8 @@ import ./tokens { Kind, Span, Token }
 
 pub data Site { span: Span, role: Role }
 
-// - `:sign` is a plus or a minus, and `:inner_sign` is one that separates two terms in a bracket.
+// - `:sign` is a plus or a minus, and `:inner_sign` is one that separates two terms in a bracket
+//   that could be multiplied out. A divisor can't be.
 // - `:term` is a term outside all brackets, with its sign. If it's a multiple of the unknown, or of
 //   a bracket that holds the unknown, then `core` is that letter or bracket.
 pub type Role = sign | inner_sign | term(core: Span?)
@@ -12,7 +13,17 @@ pub type Role = sign | inner_sign | term(core: Span?)
 // The part of a term that has been scanned. `factor_start` is where its latest factor began.
 type Term { span: Span, factor_count: Int = 0, factor_start: Size = 0, core: Span? = none }
 
-pub type Finder { position: Size = 0, previous: Kind? = none, depth: Int = 0, term: Term? = none }
+// How a factor joins those before it.
+type Operation = multiplies | divides
+
+// `brackets` has an operation for each bracket that's open, and `operation` is the next factor's.
+pub type Finder {
+  position: Size = 0,
+  previous: Kind? = none,
+  brackets: List<Operation> = [],
+  operation: Operation = :multiplies,
+  term: Term? = none,
+}
 
 pub fn Finder.new() -> Finder { Finder {} }
 
@@ -59,15 +70,13 @@ fn Finder.scan(edit self, line: Str) -> List<Site> {
   is_sign = token.kind is :plus | :minus
   separates_terms = is_sign and @previous is some(kind) and kind.ends_value()
   ends_side = token.kind is :equals | :end
-  if (ends_side or (separates_terms and @depth == 0)) and @term.take() is some(term) {
+  if (ends_side or (separates_terms and @brackets.is_empty())) and @term.take() is some(term) {
     found.push(term.site())
   }
 
   if is_sign {
-    found.push(Site {
-      span: token.span,
-      role: if separates_terms and @depth > 0 { :inner_sign } else { :sign },
-    })
+    is_inner = separates_terms and @brackets.last() is some(:multiplies)
+    found.push(Site { span: token.span, role: if is_inner { :inner_sign } else { :sign } })
   }
 
   if not ends_side { @extend_term(token) }
@@ -80,19 +89,26 @@ fn Finder.scan(edit self, line: Str) -> List<Site> {
 fn Finder.extend_term(edit self, token: Token) {
   var term = @term else Term { span: token.span }
   term.span.end = token.span.end
-  if @depth == 0 and token.kind is :number | :letter | :open {
+  if @brackets.is_empty() and token.kind is :number | :letter | :open {
     term.factor_count += 1
     term.factor_start = token.span.start
   }
 
   // The core is the whole factor that the letter is in, so it grows until that factor ends.
-  is_in_core = @depth > 0 and term.core?.start == term.factor_start
-  if token.kind is :letter or is_in_core {
+  is_in_core = not @brackets.is_empty() and term.core?.start == term.factor_start
+  is_in_divisor = (@brackets.first() else @operation) is :divides
+  if (token.kind is :letter and not is_in_divisor) or is_in_core {
     term.core = Span { start: term.factor_start, end: token.span.end }
   }
 
-  if token.kind is :open { @depth += 1 }
-  if token.kind is :close { @depth -= 1 }
+  if token.kind is :open { @brackets.push(@operation) }
+  if token.kind is :close { _ = @brackets.pop() }
+  @operation = match token.kind {
+    :divide => :divides
+    :plus | :minus => @operation
+    else => :multiplies
+  }
+
   @term = term
 }
 
