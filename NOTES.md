@@ -5,7 +5,10 @@
 - Can an equation have several unknowns? For now it has at most one, which may be any letter.
 - When does a slip "reproduce" a line? For now, when each side simplifies to the same expression, with the sides either way round. Having the same solution isn't enough, so a slip and a further step in one line get no hint.
 - Can a coefficient of 0 be cleared? For now, not by a slip that divides its side by it, even if the term stands alone. So `x = 0` after `0x = 5` gets no hint.
-- Is `2x + 3/4` after `2(x + 3)/4` one slip or two? With a factor on each side of the bracket, `partial_bracket` gives the one before it to the first terms and the one after it to the rest. For now that counts as one.
+- Is `2x + 3/4` after `2(x + 3)/4` one slip or two? With a factor on each side of the bracket, `partial_bracket` gives the one before it to the first terms and the one after it to the rest. For now that counts as one, and the likelier `(2x + 3)/4` gets no hint.
+- Should there be more slips? For now a factor after a bracket is only ever missed on its first terms, so `x + 2` after `(x + 4)/2` gets a hint and `x/2 + 4` doesn't. Nor does `x = 4` after `x/2 = 6`.
+- Is a sound step that isn't linear, such as `3 = 6/x` after `3x = 6`, a fault? For now it's unreadable, and so can be named as the first fault.
+- Who may open a classroom? For now anyone who can reach the server. Each counts as 200 MiB of its memory, so one caller on a private network can take every place, and hold it for two hours with one command.
 - Should work outlive the connection? For now it doesn't, and an app that reconnects sends its lines again.
 
 ## Rules that must always hold
@@ -34,4 +37,4 @@
 - Commands are read in the order they were sent, and while any are waiting they get about half of the classroom's time.
 - The first fault is sent after a change as soon as it's known, which may be before the changed line's verdict. Several quick changes may share one report.
 - An app that closes only its sending side still gets its results, though a last command with no line ending is dropped. A shutdown drops unfinished checks.
-- A connection that's silent for a minute in the middle of a command is closed.
+- A connection that's silent for a minute in the middle of a command is closed, unless that command has already been answered for being too long.

@@ -65,13 +65,14 @@ An equation has one unknown (any letter, a to z or A to Z), whole numbers and de
 |-|-|
 | **Reading.** A line means what the grammar in [src/grammar.stet](src/grammar.stet) says, wherever its turns end, and is called unreadable only if the grammar rejects it. The arithmetic is exact. | That the grammar is the notation used at school. An unreadable line's column and message. |
 | **Verdicts.** A step between two equations in the same unknown is right if exactly the same fractions solve both, and wrong otherwise, unless either ran out of time. | The reason that's given for `unchecked`. |
-| **Time.** A line whose reading has timed out is marked neither right nor wrong, and nor is the line below it. No reading or search is cut short until the time that's counted against it reaches the limit. | Counting that time, and stopping when it's up. |
+| **Time.** A line whose reading has timed out is marked neither right nor wrong, and nor is the line below it. No reading or search is given up until the time that's counted against it reaches the limit. | Counting that time, and stopping when it's up. |
 | **The first fault.** The line that's named is wrong or unreadable, and every line above it is sound. After `none`, all are sound. | That it's sent as soon as it's known. |
-| **Hints.** A slip is named only for a wrong line, and only if making it at those columns of the line above gives the student's line, side for side or with the sides swapped. That also holds when the search runs out of time. | That each slip's edit in src/slips.stet does what its name says and no more, against the plain model in src/model.tests and lines worked by hand. |
+| **Hints.** A slip is named only for a wrong line, and only if making it at those columns of the line above gives the student's line, side for side or with the sides swapped. That also holds when the search runs out of time. | That each slip in src/slips.stet does what its name says and no more, and is made only where it makes sense, against the plain model in src/model.tests and lines worked by hand. |
 | **The choice of hint.** A search that ends in time names a slip if one fits at any of the signs and terms that a scan of the line above finds. It names a swapped one only if none gives the line as written. | That the scan finds the right signs and terms. Which of two equally good slips is named. That a swapped one is still sent if time runs out. |
 | **Nothing left unsaid.** A classroom's work isn't done until every line has had its verdict, every wrong line its hint or `no_hint`, and every student their first fault, each once since the last edit that touched it. Until then the server doesn't wait for a command, or hang up on an app for having stopped sending. | That the work comes to an end, and the order of the results. |
 | **Edits.** A write or an erase is accepted just when the table of reasons allows it. It changes only the lines that it names, except that the line below a rewrite is judged again. No verdict or search for a hint outlives the lines that it was about. Other students' work is untouched. | Which reason a refusal gives. Getting from a command's bytes to the edit. |
-| **Turns.** Each student has one place in the queue, and neither writing nor erasing changes the order of those who stay. At each turn, every waiting student either has that turn or moves up. | That turns are short, that enormous numbers use them up sooner, and that classrooms give way to each other. |
+| **Turns.** Each student has one place in the queue, and neither writing nor erasing changes the order of those who stay. At each turn, every waiting student either has that turn or moves up. | That turns are short, that enormous numbers use them up sooner, and that classrooms give way to each other. That a backlog of commands is read promptly, and stops no check. |
+| **Memory.** A student has at most one line that's half read, and one search that's partway through trying a slip. | That this keeps a student who rewrites deep lines within a 64th of a classroom's 512 MiB. |
 
 The proofs stop at the results, so their wording on the wire is only tested, as are the connection's timeouts and shutting down. They don't rule out a panic, which would close that classroom. Indexes and overflows are checked at run time, and tests try some 57,000 odd lines for one.
 
