@@ -236,6 +236,20 @@ def a_flood_of_commands_stops_no_check():
     assert App().exchange(lines).index("start ann 1") < 90_000
 
 
+def a_new_classroom_waits_for_no_other():
+    """A listener can hold a newcomer behind a busy one, once it has seen a few that were busy."""
+    for _ in range(3):
+        App().exchange([("ann", 1, "x" + "+1" * 400 + "=1"), ("ann", 2, "x = 17")])
+    busy = App()
+    busy.send(f"line hog 1 x{'+1' * 3_000}=1\nline hog 2 x = 17\n")
+    busy.read_through("ok hog 2")
+
+    started = time.monotonic()
+    assert "start ann 1" in App().exchange([("ann", 1, "x = 1")])
+    taken = time.monotonic() - started
+    assert taken < 2, f"the new classroom waited {taken:.2f} s"
+
+
 def a_classroom_that_has_stopped_sending_still_gives_way(process):
     app = App()
     app.write("hog", 1, MANY_TERMS)
@@ -285,6 +299,8 @@ with server("60s"):
     commands_are_read_promptly_beside("29 searches of the longest numbers", *LONGEST_NUMBERS)
 with server("60s"):
     an_enormous_paste_holds_nobody_up()
+with server("60s"):
+    a_new_classroom_waits_for_no_other()
 with server("60s") as running:
     a_classroom_that_has_stopped_sending_still_gives_way(running)
 with server():
