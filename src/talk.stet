@@ -12,6 +12,8 @@ pub const options: listener.Options = listener.Options {
   read_timeout: 60s,
   shutdown_timeout: 4s,
   limits: tasks.Limits { cpu: :per_slice(10s), memory: 512 << 20 },
+  // Classrooms last a lesson and give way after each turn, so a new one needn't wait in line.
+  queues_new_callers: false,
   files_per_connection: 0,
   // A classroom that fills its quotas with wrong lines nears this.
   memory_per_connection: 200 << 20,
