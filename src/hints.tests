@@ -85,6 +85,12 @@ expect hint_for("2x + 4 = 10", "x + 2 = 1/5") == hint_at(:divided_backwards, 1, 
 expect hint_for("2x + 4 = 10", "x + 4 = 8") == hint_at(:subtracted_coefficient, 1, 2)
 expect hint_for("2x + 6 = 0", "x + 6 = 0") == hint_at(:scaled_one_term, 1, 2)
 
+test "missing one of a bracket's factors is a slip, and missing both is two" {
+  above = "2(x + 3)/4 = 5"
+  expect hint_for(above, each("2x + 3/4 = 5", "x/2 + 3 = 5")) is none
+  expect hint_for(above, "(2x + 3)/4 = 5") == hint_at(:partial_bracket, 5, 5)
+}
+
 test "a line that also leaves a term undivided has two slips, and gets no hint" {
   expect hint_for("-2x + 4 = 10", "x + 4 = 5") is none
   expect hint_for("2x + 4 = 10", each("x + 4 = 20", "x + 4 = 1/5")) is none
