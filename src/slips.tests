@@ -1,5 +1,7 @@
+import ./bracket_model { Miss, drawn_side }
 import ./equation { have_same_sides }
 import ./helpers { read_equation, sites_in }
+import ./linear { Linear }
 
 // It has what the lines of model.tests lack: nested brackets, a coefficient in two parts, and the
 // symbols that aren't ASCII. The bracket is 3x - 2, and its coefficient is -4.
@@ -31,4 +33,37 @@ test "each slip gives the lines that were worked out by hand" {
   for at, expected in by_hand(slip) {
     expect have_same_sides(read_equation(lines[at]), read_equation(expected))
   }
+}
+
+// What `partial_bracket` makes of a side, at each site where it gives a readable line.
+fn misses_made(side: Str, is_on_left: Bool) -> List<Miss> {
+  (line, margin) = if is_on_left { ("{side} = 7", 0) } else { ("7 = {side}", 4) }
+  var misses = List<Miss>()
+  for site in sites_in(line) {
+    text = Slip.partial_bracket.apply(line, site) else continue
+    slipped = read_equation(text) catch _ { continue }
+    (value, other) = if is_on_left {
+      (slipped.left, slipped.right)
+    } else {
+      (slipped.right, slipped.left)
+    }
+
+    expect other.is_same_as(Linear.of(7))
+    misses.push(Miss { column: site.span.first_column(line) - margin, value })
+  }
+
+  misses
+}
+
+fn is_among(miss: Miss, others: [Miss]) -> Bool {
+  others.any(other => other.column == miss.column and other.value.is_same_as(miss.value))
+}
+
+test "partial_bracket misses one factor on one part of a bracket, and changes nothing else" (
+  seed: u64,
+  is_on_left: Bool,
+) {
+  side = drawn_side(seed)
+  expect read_equation("{side.text} = 7").left.is_same_as(side.value)
+  for miss in misses_made(side.text, is_on_left) { expect is_among(miss, side.misses) }
 }
