@@ -5,7 +5,6 @@
 - Can an equation have several unknowns? For now it has at most one, which may be any letter.
 - When does a slip "reproduce" a line? For now, when each side simplifies to the same expression, with the sides either way round. Having the same solution isn't enough, so a slip and a further step in one line get no hint.
 - Can a coefficient of 0 be cleared? For now, not by a slip that divides its side by it, even if the term stands alone. So `x = 0` after `0x = 5` gets no hint.
-- Is `2x + 3/4` after `2(x + 3)/4` one slip or two? With a factor on each side of the bracket, `partial_bracket` gives the one before it to the first terms and the one after it to the rest. For now that counts as one, and the likelier `(2x + 3)/4` gets no hint.
 - Should there be more slips? For now a factor after a bracket is only ever missed on its first terms, so `x + 2` after `(x + 4)/2` gets a hint and `x/2 + 4` doesn't. Nor does `x = 4` after `x/2 = 6`.
 - Is a sound step that isn't linear, such as `3 = 6/x` after `3x = 6`, a fault? For now it's unreadable, and so can be named as the first fault.
 - Who may open a classroom? For now anyone who can reach the server. Each counts as 200 MiB of its memory, so one caller on a private network can take every place, and hold it for two hours with one command.
@@ -15,10 +14,11 @@
 1. If my step keeps the same solutions, it's accepted, whatever method I used. If it doesn't, it isn't.
 2. I'm told of a slip only if making that one slip on the line above, and no other, gives the line that I wrote.
 3. If the check of my line runs out of time, my line isn't marked wrong.
-4. Someone else's enormous expression doesn't hold me up. Nobody gets two turns while I wait for one.
+4. Someone else's enormous expression doesn't hold me up, however many brackets it has. Nobody gets two turns while I wait for one.
 5. Once I rewrite a line, I hear nothing more about what it used to say.
 6. The line that I'm told is my first faulty one is faulty, and every line above it is sound.
 7. If a slip explains my line as I wrote it, and the search has time to finish, I'm never sent to one that needs my sides swapped.
+8. I'm told that I missed part of a bracket only if missing one factor on one part of it, and nothing else, gives the line that I wrote.
 
 ## Other rules
 - A line is compared only with the one just above it, so a sound step from a wrong line is right.

@@ -1,14 +1,23 @@
 // Finds the places in an equation where a slip could be made, a few tokens at a time.
+import ./brackets { Bracket, Survey }
 import ./effort { Effort }
 import ./tokens { Kind, Span, Token }
 
 pub data Site { span: Span, role: Role }
 
-// - `:sign` is a plus or a minus, and `:inner_sign` is one that separates two terms in a bracket
-//   that could be multiplied out. A divisor can't be.
+// - `:sign` is a plus or a minus.
+// - `:split` is a sign that separates two terms in a bracket that could be multiplied out. A
+//   divisor can't be. There's one for each way to miss a factor there, and they come before its
+//   `:sign`.
 // - `:term` is a term outside all brackets, with its sign. If it's a multiple of the unknown, or of
 //   a bracket that holds the unknown, then `core` is that letter or bracket.
-pub type Role = sign | inner_sign | term(core: Span?)
+pub type Role = sign | split(Omission) | term(core: Span?)
+
+// `factor` stands just before or just after `bracket`, and is applied to only one part of it.
+pub data Omission { bracket: Span, factor: Span, applied_to: Part }
+
+// The terms ahead of the sign, or the terms from that sign on.
+pub type Part = ahead | rest
 
 // The part of a term that has been scanned. `factor_start` is where its latest factor began.
 type Term { span: Span, factor_count: Int = 0, factor_start: Size = 0, core: Span? = none }
@@ -17,12 +26,14 @@ type Term { span: Span, factor_count: Int = 0, factor_start: Size = 0, core: Spa
 type Operation = multiplies | divides
 
 // `brackets` has an operation for each bracket that's open, and `operation` is the next factor's.
+// While there's a `survey`, the scan waits just after that survey's sign.
 pub type Finder {
   position: Size = 0,
   previous: Kind? = none,
   brackets: List<Operation> = [],
   operation: Operation = :multiplies,
   term: Term? = none,
+  survey: Survey? = none,
 }
 
 pub fn Finder.new() -> Finder { Finder {} }
@@ -34,7 +45,10 @@ pub fn Finder.is_finished(self) -> Bool { @previous is some(:end) }
 pub spec fn is_site(line: Str, site: Site) -> Bool { Finder().will_report(line, site) }
 
 pub spec fn Finder.will_report(self, line: Str, site: Site) -> Bool {
-  decreases if @is_finished() { 0 } else { max(line.size - @position, 0) + 1 }
+  decreases (
+    if @is_finished() { 0 } else { max(line.size - @position, 0) + 1 },
+    if @survey is some(survey) { max(line.size - survey.position, 0) + 1 } else { 0 },
+  )
 
   not @is_finished()
     and @after_scan(line) returns _
@@ -49,23 +63,28 @@ pub fn Finder.advance(edit self, line: Str, edit effort: Effort) -> List<Site> {
     if (old self).will_report(line, site) { result.has(site) or @will_report(line, site) }
   }
 
-  start = @position
-  found = @scan(line)
-  effort.spend(@position - start)
-  found
+  token = tokens.next(line, @cursor())
+  effort.spend(token.span.end - @cursor())
+  @scan(token)
 }
+
+fn Finder.cursor(self) -> Size { @survey?.position else @position }
 
 // Lets a claim call `scan`, which edits its finder.
 fn Finder.after_scan(self, line: Str) -> (Finder, List<Site>)? {
   var next = self
-  found = next.scan(line)
+  found = next.scan(tokens.next(line, @cursor()))
   (next, found)
 }
 
-fn Finder.scan(edit self, line: Str) -> List<Site> {
-  claim @is_finished() or old @position < @position <= line.size
+fn Finder.scan(edit self, token: Token) -> List<Site> {
+  if edit @survey is some(survey) {
+    bracket = survey.accept(token) else return []
+    found = sites_at(survey.sign, bracket)
+    @survey = none
+    return found
+  }
 
-  token = tokens.next(line, @position)
   var found = List<Site>()
   is_sign = token.kind is :plus | :minus
   separates_terms = is_sign and @previous is some(kind) and kind.ends_value()
@@ -74,15 +93,31 @@ fn Finder.scan(edit self, line: Str) -> List<Site> {
     found.push(term.site())
   }
 
-  if is_sign {
-    is_inner = separates_terms and @brackets.last() is some(:multiplies)
-    found.push(Site { span: token.span, role: if is_inner { :inner_sign } else { :sign } })
+  if separates_terms and @brackets.last() is some(:multiplies) and @term is some(term) {
+    @survey = Survey(token.span, @brackets.size, term.span.start)
+  } else if is_sign {
+    found.push(Site { span: token.span, role: :sign })
   }
 
   if not ends_side { @extend_term(token) }
 
   @position = token.span.end
   @previous = token.kind
+  found
+}
+
+// The sites at a sign that separates two of the bracket's terms.
+fn sites_at(sign: Span, bracket: Bracket) -> List<Site> {
+  var found = List<Site>()
+  for (factor, applied_to) in [(bracket.before(), Part.ahead), (bracket.after(), Part.rest)] {
+    if factor.start == factor.end { continue }
+    found.push(Site {
+      span: sign,
+      role: :split(Omission { bracket: bracket.span, factor, applied_to }),
+    })
+  }
+
+  found.push(Site { span: sign, role: :sign })
   found
 }
 

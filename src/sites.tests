@@ -4,7 +4,8 @@ fn described(line: Str) -> Text {
   sites_in(line)
     .map(site => match site.role {
       :sign => "sign {site.span.of(line)}"
-      :inner_sign => "inner {site.span.of(line)}"
+      :split(omission) =>
+        "{omission.factor.of(line)} on {omission.applied_to} of {omission.bracket.of(line)}"
       :term(none) => "[{site.span.of(line)}]"
       :term(some(core)) => "[{site.span.of(line)}] of {core.of(line)}"
     })
@@ -14,8 +15,12 @@ fn described(line: Str) -> Text {
 expect described("2x + 3 = 11") == "[2x] of x, sign +, [+ 3], [11]"
 expect described("-x = 2*-3") == "sign -, [-x], sign -, [2*-3]"
 expect described("x/2 = (x)") == "[x/2] of x, [(x)]"
-expect described("3(-(x) - 1)/4 = 0") == "sign -, inner -, [3(-(x) - 1)/4] of (-(x) - 1), [0]"
-expect described("(1 + 2)x = 0") == "inner +, [(1 + 2)x] of x, [0]"
+
+expect described("3(-(x) - 1)/4 = 0")
+  == "sign -, 3 on ahead of (-(x) - 1), /4 on rest of (-(x) - 1), sign -, "
+    + "[3(-(x) - 1)/4] of (-(x) - 1), [0]"
+
+expect described("(1 + 2)x = 0") == "x on rest of (1 + 2), sign +, [(1 + 2)x] of x, [0]"
 
 type Factor = number | unknown | bracket(Sum)
 data Operand { is_negative: Bool, factor: Factor }
@@ -24,27 +29,50 @@ data Product { first: Operand, others: List<(Operator, Operand)> }
 type Sum = List<Product> where 1 <= it.size <= 3
 
 // Writes out a line from its structure, so it knows each site without scanning for it.
-type Writer { text: Text = "", sites: List<Site> = [] }
+// `brackets` has those that multiply, in terms that aren't finished yet.
+type Writer { text: Text = "", sites: List<Site> = [], brackets: List<Multiplied> = [] }
+
+// `signs` are those that separate the bracket's terms.
+type Multiplied { span: Span, signs: List<Span> }
 
 fn Writer.span_from(self, start: Size) -> Span { Span { start, end: @text.size } }
 
-fn Writer.add_sign(edit self, sign: Str, role: Role) {
+fn Writer.add_sign(edit self, sign: Str) {
   start = @text.size
   @text.add(sign)
-  @sites.push(Site { span: @span_from(start), role })
+  @sites.push(Site { span: @span_from(start), role: :sign })
 }
 
-// Where a sum stands: as a whole side, or as a bracket that multiplies or divides.
-type Place = side | bracket(Operator)
+// Puts the splits of a bracket ahead of each of its signs, once its whole term has been written.
+fn Writer.add_splits(edit self, bracket: Multiplied, term: Span) {
+  before = Span { start: term.start, end: bracket.span.start }
+  after = Span { start: bracket.span.end, end: term.end }
+  for sign in bracket.signs {
+    for (factor, applied_to) in [(before, Part.ahead), (after, Part.rest)] {
+      if factor.of(@text).is_empty() { continue }
+      at = @sites.find(Site { span: sign, role: :sign }) else panic("the sign was written")
+      @sites.insert(at, Site {
+        span: sign,
+        role: :split(Omission { bracket: bracket.span, factor, applied_to }),
+      })
+    }
+  }
+}
 
-fn Writer.add_sum(edit self, terms: [Product], place: Place, may_hold_unknown: Bool) {
+type Place = side | bracket
+
+// Returns the signs that separate the terms.
+fn Writer.add_sum(edit self, terms: [Product], place: Place, may_hold_unknown: Bool) -> List<Span> {
+  var signs = List<Span>()
   for at, term in terms {
     @text.add(" ")
     start = @text.size
     if at > 0 {
-      sign = if at == 1 { "+" } else { "−" }
-      @add_sign(sign, if place is :bracket(:times) { :inner_sign } else { :sign })
+      @add_sign(if at == 1 { "+" } else { "−" })
+      signs.push(@span_from(start))
     }
+
+    outer_brackets = @brackets.size
 
     // Only one factor holds the unknown, so that the line is linear. A divisor may mention it too,
     // as `(0x + 2)` does.
@@ -59,9 +87,14 @@ fn Writer.add_sum(edit self, terms: [Product], place: Place, may_hold_unknown: B
       }
     }
 
+    without_plus = @span_from(if at == 1 { start + 1 } else { start })
+    for bracket in @brackets.split_off(outer_brackets) { @add_splits(bracket, without_plus) }
+
     role: Role = :term(if term.others.is_empty() { none } else { core })
     if place is :side { @sites.push(Site { span: @span_from(start), role }) }
   }
+
+  signs
 }
 
 // Returns the factor's span if it holds the unknown.
@@ -71,15 +104,18 @@ fn Writer.add_operand(
   operand: Operand,
   may_hold_unknown: Bool,
 ) -> Span? {
-  if operand.is_negative { @add_sign("-", :sign) }
+  if operand.is_negative { @add_sign("-") }
   start = @text.size
   match operand.factor {
     :unknown if may_hold_unknown => @text.add("x")
     :number | :unknown => @text.add("2.5")
     :bracket(terms) => {
       @text.add("(")
-      @add_sum(terms, :bracket(operator), may_hold_unknown)
+      signs = @add_sum(terms, :bracket, may_hold_unknown)
       @text.add(")")
+      if operator is :times {
+        @brackets.push(Multiplied { span: @span_from(start), signs })
+      }
     }
   }
 
@@ -88,11 +124,13 @@ fn Writer.add_operand(
 
 test "the sites are a line's signs and terms, however its brackets nest" (left: Sum, right: Sum) {
   var line = Writer {}
-  line.add_sum(left, :side, true)
+  _ = line.add_sum(left, :side, true)
   line.text.add(" =")
-  line.add_sum(right, :side, true)
+  _ = line.add_sum(right, :side, true)
   expect sites_in(line.text) == line.sites
 }
 
-expect described("x(1 + 2) = 0") == "inner +, [x(1 + 2)] of x, [0]"
-expect described("2(3(x - 1)) = 0") == "inner -, [2(3(x - 1))] of (3(x - 1)), [0]"
+expect described("x(1 + 2) = 0") == "x on ahead of (1 + 2), sign +, [x(1 + 2)] of x, [0]"
+
+expect described("2(3(x - 1)) = 0")
+  == "3 on ahead of (x - 1), sign -, [2(3(x - 1))] of (3(x - 1)), [0]"

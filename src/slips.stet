@@ -1,6 +1,6 @@
 // The common slips. Each is an edit to the text of a line, which gives what a student who made that
 // slip would write next, before any simplifying.
-import ./sites { Site }
+import ./sites { Omission, Site }
 import ./tokens { Span }
 
 // At any one site, they're tried in this order.
@@ -39,9 +39,9 @@ pub fn Slip.needs_minus_in(self, line: Str, site: Site) -> Text? {
 fn Slip.new_sides(self, line: Str, site: Site) -> (Text, Text)? {
   Parts { before, part, after, other } = split_around(line, site.span)
   match (self, site.role) {
-    (:partial_bracket, :inner_sign) => ("{before}) + ({part}{after}", other)
-    (:lost_minus, :sign | :inner_sign) if starts_with_minus(part) => ("{before}+{after}", other)
-    (:flipped_plus, :sign | :inner_sign) if part == "+" => ("{before}-{after}", other)
+    (:partial_bracket, :split(omission)) => (with_factor_missed(line, site.span, omission), other)
+    (:lost_minus, :sign) if starts_with_minus(part) => ("{before}+{after}", other)
+    (:flipped_plus, :sign) if part == "+" => ("{before}-{after}", other)
 
     (:kept_sign, :term(_)) => ("{before} + 0 {after}", "{other} + ({part})")
     (:dropped_term, :term(_)) => ("{before} + 0 {after}", other)
@@ -65,6 +65,26 @@ fn Slip.new_sides(self, line: Str, site: Site) -> (Text, Text)? {
 
     else => none
   }
+}
+
+// Moves the factor inside the bracket, onto one of its parts, and returns that side of the line. So
+// `2(x + 3)/4` may become `+ (2(x) + (+ 3))/4`, in which the other factor still reaches every term.
+fn with_factor_missed(line: Str, sign: Span, omission: Omission) -> Text {
+  Omission { bracket, factor: span, applied_to } = omission
+  factor = span.of(line)
+  (ahead, rest) = ("{line[bracket.start..sign.start]})", "({line[sign.start..bracket.end]}")
+
+  // A factor before the bracket may take the term's sign with it, so a plus is left in its place.
+  moved = match (span.start < bracket.start, applied_to) {
+    (true, :ahead) => "+ ({factor}{ahead} + {rest})"
+    (true, :rest) => "+ ({ahead} + {factor}{rest})"
+    (false, :ahead) => "({ahead}{factor} + {rest})"
+    (false, :rest) => "({ahead} + {rest}{factor})"
+  }
+
+  whole = Span { start: min(span.start, bracket.start), end: max(span.end, bracket.end) }
+  parts = split_around(line, whole)
+  "{parts.before}{moved}{parts.after}"
 }
 
 fn coefficient_of(line: Str, term: Span, core: Span) -> Text {

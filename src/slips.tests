@@ -10,7 +10,7 @@ const above = "−8×(3(x − 1) + 1)÷2 − 12 = 20"
 // What each slip gives at each site where it can be made, worked out by hand.
 fn by_hand(slip: Slip) -> List<Text> {
   match slip {
-    :partial_bracket => ["-12x - 12 = 20", "-24x + 12.5 = 20"]
+    :partial_bracket => ["-12x - 12 = 20", "-12x + 0.5 = 20", "-24x + 8 = 20"]
     :lost_minus => ["12x - 20 = 20", "-12x - 28 = 20", "-12x + 20 = 20"]
     :flipped_plus => ["-12x + 4 = 20"]
     :kept_sign => ["-12 = 28 - 12x", "-12x + 8 = 8", "-12x + 16 = 0"]
