@@ -1,6 +1,7 @@
 # Notes
 
 ## Open questions
+- Which minus "starts" a term that begins with several signs? For now the first minus among them, even after a plus, and any later one is part of the factor. So `5 - 2x - 3` is `partial_bracket` after `5 + -2(x + 3)`, though not after `5 + (-2)(x + 3)`.
 - SPEC.md gives no protocol. The server speaks lines of text, which README.md describes.
 - Can an equation have several unknowns? For now it has at most one, which may be any letter.
 - When does a slip "reproduce" a line? For now, when each side simplifies to the same expression, with the sides either way round. Having the same solution isn't enough, so a slip and a further step in one line get no hint.
@@ -31,6 +32,9 @@
 - A line that's half read when one above it is rewritten is read again from its start, with its whole time limit.
 - In `lost_minus_dividing`, `wrong_inverse` and `divided_backwards`, every term of the side that holds the coefficient is divided by it correctly. Only the other side is wrong: it gets the wrong sign, is multiplied by the coefficient, or is divided into it.
 - `lost_minus_dividing` needs a coefficient or another side that's negative once it's simplified, like `4 - 10` or `-2x - 1`. `-4 + 10` and `-x + 8` aren't.
+- For `partial_bracket`, all that stands before a bracket in the term that it's directly in is one factor, and all that stands after it is another. One of them is applied only to the terms ahead of a sign that separates two terms in the bracket, or only to those from that sign on, and the other to every term. The hint marks that sign.
+- A minus that starts the bracket's term is missed along with the factor before the bracket, or applied to every term. It's never missed along with the factor after the bracket.
+- `partial_bracket` is named ahead of `lost_minus` or `flipped_plus` at the same sign.
 - `partial_bracket` is never named for a bracket that divides, as in `x/(2 + 3)`, since it can't be multiplied out.
 - A slip that gives a line as written, left for left and right for right, is named ahead of any that needs its sides swapped. Among slips that are equal in this, the first that's found is named.
 - A slip that needs the sides swapped is named if no better one is found, also when the search runs out of time after finding it.

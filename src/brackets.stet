@@ -5,11 +5,18 @@ import ./tokens { Kind, Span, Token }
 // `term` is the term that the bracket is directly in, less any plus signs that it starts with.
 pub data Bracket { span: Span, term: Span }
 
-// All that stands before the bracket in its term, and all that stands after it. Either may be
-// empty.
-pub fn Bracket.before(self) -> Span { Span { start: @term.start, end: @span.start } }
+// What a student could miss: all that stands before the bracket in its term, the same without a
+// minus that starts the term, and all that stands after the bracket. Empty ones are left out.
+pub fn Bracket.factors(self, line: Str) -> List<Span> {
+  var factors: List<Span> = [Span { start: @term.start, end: @span.start }]
+  first = tokens.next(line, @term.start)
+  if first.kind is :minus {
+    factors.push(Span { start: tokens.next(line, first.span.end).span.start, end: @span.start })
+  }
 
-pub fn Bracket.after(self) -> Span { Span { start: @span.end, end: @term.end } }
+  factors.push(Span { start: @span.end, end: @term.end })
+  factors.filter(factor => factor.start < factor.end)
+}
 
 // `depth` counts the brackets that are open, from 0 in the term that's wanted. Until the sign has
 // been passed, `term` and `bracket` are just the latest ones at that depth.

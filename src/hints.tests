@@ -88,7 +88,48 @@ expect hint_for("2x + 6 = 0", "x + 6 = 0") == hint_at(:scaled_one_term, 1, 2)
 test "missing one of a bracket's factors is a slip, and missing both is two" {
   above = "2(x + 3)/4 = 5"
   expect hint_for(above, each("2x + 3/4 = 5", "x/2 + 3 = 5")) is none
-  expect hint_for(above, "(2x + 3)/4 = 5") == hint_at(:partial_bracket, 5, 5)
+  line = each("(2x + 3)/4 = 5", "(x + 6)/4 = 5", "x/2 + 6 = 5", "2x + 3/2 = 5")
+  expect hint_for(above, line) == hint_at(:partial_bracket, 5, 5)
+}
+
+test "a factor can be missed on either part of a bracket, on either side" {
+  expect hint_for("(2x + 6)/2 = 5", each("x + 6 = 5", "5 = x + 6", "2x + 3 = 5"))
+    == hint_at(:partial_bracket, 5, 5)
+  expect hint_for("18 = 3(x + 2)", each("18 = x + 6", "18 = 3x + 2"))
+    == hint_at(:partial_bracket, 10, 10)
+}
+
+test "a minus that starts the term is missed with the factor before the bracket, or not at all" {
+  above = "5 - 2(x + 3) = 1"
+  expect hint_for(above, each("5 - 2x - 3 = 1", "5 - 2x + 3 = 1"))
+    == hint_at(:partial_bracket, 9, 9)
+  expect hint_for(above, "5 - 2x + 6 = 1") == hint_at(:flipped_plus, 9, 9)
+}
+
+test "a minus that starts the term is never missed with the factor after the bracket" {
+  above = "7 - (x + 6)/2 = 1"
+  expect hint_for(above, each("7 - x/2 + 3 = 1", "7 - x/2 - 6 = 1"))
+    == hint_at(:partial_bracket, 8, 8)
+  expect hint_for(above, each("7 - x + 3 = 1", "7 - x/2 + 6 = 1")) is none
+}
+
+test "a minus starts the term even after a plus, but not in a bracket or after a factor" {
+  expect slip_for(each("5 + -2(x + 3) = 1", "5 − +2(x + 3) = 1"), "5 - 2x - 3 = 1")
+    == :partial_bracket
+  expect slip_for("5 - -2(x + 3) = 1", each("5 + 2x + 3 = 1", "5 + 2x - 3 = 1")) == :partial_bracket
+  expect slip_for(each("5 + (-2)(x + 3) = 1", "5 + 2*-(x + 3) = 1"), "5 - 2x - 3 = 1") is none
+}
+
+test "partial_bracket is named ahead of a wrong sign at the same place" {
+  expect hint_for("7 - (x + 6) = 1", "7 - x + 6 = 1") == hint_at(:partial_bracket, 8, 8)
+  expect hint_for("7 - (x - 6) = 1", "7 - x - 6 = 1") == hint_at(:partial_bracket, 8, 8)
+}
+
+test "a factor can be missed in a bracket inside another, or in the one around it" {
+  above = "2(3(x + 1) + 5)/4 = 6"
+  expect hint_for(above, "(6(x + 1) + 5)/4 = 6") == hint_at(:partial_bracket, 12, 12)
+  expect hint_for(above, "2(x + 3 + 5)/4 = 6") == hint_at(:partial_bracket, 7, 7)
+  expect hint_for(above, "6(x + 1) + 5/4 = 6") is none
 }
 
 test "a line that also leaves a term undivided has two slips, and gets no hint" {

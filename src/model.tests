@@ -57,9 +57,15 @@ fn slips_in_term(side: [Term], at: Size, other_side: [Term], margin: Int) -> Lis
   (x, one, coefficient) = (Linear.unknown(), Linear.of(1), term.coefficient())
   if term.shape is :bracket(_) {
     plus = last - " 1)".size
-    partly_multiplied = coefficient.times(x).plus(one)
+
+    // A term that the coefficient misses is left as it is, or gets just the minus.
+    for sign in [one, one.negated()].first_items(if term.is_negative { 2 } else { 1 }) {
+      for partly in [coefficient.times(x).plus(sign), sign.times(x).plus(coefficient)] {
+        made.push(slipped_at(:partial_bracket, plus, plus, rest.plus(partly), other))
+      }
+    }
+
     flipped = coefficient.times(x.minus(one))
-    made.push(slipped_at(:partial_bracket, plus, plus, rest.plus(partly_multiplied), other))
     made.push(slipped_at(:flipped_plus, plus, plus, rest.plus(flipped), other))
   }
 

@@ -65,7 +65,7 @@ pub fn Finder.advance(edit self, line: Str, edit effort: Effort) -> List<Site> {
 
   token = tokens.next(line, @cursor())
   effort.spend(token.span.end - @cursor())
-  @scan(token)
+  @scan(line, token)
 }
 
 fn Finder.cursor(self) -> Size { @survey?.position else @position }
@@ -73,14 +73,14 @@ fn Finder.cursor(self) -> Size { @survey?.position else @position }
 // Lets a claim call `scan`, which edits its finder.
 fn Finder.after_scan(self, line: Str) -> (Finder, List<Site>)? {
   var next = self
-  found = next.scan(tokens.next(line, @cursor()))
+  found = next.scan(line, tokens.next(line, @cursor()))
   (next, found)
 }
 
-fn Finder.scan(edit self, token: Token) -> List<Site> {
+fn Finder.scan(edit self, line: Str, token: Token) -> List<Site> {
   if edit @survey is some(survey) {
     bracket = survey.accept(token) else return []
-    found = sites_at(survey.sign, bracket)
+    found = sites_at(survey.sign, bracket, line)
     @survey = none
     return found
   }
@@ -107,14 +107,13 @@ fn Finder.scan(edit self, token: Token) -> List<Site> {
 }
 
 // The sites at a sign that separates two of the bracket's terms.
-fn sites_at(sign: Span, bracket: Bracket) -> List<Site> {
+fn sites_at(sign: Span, bracket: Bracket, line: Str) -> List<Site> {
   var found = List<Site>()
-  for (factor, applied_to) in [(bracket.before(), Part.ahead), (bracket.after(), Part.rest)] {
-    if factor.start == factor.end { continue }
-    found.push(Site {
-      span: sign,
-      role: :split(Omission { bracket: bracket.span, factor, applied_to }),
-    })
+  for factor in bracket.factors(line) {
+    for applied_to in Part.all {
+      omission = Omission { bracket: bracket.span, factor, applied_to }
+      found.push(Site { span: sign, role: :split(omission) })
+    }
   }
 
   found.push(Site { span: sign, role: :sign })

@@ -4,8 +4,7 @@ fn described(line: Str) -> Text {
   sites_in(line)
     .map(site => match site.role {
       :sign => "sign {site.span.of(line)}"
-      :split(omission) =>
-        "{omission.factor.of(line)} on {omission.applied_to} of {omission.bracket.of(line)}"
+      :split(omission) => "{omission.factor.of(line)} on {omission.applied_to}"
       :term(none) => "[{site.span.of(line)}]"
       :term(some(core)) => "[{site.span.of(line)}] of {core.of(line)}"
     })
@@ -17,10 +16,10 @@ expect described("-x = 2*-3") == "sign -, [-x], sign -, [2*-3]"
 expect described("x/2 = (x)") == "[x/2] of x, [(x)]"
 
 expect described("3(-(x) - 1)/4 = 0")
-  == "sign -, 3 on ahead of (-(x) - 1), /4 on rest of (-(x) - 1), sign -, "
+  == "sign -, 3 on ahead, 3 on rest, /4 on ahead, /4 on rest, sign -, "
     + "[3(-(x) - 1)/4] of (-(x) - 1), [0]"
 
-expect described("(1 + 2)x = 0") == "x on rest of (1 + 2), sign +, [(1 + 2)x] of x, [0]"
+expect described("(1 + 2)x = 0") == "x on ahead, x on rest, sign +, [(1 + 2)x] of x, [0]"
 
 type Factor = number | unknown | bracket(Sum)
 data Operand { is_negative: Bool, factor: Factor }
@@ -46,9 +45,12 @@ fn Writer.add_sign(edit self, sign: Str) {
 // Puts the splits of a bracket ahead of each of its signs, once its whole term has been written.
 fn Writer.add_splits(edit self, bracket: Multiplied, term: Span) {
   before = Span { start: term.start, end: bracket.span.start }
-  after = Span { start: bracket.span.end, end: term.end }
+  after_minus = ["-", "−"]
+    .filter_map(minus => before.of(@text).strip_prefix(minus))
+    .map(rest => Span { ..before, start: before.end - rest.size })
+  factors = [before] + after_minus + [Span { start: bracket.span.end, end: term.end }]
   for sign in bracket.signs {
-    for (factor, applied_to) in [(before, Part.ahead), (after, Part.rest)] {
+    for (factor, applied_to) in factors.flat_map(factor => Part.all.map(part => (factor, part))) {
       if factor.of(@text).is_empty() { continue }
       at = @sites.find(Site { span: sign, role: :sign }) else panic("the sign was written")
       @sites.insert(at, Site {
@@ -130,7 +132,7 @@ test "the sites are a line's signs and terms, however its brackets nest" (left: 
   expect sites_in(line.text) == line.sites
 }
 
-expect described("x(1 + 2) = 0") == "x on ahead of (1 + 2), sign +, [x(1 + 2)] of x, [0]"
+expect described("x(1 + 2) = 0") == "x on ahead, x on rest, sign +, [x(1 + 2)] of x, [0]"
 
 expect described("2(3(x - 1)) = 0")
-  == "3 on ahead of (x - 1), sign -, [2(3(x - 1))] of (3(x - 1)), [0]"
+  == "3 on ahead, 3 on rest, sign -, [2(3(x - 1))] of (3(x - 1)), [0]"

@@ -10,7 +10,16 @@ const above = "−8×(3(x − 1) + 1)÷2 − 12 = 20"
 // What each slip gives at each site where it can be made, worked out by hand.
 fn by_hand(slip: Slip) -> List<Text> {
   match slip {
-    :partial_bracket => ["-12x - 12 = 20", "-12x + 0.5 = 20", "-24x + 8 = 20"]
+    :partial_bracket => [
+      "-12x - 12 = 20",    // The 3 misses the 1,
+      "-4x - 4 = 20",      // or the x.
+      "-12x + 0.5 = 20",   // The -8 misses the last term,
+      "1.5x - 17.5 = 20",  // or the first.
+      "-12x - 0.5 = 20",   // So does the 8, where its minus reaches both.
+      "-1.5x - 14.5 = 20",
+      "-12x - 8 = 20",  // So does the division.
+      "-24x + 8 = 20",
+    ]
     :lost_minus => ["12x - 20 = 20", "-12x - 28 = 20", "-12x + 20 = 20"]
     :flipped_plus => ["-12x + 4 = 20"]
     :kept_sign => ["-12 = 28 - 12x", "-12x + 8 = 8", "-12x + 16 = 0"]
@@ -65,5 +74,11 @@ test "partial_bracket misses one factor on one part of a bracket, and changes no
 ) {
   side = drawn_side(seed)
   expect read_equation("{side.text} = 7").left.is_same_as(side.value)
-  for miss in misses_made(side.text, is_on_left) { expect is_among(miss, side.misses) }
+  made = misses_made(side.text, is_on_left)
+  for miss in made { expect is_among(miss, side.misses) }
+
+  // Every such line is made, unless it's no different from the line above.
+  for miss in side.misses {
+    expect is_among(miss, made) or miss.value.is_same_as(side.value)
+  }
 }
