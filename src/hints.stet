@@ -53,6 +53,8 @@ spec fn no_slip_gives(above: Str, line: Meaning) -> Bool {
 spec fn Guess.gives(self, above: Str, line: Meaning) -> Bool {
   opaque
 
+  claim if result { @slip.suits(@site) }
+
   @has_its_minus(above)
     and @slip.apply(above, @site) returns _
     and @slip.apply(above, @site) is some(text)
@@ -193,25 +195,28 @@ pub fn Search.best_so_far(self) -> Outcome {
 
 fn Search.add_guesses(edit self, edit effort: Effort) {
   claim every guess: Guess {
-    if (old self).is_still_to_try(guess) { @is_still_to_try(guess) }
+    if (old self).is_still_to_try(guess) and guess.slip.suits(guess.site) {
+      @is_still_to_try(guess)
+    }
   }
 
   found = @finder.advance(@above, edit effort)
   for sites_done, site in found {
     invariant every guess: Guess {
-      if (old @guesses).items().has(guess) or found[..sites_done].has(guess.site) {
-        @guesses.items().has(guess)
-      }
+      is_new = found[..sites_done].has(guess.site) and guess.slip.suits(guess.site)
+      if (old @guesses).items().has(guess) or is_new { @guesses.items().has(guess) }
     }
 
     spec earlier = @guesses.items()
     for slips_done, slip in Slip.all {
       invariant every guess in earlier { @guesses.items().has(guess) }
       invariant every other: Slip {
-        if Int(other) < slips_done { @guesses.items().has(Guess { slip: other, site }) }
+        if Int(other) < slips_done and other.suits(site) {
+          @guesses.items().has(Guess { slip: other, site })
+        }
       }
 
-      @guesses.push_back(Guess { slip, site })
+      if slip.suits(site) { @guesses.push_back(Guess { slip, site }) }
     }
   }
 }

@@ -20,9 +20,16 @@ pub table Slip           | question: Str {
   scaled_one_term        | "Did you leave out the other terms on this side when you cleared this coefficient?"
 }
 
+// Whether it's worth trying at the site. A sign has up to six splits, which only one slip can use.
+pub fn Slip.suits(self, site: Site) -> Bool {
+  site.role is not :split(_) or self is :partial_bracket
+}
+
 // Returns the line with the slip made at `site`, or none if it can't be made there. Each side stays
 // where it was.
 pub fn Slip.apply(self, line: Str, site: Site) -> Text? {
+  claim result is none or @suits(site)
+
   (own, other) = try @new_sides(line, site)
   if site.span.start <= find_equals(line) { "{own} = {other}" } else { "{other} = {own}" }
 }

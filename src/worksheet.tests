@@ -279,6 +279,19 @@ test "rewriting deep lines from the bottom up stays within a student's share of 
   })
 }
 
+test "searches that are left waiting in brackets keep a classroom within its place's 200 MiB" {
+  tasks.isolated(limits: tasks.Limits { memory: (200 << 20) / 64 }, () => {
+    var sheet = sheet_of(List.filled(200, "x = 1"))
+    _ = sheet.finish()
+    for number in reverse 1..=200 {
+      sheet.write(number, "-2(x+{number}{"+1".repeat(1_240)})/3 = 1")
+      for _ in 0..12 { _ = sheet.take_turn(2s) }
+    }
+
+    expect sheet.lines.count(line => line.search is not none) == 199
+  })
+}
+
 // A panic would end the connection, and so lose the whole classroom's work.
 fn expect_to_survive(above: Str) {
   var sheet = sheet_of([above, "x = 97"])
