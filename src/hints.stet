@@ -45,9 +45,7 @@ pub spec fn Outcome.is_best(self, above: Str, line: Meaning) -> Bool {
 }
 
 spec fn no_slip_gives(above: Str, line: Meaning) -> Bool {
-  every guess: Guess {
-    if is_site(above, guess.site) { not guess.gives(above, line) }
-  }
+  every guess: Guess { not guess.gives(above, line) }
 }
 
 spec fn Guess.gives(self, above: Str, line: Meaning) -> Bool {
@@ -55,7 +53,8 @@ spec fn Guess.gives(self, above: Str, line: Meaning) -> Bool {
 
   claim if result { @slip.suits(@site) }
 
-  @has_its_minus(above)
+  is_site(above, @site)
+    and @has_its_minus(above)
     and @slip.apply(above, @site) returns _
     and @slip.apply(above, @site) is some(text)
     and meaning_at_any_depth(text) is some(slipped)
@@ -81,6 +80,7 @@ type Stage = finding_minus | comparing
 
 spec fn Trial.is_made_on(self, above: Str) -> Bool {
   Guess { slip, site } = @guess
+  if not is_site(above, site) { return false }
   match @stage {
     :finding_minus => slip.needs_minus_in(above, site) returns _
       and slip.needs_minus_in(above, site) is some(text)
@@ -107,6 +107,10 @@ pub type Search {
   trial: Trial? = none,
   fallback: Guess? = none,
 }
+  claim every site: Site {
+    if @finder.will_report(@above, site) { is_site(@above, site) }
+  }
+  claim every guess in @guesses.items() { is_site(@above, guess.site) }
   claim if @trial is some(trial) { trial.is_made_on(@above) }
   claim if @fallback is some(guess) { guess.gives(@above, @written.meaning().swapped()) }
 
@@ -194,6 +198,7 @@ pub fn Search.best_so_far(self) -> Outcome {
 }
 
 fn Search.add_guesses(edit self, edit effort: Effort) {
+  proved require not @finder.is_finished()
   claim every guess: Guess {
     if (old self).is_still_to_try(guess) and guess.slip.suits(guess.site) {
       @is_still_to_try(guess)
@@ -202,6 +207,7 @@ fn Search.add_guesses(edit self, edit effort: Effort) {
 
   found = @finder.advance(@above, edit effort)
   for sites_done, site in found {
+    invariant every guess in @guesses.items() { is_site(@above, guess.site) }
     invariant every guess: Guess {
       is_new = found[..sites_done].has(guess.site) and guess.slip.suits(guess.site)
       if (old @guesses).items().has(guess) or is_new { @guesses.items().has(guess) }
@@ -209,6 +215,7 @@ fn Search.add_guesses(edit self, edit effort: Effort) {
 
     spec earlier = @guesses.items()
     for slips_done, slip in Slip.all {
+      invariant every guess in @guesses.items() { is_site(@above, guess.site) }
       invariant every guess in earlier { @guesses.items().has(guess) }
       invariant every other: Slip {
         if Int(other) < slips_done and other.suits(site) {
@@ -222,7 +229,7 @@ fn Search.add_guesses(edit self, edit effort: Effort) {
 }
 
 fn Search.begin_trial(edit self, guess: Guess, edit effort: Effort) {
-  proved require @trial is none
+  proved require @trial is none and is_site(@above, guess.site)
   claim every other: Guess {
     if other == guess or (old self).accounts_for(other) { @accounts_for(other) }
   }
@@ -237,7 +244,7 @@ fn Search.begin_trial(edit self, guess: Guess, edit effort: Effort) {
 }
 
 fn Search.make_slip(edit self, guess: Guess) {
-  proved require guess.has_its_minus(@above)
+  proved require is_site(@above, guess.site) and guess.has_its_minus(@above)
 
   @trial = guess.slip.apply(@above, guess.site).map(line => Trial(guess, :comparing, line))
 }

@@ -41,7 +41,7 @@ pub fn Finder.new() -> Finder { Finder {} }
 pub fn Finder.is_finished(self) -> Bool { @previous is some(:end) }
 
 // Whether a scan of the whole line reports the site. This is defined by the code, so it shows that
-// a search loses none of the sites that are found, and not that the right ones are.
+// a search keeps to the sites that are found and loses none, and not that the right ones are found.
 pub spec fn is_site(line: Str, site: Site) -> Bool { Finder().will_report(line, site) }
 
 pub spec fn Finder.will_report(self, line: Str, site: Site) -> Bool {
@@ -59,8 +59,9 @@ pub spec fn Finder.will_report(self, line: Str, site: Site) -> Bool {
 // Scans one token, and returns the sites that it completes. Every call has to be given the same
 // line, which has to be a readable equation.
 pub fn Finder.advance(edit self, line: Str, edit effort: Effort) -> List<Site> {
+  proved require not @is_finished()
   claim every site: Site {
-    if (old self).will_report(line, site) { result.has(site) or @will_report(line, site) }
+    (old self).will_report(line, site) == (result.has(site) or @will_report(line, site))
   }
 
   token = tokens.next(line, @cursor())
