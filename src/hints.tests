@@ -144,6 +144,11 @@ test "a term in 200 brackets can be moved" {
     == Hint { slip: :kept_sign, first_column: 4, last_column: 406 }
 }
 
+test "a factor can be missed on the innermost of 200 brackets" {
+  expect hint_for("{bracketed("2(x + 3)/4", 199)} = 5", "x/2 + 6 = 5")
+    == hint_at(:partial_bracket, 204, 204)
+}
+
 // Puts each number and letter, which has to be one character, in as many brackets as a line allows.
 fn at_greatest_depth(line: Str) -> Text {
   var deep = "", depth = 0
@@ -295,6 +300,16 @@ test "comparing with an enormous number uses up a search's turn sooner" {
 test "a search's turn ends even while it finds no site" {
   var search = Search("x{"*1".repeat(5_000)} = 1", read_equation("x = 2"))
   for _ in 0..5 {
+    var turn = Effort {}
+    expect search.advance(edit turn) is none
+    expect search.guesses.is_empty() and search.trial is none
+  }
+}
+
+test "a search's turn ends while it looks for the ends of a bracket's term" {
+  brackets = "(1)".repeat(4_000)
+  var search = Search("2(x + 1{brackets}){brackets} = 1", read_equation("x = 2"))
+  for _ in 0..12 {
     var turn = Effort {}
     expect search.advance(edit turn) is none
     expect search.guesses.is_empty() and search.trial is none

@@ -73,6 +73,14 @@ test "each line gets a verdict" with scenarios {
   })
 }
 
+test "a line that isn't linear can be the first fault, even if it's true" with scenarios {
+  with_server(() => {
+    _ = send("app", "line ann 1 3x = 6")
+    expect send("app", "line ann 2 3 = 6/x")
+      == ["ok ann 2", "unreadable ann 2 7 this isn't linear", "first_fault ann 2"]
+  })
+}
+
 test "a check that runs out of time says so" with scenarios {
   // With no time at all, a check gets just its first turn.
   with_server("0s", () => {

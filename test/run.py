@@ -19,6 +19,15 @@ assert len(ENORMOUS) == 100_000
 # A line with too many sites for any search to finish.
 MANY_TERMS = "x" + "+1" * 49_998 + "=1"
 
+# Lines whose searches have brackets to measure: one long one, many in a row, many in one term, and
+# many inside each other.
+BRACKETS = {
+    "one bracket": "-2(x" + "+1" * 49_995 + ")/3=1",
+    "many brackets": "-2(x+1)/1" * 11_110 + "=1",
+    "a product of brackets": "x" + "(1+0)" * 19_999 + "=1",
+    "nested brackets": "-2(1+" * 200 + "x" + "+1" * 49_198 + ")/3" * 200 + "=1",
+}
+
 # A wrong step whose search has the longest turns, since a step on these decimals can't be split.
 LONGEST_NUMBERS = f".{'7' * 99_900}(x+1){'+2x' * 30}=1", f".{'3' * 99_900}(x+1)=5"
 
@@ -125,6 +134,19 @@ def the_longest_lines_get_their_hints():
     ]:
         replies = App().exchange([("ann", 1, above), ("ann", 2, line)])
         assert replies[-1].startswith(f"hint ann 2 {hint} "), replies
+
+
+def the_longest_brackets_get_their_hints():
+    ones = "(1)" * 16_664
+    above = f"-2{ones}(x+3){ones}/4 = 5"
+    assert len(above) == 99_997
+    for line, hint in [
+        ("(-2x + 3)/4 = 5", "hint ann 2 partial_bracket 49997-49997 "),
+        ("5 = -2x - 3/2", "hint ann 2 partial_bracket 49997-49997 "),
+        ("-2x + 3/4 = 5", "no_hint ann 2"),
+    ]:
+        replies = App().exchange([("ann", 1, above), ("ann", 2, line)])
+        assert replies[-1].startswith(hint), replies
 
 
 def short_lines_are_prompt(app, load, usual_wait):
@@ -287,11 +309,15 @@ with server("60s"):
     verdicts_match_pythons_fractions()
     a_full_classroom_is_served()
     the_longest_lines_get_their_hints()
+    the_longest_brackets_get_their_hints()
     enormous_lines_hold_nobody_up()  # The server is still busy with these when it's stopped.
 with server("60s"):
     enormous_searches_hold_nobody_up("29 searches of many terms", MANY_TERMS, "x = 17", 0.2)
 with server("60s"):
     enormous_searches_hold_nobody_up("29 searches of the longest numbers", *LONGEST_NUMBERS, 1.5)
+for name, brackets in BRACKETS.items():
+    with server("60s"):
+        enormous_searches_hold_nobody_up(f"29 searches of {name}", brackets, "x = 17", 0.2)
 with server("60s"):
     a_flood_of_commands_stops_no_check()
     commands_are_read_promptly_beside("29 searches of many terms", MANY_TERMS, "x = 17")
