@@ -2,14 +2,6 @@
 
 ## Open questions
 - Which minus "starts" a term that begins with several signs? For now the first minus among them, even after a plus, and any later one is part of the factor. So `5 - 2x - 3` is `partial_bracket` after `5 + -2(x + 3)`, though not after `5 + (-2)(x + 3)`.
-- SPEC.md gives no protocol. The server speaks lines of text, which README.md describes.
-- Can an equation have several unknowns? For now it has at most one, which may be any letter.
-- When does a slip "reproduce" a line? For now, when each side simplifies to the same expression, with the sides either way round. Having the same solution isn't enough, so a slip and a further step in one line get no hint.
-- Can a coefficient of 0 be cleared? For now, not by a slip that divides its side by it, even if the term stands alone. So `x = 0` after `0x = 5` gets no hint.
-- Should there be more slips? For now a factor after a bracket is only ever missed on its first terms, so `x + 2` after `(x + 4)/2` gets a hint and `x/2 + 4` doesn't. Nor does `x = 4` after `x/2 = 6`.
-- Is a sound step that isn't linear, such as `3 = 6/x` after `3x = 6`, a fault? For now it's unreadable, and so can be named as the first fault.
-- Who may open a classroom? For now anyone who can reach the server. Each counts as 200 MiB of its memory, so one caller on a private network can take every place, and hold it for two hours with one command.
-- Should work outlive the connection? For now it doesn't, and an app that reconnects sends its lines again.
 
 ## Rules that must always hold
 1. If my step keeps the same solutions, it's accepted, whatever method I used. If it doesn't, it isn't.

@@ -59,6 +59,15 @@ Columns count characters, from 1.
 
 An equation has one unknown (any letter, a to z or A to Z), whole numbers and decimals, `+ - * /` (or `− × · ÷`), and round brackets up to 200 deep. `2x` and `2(x + 1)` are products. All arithmetic is exact.
 
+## Limits
+
+- The server speaks only the protocol above, and an equation has at most one unknown.
+- A slip reproduces a line when each side simplifies to the same expression, with the sides either way round. Having the same solution isn't enough, so a line with two slips, or a slip and a further step, gets no hint.
+- No slip divides by a coefficient of 0, so `x = 0` after `0x = 5` gets no hint. Nor does `x = 4` after `x/2 = 6`.
+- A line that isn't linear is unreadable, and can be the first fault, even if it's true, like `3 = 6/x` after `3x = 6`.
+- There's no sign-in, so the server is for a network whose callers are trusted. Memory limits the number of classrooms: each counts as 200 MiB, and together they get half of the limit, which is `STET_MEMORY` or else the container's or the machine's memory. So `STET_MEMORY=2G` gives five places. One caller on the same machine or a private network can hold them all, for two hours with each command, and its next classroom then gets `bye full`. A couple of spare places are kept for addresses that have none.
+- Work ends with its connection, so an app that reconnects sends its lines again.
+
 ## What's proved, and what's tested
 
 | Proved | Only tested |
@@ -67,12 +76,12 @@ An equation has one unknown (any letter, a to z or A to Z), whole numbers and de
 | **Verdicts.** A step between two equations in the same unknown is right if exactly the same fractions solve both, and wrong otherwise, unless either ran out of time. | The reason that's given for `unchecked`. |
 | **Time.** A line whose reading has timed out is marked neither right nor wrong, and nor is the line below it. No reading or search is given up until the time that's counted against it reaches the limit. | Counting that time, and stopping when it's up. |
 | **The first fault.** The line that's named is wrong or unreadable, and every line above it is sound. After `none`, all are sound. | That it's sent as soon as it's known. |
-| **Hints.** A slip is named only for a wrong line, and only if making it at those columns of the line above gives the student's line, side for side or with the sides swapped. That also holds when the search runs out of time. | That each slip in src/slips.stet does what its name says and no more, and is made only where it makes sense, against the plain model in src/model.tests and lines worked by hand. |
-| **The choice of hint.** A search that ends in time names a slip if one fits at any of the signs and terms that a scan of the line above finds. It names a swapped one only if none gives the line as written. | That the scan finds the right signs and terms. Which of two equally good slips is named. That a swapped one is still sent if time runs out. |
+| **Hints.** A slip is named only for a wrong line, and only if making it at those columns of the line above, where a scan found a sign or a term, gives the student's line, side for side or with the sides swapped. That also holds when the search runs out of time. | That each slip in src/slips.stet does what its name says and no more, and is made only where it makes sense, against the plain model in src/model.tests and lines worked by hand. That `partial_bracket` misses one factor on one part of a bracket and nothing else, in every way that it can, against src/bracket_model.tests. |
+| **The choice of hint.** A search that ends in time names a slip if one fits at any of the signs and terms that a scan of the line above finds. It names a swapped one only if none gives the line as written. | That the scan finds the right signs and terms, and the factors around each bracket. Which of two equally good slips is named. That a swapped one is still sent if time runs out. |
 | **Nothing left unsaid.** A classroom's work isn't done until every line has had its verdict, every wrong line its hint or `no_hint`, and every student their first fault, each once since the last edit that touched it. Until then the server doesn't wait for a command, or hang up on an app for having stopped sending. | That the work comes to an end, and the order of the results. |
 | **Edits.** A write or an erase is accepted just when the table of reasons allows it. It changes only the lines that it names, except that the line below a rewrite is judged again. No verdict or search for a hint outlives the lines that it was about. Other students' work is untouched. | Which reason a refusal gives. Getting from a command's bytes to the edit. |
-| **Turns.** Each student has one place in the queue, and neither writing nor erasing changes the order of those who stay. At each turn, every waiting student either has that turn or moves up. | That turns are short, that enormous numbers use them up sooner, and that classrooms give way to each other. That a backlog of commands is read promptly, and stops no check. |
-| **Memory.** A student has at most one line that's half read, and one search that's partway through trying a slip. | That this keeps a student who rewrites deep lines within a 64th of a classroom's 512 MiB. |
+| **Turns.** Each student has one place in the queue, and neither writing nor erasing changes the order of those who stay. At each turn, every waiting student either has that turn or moves up. | That turns are short, however many brackets a line has, that enormous numbers use them up sooner, and that classrooms give way to each other. That a backlog of commands is read promptly, and stops no check. |
+| **Memory.** A student has at most one line that's half read, and one search that's partway through trying a slip. | That this keeps a student who rewrites deep lines within a 64th of a classroom's 512 MiB, and that waiting searches add little. |
 
 The proofs stop at the results, so their wording on the wire is only tested, as are the connection's timeouts and shutting down. They don't rule out a panic, which would close that classroom. Indexes and overflows are checked at run time, and tests try some 57,000 odd lines for one.
 
