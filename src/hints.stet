@@ -207,7 +207,6 @@ fn Search.add_guesses(edit self, edit effort: Effort) {
 
   found = @finder.advance(@above, edit effort)
   for sites_done, site in found {
-    invariant every guess in @guesses.items() { is_site(@above, guess.site) }
     invariant every guess: Guess {
       is_new = found[..sites_done].has(guess.site) and guess.slip.suits(guess.site)
       if (old @guesses).items().has(guess) or is_new { @guesses.items().has(guess) }
@@ -215,7 +214,6 @@ fn Search.add_guesses(edit self, edit effort: Effort) {
 
     spec earlier = @guesses.items()
     for slips_done, slip in Slip.all {
-      invariant every guess in @guesses.items() { is_site(@above, guess.site) }
       invariant every guess in earlier { @guesses.items().has(guess) }
       invariant every other: Slip {
         if Int(other) < slips_done and other.suits(site) {
