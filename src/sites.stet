@@ -1,6 +1,7 @@
 // Finds the places in an equation where a slip could be made, a few tokens at a time.
 import ./brackets { Bracket, Survey }
 import ./effort { Effort }
+import ./symbols { Symbol, symbol_at }
 import ./tokens { Kind, Span, Token }
 
 pub data Site { span: Span, role: Role }
@@ -79,6 +80,16 @@ fn Finder.after_scan(self, line: Str) -> (Finder, List<Site>)? {
 }
 
 fn Finder.scan(edit self, line: Str, token: Token) -> List<Site> {
+  // Given the next token, the scan or its survey always gets further, or comes to its end.
+  claim if symbol_at(line, (old self).cursor())
+      == Symbol { kind: token.kind, start: token.span.start, end: token.span.end } {
+    if old @survey is some(earlier) {
+      @position == old @position and (@survey is none or earlier.position < @cursor() <= line.size)
+    } else {
+      @is_finished() or old @position < @position <= line.size
+    }
+  }
+
   if edit @survey is some(survey) {
     bracket = survey.accept(token) else return []
     found = sites_at(survey.sign, bracket, line)
