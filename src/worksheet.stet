@@ -267,6 +267,14 @@ pub fn Worksheet.take_turn(edit self, time_limit: Duration) -> News? {
   // Hints come last, so that a long search never holds up a verdict.
   at = try @lines.find_where(line => line.search is not none)
   @set_aside_below(at)
+
+  // The search is about this line and the one above. Saying so here keeps the proof quick.
+  prove @lines[at].search is some(search)
+    and at > 0
+    and search.has_missed_nothing()
+    and search.above == @lines[at - 1].text
+    and line_meaning(@lines[at].text) == search.written.meaning()
+
   :hint(at + 1, try @lines[at].search_more(time_limit))
 }
 
