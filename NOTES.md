@@ -1,17 +1,19 @@
 # Notes
 
 ## Open questions
-- Which minus "starts" a term that begins with several signs? For now the first minus among them, even after a plus, and any later one is part of the factor. So `5 - 2x - 3` is `partial_bracket` after `5 + -2(x + 3)`, though not after `5 + (-2)(x + 3)`.
+None.
 
 ## Rules that must always hold
 1. If my step keeps the same solutions, it's accepted, whatever method I used. If it doesn't, it isn't.
-2. I'm told of a slip only if making that one slip on the line above, and no other, gives the line that I wrote.
+2. A hint tells me of a slip only if making that one slip on the line above, and no other, gives the line that I wrote.
 3. If the check of my line runs out of time, my line isn't marked wrong.
 4. Someone else's enormous expression doesn't hold me up, however many brackets it has. Nobody gets two turns while I wait for one.
 5. Once I rewrite a line, I hear nothing more about what it used to say.
 6. The line that I'm told is my first faulty one is faulty, and every line above it is sound.
 7. If a slip explains my line as I wrote it, and the search has time to finish, I'm never sent to one that needs my sides swapped.
-8. I'm told that I missed part of a bracket only if missing one factor on one part of it, and nothing else, gives the line that I wrote.
+8. I'm told that I missed part of a bracket only if missing one factor on one part of it, and nothing else, gives the line that I wrote, or in a working, the line that I skipped.
+9. If I write out a working that I'm shown, one of its two steps keeps the solutions, and the other is just the slip that was named, at the place that was marked.
+10. However many workings someone asks for, on whatever lines, I'm not held up.
 
 ## Other rules
 - A line is compared only with the one just above it, so a sound step from a wrong line is right.
@@ -26,10 +28,14 @@
 - `lost_minus_dividing` needs a coefficient or another side that's negative once it's simplified, like `4 - 10` or `-2x - 1`. `-4 + 10` and `-x + 8` aren't.
 - For `partial_bracket`, all that stands before a bracket in the term that it's directly in is one factor, and all that stands after it is another. One of them is applied only to the terms ahead of a sign that separates two terms in the bracket, or only to those from that sign on, and the other to every term. The hint marks that sign.
 - A minus that starts the bracket's term is missed along with the factor before the bracket, or applied to every term. It's never missed along with the factor after the bracket.
+- If a term starts with several signs, the first minus among them is the one that starts it, even after a plus, and any later one is part of the factor. So `5 - 2x - 3` is `partial_bracket` after `5 + -2(x + 3)`, though not after `5 + (-2)(x + 3)`.
 - `partial_bracket` is named ahead of `lost_minus` or `flipped_plus` at the same sign.
 - `partial_bracket` is never named for a bracket that divides, as in `x/(2 + 3)`, since it can't be multiplied out.
 - A slip that gives a line as written, left for left and right for right, is named ahead of any that needs its sides swapped. Among slips that are equal in this, the first that's found is named.
 - A slip that needs the sides swapped is named if no better one is found, also when the search runs out of time after finding it.
+- A student's requests for workings are answered one at a time, in the order they were made. A repeated request keeps the place of the one that it shares.
+- A search for a working tries the sound step first and the slip second before it tries them the other way round, so a very long line above may get a `slip_second` working when time runs out.
+- A line that got `no_hint` for lack of time can have a working whose sound step only simplifies.
 - Commands are read in the order they were sent, and while any are waiting they get about half of the classroom's time.
 - The first fault is sent after a change as soon as it's known, which may be before the changed line's verdict. Several quick changes may share one report.
 - An app that closes only its sending side still gets its results, though a last command with no line ending is dropped. A shutdown drops unfinished checks.
