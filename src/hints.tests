@@ -1,3 +1,4 @@
+import ./guesses { count_queued, has_no_guess, queue_guess }
 import ./helpers { read_equation, sites_in }
 import ./model { Line, Sides, Slipped }
 
@@ -282,9 +283,9 @@ test "a minus can be lost in dividing just if a number is negative, however it's
 fn guesses_in_a_turn(slip: Slip, above: Str, line: Str) -> Int {
   var search = Search(above, read_equation(line)), turn = Effort {}
   site = sites_in(above)[0]
-  for _ in 0..5_000 { search.guesses.push_back(Guess { slip, site }) }
+  for _ in 0..5_000 { queue_guess(edit search.guesser, Guess { slip, site }) }
   expect search.advance(edit turn) is none
-  5_000 - search.guesses.size
+  5_000 - count_queued(search.guesser)
 }
 
 test "copying an enormous line uses up a search's turn sooner" {
@@ -302,7 +303,7 @@ test "a search's turn ends even while it finds no site" {
   for _ in 0..5 {
     var turn = Effort {}
     expect search.advance(edit turn) is none
-    expect search.guesses.is_empty() and search.trial is none
+    expect has_no_guess(search.guesser)
   }
 }
 
@@ -312,6 +313,6 @@ test "a search's turn ends while it looks for the ends of a bracket's term" {
   for _ in 0..12 {
     var turn = Effort {}
     expect search.advance(edit turn) is none
-    expect search.guesses.is_empty() and search.trial is none
+    expect has_no_guess(search.guesser)
   }
 }

@@ -71,7 +71,7 @@ pub type Worksheet { lines: List<Line> = [], owes_first_fault: Bool = false }
     if line.search is some(search) {
       at > 0
         and line.verdict == :wrong
-        and search.above == @lines[at - 1].text
+        and search.above() == @lines[at - 1].text
         and line.progress == :ended(:equation(search.written))
     }
   }
@@ -272,7 +272,7 @@ pub fn Worksheet.take_turn(edit self, time_limit: Duration) -> News? {
   prove @lines[at].search is some(search)
     and at > 0
     and search.has_missed_nothing()
-    and search.above == @lines[at - 1].text
+    and search.above() == @lines[at - 1].text
     and line_meaning(@lines[at].text) == search.written.meaning()
 
   :hint(at + 1, try @lines[at].search_more(time_limit))
@@ -310,7 +310,7 @@ spec fn Line.is_set_aside_from(self, before: Line) -> Bool {
     and (@progress == before.progress
       or (@progress is :underway(_) and before.progress is :underway(_)))
     and (@progress is :underway(_) or @time_spent == before.time_spent)
-    and @search?.above == before.search?.above
+    and @search?.above() == before.search?.above()
     and @search?.written == before.search?.written
     and not @is_half_read()
     and not @is_in_trial()
