@@ -12,6 +12,10 @@ pub spec fn Equation.meaning(self) -> Meaning {
 
 pub fn Equation.word_count(self) -> Int { @left.word_count() + @right.word_count() }
 
+pub fn Equation.swapped(self) -> Equation {
+  Equation { left: @right, right: @left, letter: @letter }
+}
+
 pub fn Equation.agrees_on_letter(self, other: Equation) -> Bool {
   claim result == not @meaning().changes_letter_of(other.meaning())
 

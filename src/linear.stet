@@ -61,6 +61,16 @@ pub fn Linear.word_count(self) -> Int {
   @slope.magnitude.limbs.size + @offset.magnitude.limbs.size + @denominator.magnitude.limbs.size
 }
 
+pub fn Linear.x_term(self) -> Linear {
+  claim result.form() == Form { ..@form(), offset: 0 }
+
+  Linear { slope: @slope, offset: Integer.from_int(0), denominator: @denominator }
+}
+
+pub fn Linear.number(self) -> Linear { Linear.fraction(@offset, @denominator) }
+
+pub fn Linear.coefficient(self) -> Linear { Linear.fraction(@slope, @denominator) }
+
 pub fn Linear.negated(self) -> Linear {
   claim result.form() == @form().negated()
   claim every x: Fraction { result.at(x).equals(@at(x).negated()) }
