@@ -1,4 +1,7 @@
+import random
 import ./helpers { read_equation }
+import ./model { Line }
+import ./working_model { all_routes, preferred }
 
 // Searches with a pause after every step.
 fn working_for(above: Str, line: Str) -> Working? {
@@ -53,4 +56,22 @@ test "enormous numbers that cancel don't hide a working" {
 
 test "a skipped line has the letter of the line above, even if the student's line has none" {
   expect shown("2Y + 3 = Y + 3Y", "3 = 0")?.contains("Y") == true
+}
+
+test "the working is one that the model prefers, and there's none only if the model has none" (
+  above: Line,
+  seed: u64,
+) {
+  routes = all_routes(above)
+  var rng = random.new(seed)
+  for _ in 0..4 {
+    (end, other) = (routes[rng.below(routes.size)].end, routes[rng.below(routes.size)].end)
+    for line in [end, end.swapped(), end.mixed_with(other)] {
+      allowed = preferred(routes, line)
+      match working_for(above.text(), line.text()) {
+        some(working) => expect allowed.has(working)
+        none => expect allowed.is_empty()
+      }
+    }
+  }
 }
