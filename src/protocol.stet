@@ -1,6 +1,8 @@
 // The text of the commands and the replies. Each is one line, without its line ending.
 import ./classroom { Notice }
+import ./hints { Hint }
 import ./verdict { Verdict }
+import ./workings { Working }
 import ./worksheet { Refusal }
 
 const max_name_size = 64
@@ -44,15 +46,20 @@ pub fn refused(command: Command, refusal: Refusal) -> Text {
 pub fn announce(notice: Notice) -> Text {
   match notice.news {
     :verdict(number, told) => announce_verdict("{notice.student} {number}", told)
-    :hint(number, :found(hint)) => {
-      columns = "{hint.first_column}-{hint.last_column}"
-      "hint {notice.student} {number} {hint.slip.name} {columns} {hint.slip.question}"
-    }
+    :hint(number, :found(hint)) => "hint {notice.student} {number} {describe(hint)}"
     :hint(number, :nothing_found) => "no_hint {notice.student} {number}"
+    :working(number, some(Working { order, skipped, hint })) => {
+      "working {notice.student} {number} {order.name} {skipped} {describe(hint)}"
+    }
+    :working(number, none) => "no_working {notice.student} {number}"
     :first_fault(:no_fault) => "first_fault {notice.student} none"
     :first_fault(:at(number)) => "first_fault {notice.student} {number}"
     :first_fault(:unknown(number)) => "first_fault {notice.student} unknown {number}"
   }
+}
+
+fn describe(hint: Hint) -> Text {
+  "{hint.slip.name} {hint.first_column}-{hint.last_column} {hint.slip.question}"
 }
 
 fn announce_verdict(subject: Str, told: Verdict) -> Text {

@@ -18,6 +18,11 @@ pub spec fn is_true_of(news: News, lines: [Text]) -> Bool {
       and meaning(lines, number) is some(line)
       and hint.reproduces(lines[number - 2], line)
 
+    :working(_, none) => true
+    :working(number, some(working)) => is_wrong(lines, number)
+      and meaning(lines, number) is some(line)
+      and working.joins(lines[number - 2], line)
+
     :first_fault(:no_fault) => is_sound_above(lines, lines.size + 1)
     :first_fault(:at(number)) => is_sound_above(lines, number) and is_faulty(lines, number)
     :first_fault(:unknown(number)) => is_sound_above(lines, number)

@@ -6,6 +6,7 @@ import ./hints { Outcome, Search }
 import ./reader { Reader }
 import ./truth { is_faulty, is_sound, is_true_of }
 import ./verdict { FirstFault, Reading, Verdict, judge_first, judge_step }
+import ./workings { Explainer, Working }
 
 // These quotas are each student's own, so that nobody can use up another's room.
 pub const max_line_size = 100_000
@@ -18,28 +19,31 @@ pub type Refusal = no_such_line | line_too_long | worksheet_full | classroom_ful
 pub type News =
   | verdict(number: Int, verdict: Verdict)
   | hint(number: Int, outcome: Outcome)
+  | working(number: Int, found: Working?)
   | first_fault(FirstFault)
 
 // What a piece of news is about.
-pub spec type Topic = verdict(Int) | hint(Int) | first_fault
+pub spec type Topic = verdict(Int) | hint(Int) | working(Int) | first_fault
 
 pub spec fn News.topic(self) -> Topic {
   match self {
     :verdict(number, _) => :verdict(number)
     :hint(number, _) => :hint(number)
+    :working(number, _) => :working(number)
     :first_fault(_) => :first_fault
   }
 }
 
 type Progress = underway(Reader) | ended(Reading)
 
-// A wrong line has a `search` until it gets its hint. `time_spent` is the time that the reading has
-// used, and then starts again for each search.
+// A wrong line has a `search` until it gets its hint, and `has_hint` then says whether that found a
+// slip. `time_spent` is the time that the reading has used, and then starts again for each search.
 type Line {
   text: Text,
   progress: Progress,
   verdict: Verdict? = none,
   search: Search? = none,
+  has_hint: Bool = false,
   time_spent: Duration = 0s,
 }
   // The reading is always that of this text.
@@ -62,7 +66,15 @@ spec fn Line.is_in_trial(self) -> Bool { @search is some(search) and search.is_i
 
 fn Line.new(text: Str) -> Line { Line { text, progress: :underway(Reader(text)) } }
 
-pub type Worksheet { lines: List<Line> = [], owes_first_fault: Bool = false }
+// A line whose working has been asked for. `explainer` is none until the search for it begins.
+type Request { number: Int, explainer: Explainer? = none, time_spent: Duration = 0s }
+
+// `requests` is in the order that they were made.
+pub type Worksheet {
+  lines: List<Line> = [],
+  requests: List<Request> = [],
+  owes_first_fault: Bool = false,
+}
   // No verdict outlives the lines that it was about.
   claim every at, line in @lines { line.verdict is none or line.verdict == judge(@lines, at) }
 
@@ -94,16 +106,35 @@ pub type Worksheet { lines: List<Line> = [], owes_first_fault: Bool = false }
     }
   }
 
+  // A line has at most one request, and only the first is searched for, so the rest cost little.
+  claim every at, request in @requests {
+    1 <= request.number <= @lines.size
+      and (at == 0 or request.explainer is none)
+      and every ahead in 0..at { @requests[ahead].number != request.number }
+  }
+
+  // No search for a working outlives the lines that it was about.
+  claim every request in @requests {
+    if request.explainer is some(explainer) {
+      1 < request.number <= @lines.size
+        and @lines[request.number - 1].verdict == :wrong
+        and explainer.above() == @lines[request.number - 2].text
+        and @lines[request.number - 1].progress == :ended(:equation(explainer.written))
+    }
+  }
+
 pub fn Worksheet.new() -> Worksheet { Worksheet {} }
 
 pub spec fn Worksheet.texts(self) -> [Text] { @lines.map(line => line.text) }
 
 // Whether the student is up to date on a topic. The claims below show that only a turn's news makes
-// this true, and that an edit makes it false for just the topics that it touches.
+// this true, and that an edit makes it false for just the topics that it touches. A working is owed
+// only once it's asked for, and an edit that touches its line cancels it.
 pub spec fn Worksheet.has_told(self, topic: Topic) -> Bool {
   match topic {
     :verdict(number) => @lines.get(number - 1) is some(line) and line.verdict is not none
     :hint(number) => @is_marked_wrong(number) and @lines[number - 1].search is none
+    :working(number) => not @requests.any(request => request.number == number)
     :first_fault => not @owes_first_fault
   }
 }
@@ -114,7 +145,9 @@ spec fn Worksheet.is_marked_wrong(self, number: Int) -> Bool {
 
 pub spec fn Worksheet.has_told_all(self) -> Bool {
   @has_told(:first_fault) and every number in 1..=@lines.size {
-    @has_told(:verdict(number)) and @has_told(:hint(number)) == @is_marked_wrong(number)
+    @has_told(:verdict(number))
+      and @has_told(:hint(number)) == @is_marked_wrong(number)
+      and @has_told(:working(number))
   }
 }
 
@@ -152,8 +185,10 @@ pub fn Worksheet.write(edit self, number: Int, text: Str) fails Refusal {
 
   claim if succeeds {
     every topic: Topic {
-      is_elsewhere = topic is :verdict(other) | :hint(other) and not number <= other <= number + 1
-      @has_told(topic) == ((old self).has_told(topic) and is_elsewhere)
+      is_elsewhere = topic is :verdict(other) | :hint(other) | :working(other)
+        and not number <= other <= number + 1
+      is_canceled = topic is :working(asked) and number <= asked <= number + 1
+      @has_told(topic) == (((old self).has_told(topic) and is_elsewhere) or is_canceled)
     }
   }
 
@@ -170,6 +205,7 @@ pub fn Worksheet.write(edit self, number: Int, text: Str) fails Refusal {
     below.search = none
   }
 
+  @requests.retain(request => not number <= request.number <= number + 1)
   @owes_first_fault = true
 }
 
@@ -180,20 +216,39 @@ pub fn Worksheet.erase(edit self, number: Int) fails Refusal {
   claim if succeeds { @lines == (old @lines)[..number - 1] }
   claim if succeeds {
     every topic: Topic {
-      is_above = topic is :verdict(other) | :hint(other) and other < number
-      @has_told(topic) == ((old self).has_told(topic) and is_above)
+      is_above = topic is :verdict(other) | :hint(other) | :working(other) and other < number
+      is_canceled = topic is :working(asked) and asked >= number
+      @has_told(topic) == (((old self).has_told(topic) and is_above) or is_canceled)
     }
   }
 
   if not 1 <= number <= @lines.size { fail :no_such_line }
   @lines.truncate(number - 1)
+  @requests.retain(request => request.number < number)
   @owes_first_fault = true
+}
+
+// Asks for a line's working. Requests for a line that's still awaiting its result share that.
+pub fn Worksheet.explain(edit self, number: Int) fails Refusal {
+  claim if fails { self == old self }
+  claim succeeds == (1 <= number <= old @lines.size)
+  claim @lines == old @lines and @texts() == (old self).texts()
+  claim if succeeds {
+    every topic: Topic {
+      @has_told(topic) == ((old self).has_told(topic) and topic != :working(number))
+    }
+  }
+
+  if not 1 <= number <= @lines.size { fail :no_such_line }
+  if not @requests.any(request => request.number == number) { @requests.push(Request { number }) }
 }
 
 pub fn Worksheet.has_work(self) -> Bool {
   claim result == not @has_told_all()
 
-  @owes_first_fault or @lines.any(line => line.verdict is none or line.search is not none)
+  @owes_first_fault
+    or not @requests.is_empty()
+    or @lines.any(line => line.verdict is none or line.search is not none)
 }
 
 // Whether the news is true of the lines as they are now.
@@ -201,6 +256,8 @@ pub spec fn Worksheet.bears_out(self, news: News) -> Bool {
   is_true_of(news, @texts()) and match news {
     :verdict(number, told) => 1 <= number <= @lines.size and judge(@lines, number - 1) == told
     :hint(number, _) => 1 <= number <= @lines.size and judge(@lines, number - 1) == :wrong
+    :working(number, found) => 1 <= number <= @lines.size
+      and (found is none or (@is_marked_wrong(number) and not @lines[number - 1].has_hint))
     :first_fault(fault) => @first_fault() == fault
   }
 }
@@ -249,7 +306,15 @@ pub fn Worksheet.take_turn(edit self, time_limit: Duration) -> News? {
 
   // If there's work, only a reading or a search that has time left can make a turn end in silence.
   claim if result is none and (old self).has_work() {
-    any line in @lines { line.is_busy() and line.time_spent < time_limit }
+    (any line in @lines { line.is_busy() and line.time_spent < time_limit })
+      or (@requests.first() is some(request)
+        and request.explainer is not none
+        and request.time_spent < time_limit)
+  }
+
+  // Workings wait while any verdict or hint is due.
+  claim if @requests != old @requests {
+    every line in old @lines { line.verdict is not none and line.search is none }
   }
 
   proof verdicts_are_fair(self)
@@ -264,8 +329,8 @@ pub fn Worksheet.take_turn(edit self, time_limit: Duration) -> News? {
     return :verdict(at + 1, try @mark(at))
   }
 
-  // Hints come last, so that a long search never holds up a verdict.
-  at = try @lines.find_where(line => line.search is not none)
+  // Hints come next and workings last, so that a long search never holds up a verdict.
+  at = @lines.find_where(line => line.search is not none) else return @answer_request(time_limit)
   @set_aside_below(at)
 
   // The search is about this line and the one above. Saying so here keeps the proof quick.
@@ -276,6 +341,36 @@ pub fn Worksheet.take_turn(edit self, time_limit: Duration) -> News? {
     and line_meaning(@lines[at].text) == search.written.meaning()
 
   :hint(at + 1, try @lines[at].search_more(time_limit))
+}
+
+// Works on the first request, once every line has had its verdict and any hint.
+fn Worksheet.answer_request(edit self, time_limit: Duration) -> News? {
+  edit request = @requests.get(0) else return none
+  number = request.number
+  if request.explainer is none { request.explainer = explainer_for(@lines, number - 1) }
+
+  var found: Working? = none
+  if edit request.explainer is some(explainer) {
+    started = Clock.monotonic()
+    var turn = Effort {}
+    is_finished = explainer.advance(edit turn)
+    request.time_spent += Clock.monotonic() - started
+    if not is_finished and request.time_spent < time_limit { return none }
+    found = explainer.best_so_far()
+  }
+
+  @requests.remove(0)
+  :working(number, found)
+}
+
+// Only a wrong line that got no hint can have a working.
+fn explainer_for(lines: [Line], at: Size) -> Explainer? {
+  if lines[at].verdict != :wrong or lines[at].has_hint { return none }
+  (:ended(:equation(start)), :ended(:equation(written))) = (
+    lines[at - 1].progress,
+    lines[at].progress,
+  ) else panic("a wrong line and the one above it are equations")
+  Explainer(lines[at - 1].text, start, written)
 }
 
 fn Worksheet.first_fault(self) -> FirstFault? {
@@ -290,6 +385,7 @@ fn Worksheet.first_fault(self) -> FirstFault? {
 // Work goes from the top, so an edit can send it back above a line that it has begun on.
 fn Worksheet.set_aside_below(edit self, at: Size) {
   claim @lines.size == old @lines.size and @owes_first_fault == old @owes_first_fault
+  claim @requests == old @requests
   claim every i, line in @lines {
     if i > at { line.is_set_aside_from((old @lines)[i]) } else { line == (old @lines)[i] }
   }
@@ -307,6 +403,7 @@ fn Worksheet.set_aside_below(edit self, at: Size) {
 spec fn Line.is_set_aside_from(self, before: Line) -> Bool {
   @text == before.text
     and @verdict == before.verdict
+    and @has_hint == before.has_hint
     and (@progress == before.progress
       or (@progress is :underway(_) and before.progress is :underway(_)))
     and (@progress is :underway(_) or @time_spent == before.time_spent)
@@ -354,6 +451,7 @@ fn Line.search_more(edit self, time_limit: Duration) -> Outcome? {
 
   best = outcome else search.best_so_far()
   @search = none
+  @has_hint = best is :found(_)
   best
 }
 

@@ -145,12 +145,15 @@ const samples: List<Text> = [
 
 type Number = Int where 1 <= it <= 4
 type Sample = Int where 0 <= it < 7
-type Event = write(Number, Sample) | erase(Number) | turn
+type Event = write(Number, Sample) | erase(Number) | explain(Number) | turn
 
-// What an app would show for each line, and as the first fault.
+// What an app would show for each line, and as the first fault. `asked` has the lines whose
+// workings it's waiting for.
 type Screen {
   verdicts: Map<Int, Verdict> = Map(),
   hints: Map<Int, Outcome> = Map(),
+  workings: Map<Int, Working?> = Map(),
+  asked: Set<Int> = Set(),
   fault: FirstFault? = none,
 }
 
@@ -164,6 +167,13 @@ fn Screen.show(edit self, news: News) {
       expect not @hints.has(number)
       @hints[number] = outcome
     }
+    :working(number, found) => {
+      expect @asked.has(number) and @verdicts.has(number)
+      expect @verdicts.all((other, told) => @hints.has(other) == (told is :wrong))
+      expect found is none or @hints.get(number) == :nothing_found
+      @asked.swap_remove(number)
+      @workings[number] = found
+    }
     :first_fault(fault) => {
       expect @fault is none
       @fault = fault
@@ -174,6 +184,8 @@ fn Screen.show(edit self, news: News) {
 fn Screen.forget(edit self, first: Int, last: Int) {
   @verdicts.retain((number, _) => not first <= number <= last)
   @hints.retain((number, _) => not first <= number <= last)
+  @workings.retain((number, _) => not first <= number <= last)
+  @asked.retain(number => not first <= number <= last)
   @fault = none
 }
 
@@ -199,6 +211,10 @@ test "after any edits, an app shows what it would if the lines had been written 
         lines.truncate(number - 1)
         screen.forget(number, max_lines)
       }
+      :explain(number) => {
+        sheet.explain(number) catch :no_such_line { continue }
+        screen.asked.add(number)
+      }
       :turn => if sheet.take_turn(5ms) is some(news) { screen.show(news) }
     }
   }
@@ -206,6 +222,11 @@ test "after any edits, an app shows what it would if the lines had been written 
   for news in sheet.finish(5ms) { screen.show(news) }
 
   var fresh = sheet_of(lines), expected = Screen {}
+  for number, _ in screen.workings {
+    fresh.explain(number)
+    expected.asked.add(number)
+  }
+
   for news in fresh.finish(5ms) { expected.show(news) }
   if lines.is_empty() { expected.fault = :no_fault }
   expect screen == expected
@@ -262,6 +283,79 @@ test "the first wrong line gets its hint first" {
   expect sheet.finish().last_items(2) == [:hint(2, :nothing_found), :hint(3, :nothing_found)]
 }
 
+fn kept_the_threes_sign(number: Int) -> News {
+  hint = Hint { slip: :kept_sign, first_column: 4, last_column: 6 }
+  :working(number, Working { order: :slip_first, skipped: "2x=14", hint })
+}
+
+test "an edit cancels a request just if it would cancel that line's hint, at whatever turn" {
+  lines: List<Str> = ["x = 4", "2x + 3 = 11", "x = 7", "7 = x"]
+  (is_erasing, number) = (each(false, true), each(1..=4))
+  is_canceled = if is_erasing { number <= 3 } else { 2 <= number <= 3 }
+  var sheet = sheet_of(lines)
+  sheet.explain(3)
+  while sheet.has_work() {
+    var edited = copy sheet
+    if is_erasing { edited.erase(number) } else { edited.write(number, lines[number - 1]) }
+    told = edited.finish().filter(news => news is :working(_, _))
+    expect told == [kept_the_threes_sign(3)].first_items(if is_canceled { 0 } else { 1 })
+    _ = sheet.take_turn(2s)
+  }
+}
+
+test "requests share a result until it's sent, and are answered in the order they were made" {
+  var sheet = sheet_of(["2x + 3 = 11", "x = 7", "7 = x"])
+  _ = sheet.finish()
+  for number in [3, 2, 1, 3, 2] { sheet.explain(number) }
+  expect sheet.finish() == [:working(3, none), kept_the_threes_sign(2), :working(1, none)]
+  sheet.explain(2)
+  expect sheet.finish() == [kept_the_threes_sign(2)]
+}
+
+test "whether a line can have a working goes by its latest hint" {
+  var sheet = sheet_of(["x + 2 = 5", "x = 7"])
+  for _ in 0..2 {
+    sheet.write(1, "x + 2 = 5")
+    sheet.explain(2)
+    expect sheet.finish().last() == :working(2, none)
+    sheet.write(1, "2x + 3 = 11")
+    sheet.explain(2)
+    expect sheet.finish().last() == kept_the_threes_sign(2)
+  }
+}
+
+test "a search for a working waits for later verdicts and hints, and gets just its own time limit"
+    with Clock = TickingClock {} {
+  var sheet = sheet_of([long_line(200, 1), "x = 1000"])
+  _ = sheet.finish(20ms)
+  sheet.explain(2)
+  for _ in 0..5 { expect sheet.take_turn(20ms) is none }
+
+  sheet.explain(2)
+  sheet.write(3, "x = 3")
+  Clock.time += 60s
+  _ = sheet.turns_until(:hint(3, :nothing_found), 20ms)
+  expect sheet.turns_until(:working(2, none), 20ms) == 15
+
+  sheet.explain(2)
+  expect sheet.turns_until(:working(2, none), 20ms) == 20
+}
+
+test "a search that runs out of time gives the best working that it has found"
+    with Clock = TickingClock {} {
+  var sheet = sheet_of(["2x{" + 0".repeat(20)} + 3 = 11", "x = 7"]), told = List<Text?>()
+  _ = sheet.finish()
+  for ms in 1..=100 {
+    sheet.explain(2)
+    for news in sheet.finish(Duration.from_ms(ms)) {
+      if news is :working(_, found) { told.push(found?.skipped) }
+    }
+  }
+
+  told.dedup()
+  expect told == [none, "x+3/2=11/2", "2x=14"]
+}
+
 // A classroom that passes its 512 MiB is closed, so each of its 64 students may count on 8.
 const students_share = tasks.Limits { memory: 8 << 20 }
 
@@ -292,11 +386,30 @@ test "searches that are left waiting in brackets keep a classroom within its pla
   })
 }
 
+test "asking for every line's working keeps a classroom within its place's 200 MiB" {
+  tasks.isolated(limits: tasks.Limits { memory: (200 << 20) / 64 }, () => {
+    var sheet = Worksheet()
+    for number in 1..=200 {
+      sheet.write(number, "-2(x+{number}{"+1".repeat(1_240)})/3 = 1")
+    }
+
+    while sheet.lines.any(line => line.verdict is none) { _ = sheet.take_turn(2s) }
+    _ = sheet.finish(0s)
+    for number in reverse 1..=200 {
+      sheet.explain(number)
+      for _ in 0..12 { _ = sheet.take_turn(2s) }
+    }
+
+    expect sheet.requests.size == 200
+  })
+}
+
 // A panic would end the connection, and so lose the whole classroom's work.
 fn expect_to_survive(above: Str) {
   var sheet = sheet_of([above, "x = 97"])
+  sheet.explain(2)
   all = sheet.finish()
-  expect all.size == if all.has(:verdict(2, :wrong)) { 4 } else { 3 }
+  expect all.size == if all.has(:verdict(2, :wrong)) { 5 } else { 4 }
 }
 
 const keys: List<Text> = ["x", "0", "2", ".", "+", "−", "×", "/", "(", ")", "=", " ", "√"]
