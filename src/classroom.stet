@@ -79,6 +79,23 @@ pub fn Classroom.erase(edit self, name: Str, number: Int) fails Refusal {
   if @students[at].sheet.is_empty() { @students.remove(at) }
 }
 
+pub fn Classroom.explain(edit self, name: Str, number: Int) fails Refusal {
+  // Asking changes nobody's lines, and nobody's place in the queue.
+  claim @all_but(name) == (old self).all_but(name)
+  claim @place_of(name) == (old self).place_of(name)
+  claim @lines_of(name) == (old self).lines_of(name)
+
+  claim succeeds == (1 <= number <= (old self).lines_of(name).size)
+  claim if fails {
+    self == old self
+  } else {
+    @place_of(name) is some(at) and not @students[at].sheet.has_told(:working(number))
+  }
+
+  at = @find(name) else fail :no_such_line
+  @students[at].sheet.explain(number)
+}
+
 pub fn Classroom.has_work(self) -> Bool {
   claim result == not every student in @students { student.sheet.has_told_all() }
 

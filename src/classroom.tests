@@ -80,3 +80,24 @@ test "a student who leaves and comes back gets no extra turns" {
     room.write("bob", 1, "x = 1")
   }
 }
+
+test "asking for a working adds no student" {
+  var room = Classroom()
+  expect room.explain("ann", 1) fails :no_such_line
+  expect room.students.is_empty()
+}
+
+test "a student who asks for many workings gets no extra turns" {
+  var room = Classroom()
+  for number in 1..=50 { room.write("bob", number, "x = {number}") }
+  while room.has_work() { _ = room.take_turn(2s) }
+
+  for number in 1..=50 {
+    for asked in 1..=50 { room.explain("bob", asked) }
+    room.write("ann", 1, "x = {number}")
+    for news in [News.verdict(1, :start), News.first_fault(:no_fault)] {
+      expect room.take_turn(2s)?.student != "ann"
+      expect room.take_turn(2s) == Notice { student: "ann", news }
+    }
+  }
+}

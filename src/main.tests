@@ -3,6 +3,7 @@ import tasks
 import server/scenarios { checkpoint, send_sigterm, wait, write_bytes }
 import ./helpers { long_line }
 import ./protocol
+import ./slips { Slip }
 
 fn with_server(time_limit: Str = "2s", scenario: fn()) {
   scenarios.run(
@@ -198,5 +199,88 @@ test "bytes that aren't UTF-8 make a line unreadable, and a name bad" with scena
       "unreadable ann 1 7 this symbol isn't understood",
       "first_fault ann 1",
     ]
+  })
+}
+
+const kept_the_threes_sign = "working ann 2 slip_first 2x=14 kept_sign 4-6 Did you move this term across without changing its sign?"
+
+test "a wrong line with no hint gets its working, each time it's asked for" with scenarios {
+  line = each("x = 7", "7 = x")
+  with_server(() => {
+    _ = send("app", "line ann 1 2x + 3 = 11")
+    expect send("app", "line ann 2 {line}")
+      == ["ok ann 2", "wrong ann 2", "first_fault ann 2", "no_hint ann 2"]
+    for _ in 0..2 {
+      expect send("app", "explain ann 2") == ["ok ann 2", kept_the_threes_sign]
+    }
+  })
+}
+
+test "a working comes after the line's verdict and its no_hint" with scenarios {
+  with_server(() => {
+    replies = send("app", "line ann 1 2x + 3 = 11\nline ann 2 x = 16\nexplain ann 2")
+    expect replies.last_items(2) == [
+      "no_hint ann 2",
+      "working ann 2 slip_second 2x=8 wrong_inverse 1-2 {Slip.wrong_inverse.question}",
+    ]
+  })
+}
+
+test "any other line gets no working" with scenarios {
+  with_server(() => {
+    _ = send("app", "line ann 1 2x + 3 = 11")
+    for line in ["2x = 9", "2x = 14", "x = 4", "x =", "y = 7"] {
+      _ = send("app", "line ann 2 {line}")
+      expect send("app", "explain ann 2") == ["ok ann 2", "no_working ann 2"]
+    }
+
+    expect send("app", "explain ann 1") == ["ok ann 1", "no_working ann 1"]
+  })
+}
+
+test "a line that isn't there can't be explained" with scenarios {
+  with_server(() => {
+    _ = send("app", "line ann 1 2x + 3 = 11\nline ann 2 x = 7")
+    for subject in ["ann 0", "ann 3", "bob 1"] {
+      expect send("app", "explain {subject}") == ["refused {subject} no_such_line"]
+    }
+
+    expect answer("explain").contains("explain STUDENT NUMBER")
+  })
+}
+
+test "a waiting request is canceled by an edit to its step, and by nothing else" with scenarios {
+  (command, count) = each(
+    ("line ann 1 2x + 3 = 11", 0),
+    ("line ann 2 x = 7", 0),
+    ("erase ann 2", 0),
+    ("line ann 3 7 = x", 1),
+    ("explain ann 2", 1),
+    ("erase ann 3", 1),
+  )
+  with_server(() => {
+    _ = send("app", "line ann 1 2x + 3 = 11\nline ann 2 x = 7")
+    told = send("app", "explain ann 2\n{command}").filter(reply => reply.contains("working"))
+    expect told.size == count and told.all(reply => reply == kept_the_threes_sign)
+  })
+}
+
+test "thirty students in each of two classrooms ask at once, and get their own workings"
+    with scenarios {
+  with_server(() => {
+    replies = simulate(only: [], () => tasks.map_index(2, room => {
+      commands = List.filled_by(30, i => {
+        "line s{i} 1 2x + 4 = {2 * i + 100 * room + 40}\nline s{i} 2 x = {i + 50 * room + 22}\nexplain s{i} 2"
+      })
+
+      send("room-{room}", commands.join("\n"))
+    }))
+
+    for room in 0..2 {
+      for i in 0..30 {
+        working = "working s{i} 2 slip_first 2x={2 * i + 100 * room + 44} kept_sign 4-6 "
+        expect replies[room].count(reply => reply.starts_with(working)) == 1
+      }
+    }
   })
 }

@@ -10,10 +10,10 @@ const max_name_size = 64
 // Leaves room for a command's other words beside the longest equation.
 pub const max_command_size = worksheet.max_line_size + 256
 
-pub type Action = write(Text) | erase
+pub type Action = write(Text) | erase | explain
 pub data Command { student: Text, number: Int, action: Action }
 
-// Reads `line STUDENT NUMBER EQUATION` or `erase STUDENT NUMBER`.
+// Reads `line STUDENT NUMBER EQUATION`, `erase STUDENT NUMBER` or `explain STUDENT NUMBER`.
 pub fn parse_command(line: [u8]) -> Command? {
   (verb, after_verb) = line.cut(' ')
   (name, after_name) = (try after_verb).cut(' ')
@@ -21,6 +21,7 @@ pub fn parse_command(line: [u8]) -> Command? {
   action: Action = match try verb.utf8() {
     "line" => :write((equation else []).utf8_lossy())
     "erase" if equation is none => :erase
+    "explain" if equation is none => :explain
     else => return none
   }
 
@@ -35,7 +36,8 @@ fn parse_name(bytes: [u8]) -> Str? {
   name
 }
 
-pub const bad_command = "bad expected: line STUDENT NUMBER EQUATION, or erase STUDENT NUMBER"
+pub const bad_command =
+  "bad expected: line STUDENT NUMBER EQUATION, erase STUDENT NUMBER, or explain STUDENT NUMBER"
 
 pub fn accepted(command: Command) -> Text { "ok {command.student} {command.number}" }
 

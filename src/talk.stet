@@ -70,6 +70,7 @@ fn answer(edit room: Classroom, line: Received) -> Text {
     match command.action {
       :write(text) => room.write(command.student, command.number, text)
       :erase => room.erase(command.student, command.number)
+      :explain => room.explain(command.student, command.number)
     }
   } catch refusal {
     return protocol.refused(command, refusal)
