@@ -1,23 +1,16 @@
 #!/usr/bin/env python3
 """Tries the built server on what a simulation can't show: real time, real sockets and full size."""
-import contextlib
-import os
 import random
 import socket
-import statistics
-import subprocess
 import threading
 import time
 from fractions import Fraction
 
-ADDRESS = ("127.0.0.1", int(os.environ["PORT"]))
+from harness import LONGEST_NUMBERS, MANY_TERMS, App, server, short_lines_are_prompt
 
 # A line of the greatest length, in which every term is added to an enormous fraction.
 ENORMOUS = ("x+." + "7" * 49_995 + "+1" * 25_000) + "=1"
 assert len(ENORMOUS) == 100_000
-
-# A line with too many sites for any search to finish.
-MANY_TERMS = "x" + "+1" * 49_998 + "=1"
 
 # Lines whose searches have brackets to measure: one long one, many in a row, many in one term, and
 # many inside each other.
@@ -27,54 +20,6 @@ BRACKETS = {
     "a product of brackets": "x" + "(1+0)" * 19_999 + "=1",
     "nested brackets": "-2(1+" * 200 + "x" + "+1" * 49_198 + ")/3" * 200 + "=1",
 }
-
-# A wrong step whose search has the longest turns, since a step on these decimals can't be split.
-LONGEST_NUMBERS = f".{'7' * 99_900}(x+1){'+2x' * 30}=1", f".{'3' * 99_900}(x+1)=5"
-
-
-@contextlib.contextmanager
-def server(time_limit=None):
-    command = [os.environ["PROGRAM"], "--listen", "%s:%d" % ADDRESS]
-    if time_limit:
-        command += ["--time-limit", time_limit]
-    with subprocess.Popen(command, stdout=subprocess.PIPE) as process:
-        try:
-            assert process.stdout.readline().startswith(b"listening")
-            yield process
-            process.terminate()
-            assert process.wait(10) == 0
-        finally:
-            process.kill()
-
-
-class App:
-    def __init__(self):
-        self.socket = socket.create_connection(ADDRESS, timeout=60)
-        self.replies = self.socket.makefile(encoding="utf-8")
-
-    def send(self, text):
-        self.socket.sendall(text.encode())
-
-    def write(self, student, number, equation):
-        self.send(f"line {student} {number} {equation}\n")
-
-    def read_through(self, prefix):
-        replies = []
-        for reply in self.replies:
-            replies.append(reply.strip())
-            if reply.startswith(prefix):
-                return replies
-        raise AssertionError(f"the connection closed before {prefix}")
-
-    def exchange(self, lines):
-        """Sends the lines, closes the sending side and returns every reply."""
-        def send():
-            for line in lines:
-                self.write(*line)
-            self.socket.shutdown(socket.SHUT_WR)
-
-        threading.Thread(target=send, daemon=True).start()
-        return self.replies.read().splitlines()
 
 
 def random_side(rng, depth):
@@ -147,27 +92,6 @@ def the_longest_brackets_get_their_hints():
     ]:
         replies = App().exchange([("ann", 1, above), ("ann", 2, line)])
         assert replies[-1].startswith(hint), replies
-
-
-def short_lines_are_prompt(app, load, usual_wait):
-    """Bounds the waits for short lines in a busy classroom and in another, and returns the replies.
-
-    `usual_wait` is in seconds, and is over ten times what an optimized build took, to allow for a
-    slow machine. Any one wait may be two seconds longer, since a shared machine can stall.
-    """
-    replies = []
-    for where, classroom in ("the same", app), ("another", App()):
-        waits = []
-        for number in range(1, 21):
-            started = time.monotonic()
-            classroom.write("ann", number, f"{number}x = {4 * number}")
-            replies += classroom.read_through("first_fault ann none")
-            waits.append(time.monotonic() - started)
-        median, slowest = statistics.median(waits), max(waits)
-        report = f"{load}, {where} classroom: median {median:.4f} s, slowest {slowest:.4f} s"
-        print(report)
-        assert median < usual_wait and slowest < usual_wait + 2, report
-    return replies
 
 
 def enormous_lines_hold_nobody_up():
