@@ -66,14 +66,14 @@ spec fn Line.is_in_trial(self) -> Bool { @search is some(search) and search.is_i
 
 fn Line.new(text: Str) -> Line { Line { text, progress: :underway(Reader(text)) } }
 
-// A line whose working has been asked for. `explainer` is none until the search for it begins.
-type Request { number: Int, explainer: Explainer? = none, time_spent: Duration = 0s }
-
-// `requests` is in the order that they were made.
+// `requests` has the numbers of the lines whose workings are due, in the order they were asked for.
+// Only the first has an `explainer`, so the rest take little memory.
 pub type Worksheet {
   lines: List<Line> = [],
-  requests: List<Request> = [],
   owes_first_fault: Bool = false,
+  requests: List<Int> = [],
+  explainer: Explainer? = none,
+  time_explaining: Duration = 0s,
 }
   // No verdict outlives the lines that it was about.
   claim every at, line in @lines { line.verdict is none or line.verdict == judge(@lines, at) }
@@ -106,21 +106,16 @@ pub type Worksheet {
     }
   }
 
-  // A line has at most one request, and only the first is searched for, so the rest cost little.
-  claim every at, request in @requests {
-    1 <= request.number <= @lines.size
-      and (at == 0 or request.explainer is none)
-      and every ahead in 0..at { @requests[ahead].number != request.number }
-  }
-
-  // No search for a working outlives the lines that it was about.
-  claim every request in @requests {
-    if request.explainer is some(explainer) {
-      1 < request.number <= @lines.size
-        and @lines[request.number - 1].verdict == :wrong
-        and explainer.above() == @lines[request.number - 2].text
-        and @lines[request.number - 1].progress == :ended(:equation(explainer.written))
-    }
+  // No request or search for a working outlives the lines that it was about.
+  claim every number in @requests { 1 <= number <= @lines.size }
+  claim if @explainer is some(explainer) {
+    @requests.first() is some(number)
+      and 1 < number <= @lines.size
+      and @lines[number - 1].verdict == :wrong
+      and @lines[number - 1].search is none
+      and not @lines[number - 1].has_hint
+      and explainer.above() == @lines[number - 2].text
+      and @lines[number - 1].progress == :ended(:equation(explainer.written))
   }
 
 pub fn Worksheet.new() -> Worksheet { Worksheet {} }
@@ -134,7 +129,7 @@ pub spec fn Worksheet.has_told(self, topic: Topic) -> Bool {
   match topic {
     :verdict(number) => @lines.get(number - 1) is some(line) and line.verdict is not none
     :hint(number) => @is_marked_wrong(number) and @lines[number - 1].search is none
-    :working(number) => not @requests.any(request => request.number == number)
+    :working(number) => not @requests.has(number)
     :first_fault => not @owes_first_fault
   }
 }
@@ -199,13 +194,13 @@ pub fn Worksheet.write(edit self, number: Int, text: Str) fails Refusal {
   kept_size = @lines.sum(line => line.text.size) - (@lines.get(at)?.text.size else 0)
   if number > max_lines or kept_size + text.size > max_total_size { fail :worksheet_full }
 
+  @drop_requests(number, number + 1)
   if at == @lines.size { @lines.push(Line(text)) } else { @lines[at] = Line(text) }
   if edit @lines.get(at + 1) is some(below) {
     below.verdict = none
     below.search = none
   }
 
-  @requests.retain(request => not number <= request.number <= number + 1)
   @owes_first_fault = true
 }
 
@@ -223,8 +218,8 @@ pub fn Worksheet.erase(edit self, number: Int) fails Refusal {
   }
 
   if not 1 <= number <= @lines.size { fail :no_such_line }
+  @drop_requests(number, @lines.size)
   @lines.truncate(number - 1)
-  @requests.retain(request => request.number < number)
   @owes_first_fault = true
 }
 
@@ -240,7 +235,16 @@ pub fn Worksheet.explain(edit self, number: Int) fails Refusal {
   }
 
   if not 1 <= number <= @lines.size { fail :no_such_line }
-  if not @requests.any(request => request.number == number) { @requests.push(Request { number }) }
+  @requests.push_unique(number)
+}
+
+fn Worksheet.drop_requests(edit self, first: Int, last: Int) {
+  claim every number: Int {
+    @requests.has(number) == ((old @requests).has(number) and not first <= number <= last)
+  }
+
+  if @requests.first() is some(number) and first <= number <= last { @explainer = none }
+  @requests.retain(number => not first <= number <= last)
 }
 
 pub fn Worksheet.has_work(self) -> Bool {
@@ -307,13 +311,11 @@ pub fn Worksheet.take_turn(edit self, time_limit: Duration) -> News? {
   // If there's work, only a reading or a search that has time left can make a turn end in silence.
   claim if result is none and (old self).has_work() {
     (any line in @lines { line.is_busy() and line.time_spent < time_limit })
-      or (@requests.first() is some(request)
-        and request.explainer is not none
-        and request.time_spent < time_limit)
+      or (@explainer is not none and @time_explaining < time_limit)
   }
 
   // Workings wait while any verdict or hint is due.
-  claim if @requests != old @requests {
+  claim if result is some(:working(_, _)) or @time_explaining != old @time_explaining {
     every line in old @lines { line.verdict is not none and line.search is none }
   }
 
@@ -345,31 +347,31 @@ pub fn Worksheet.take_turn(edit self, time_limit: Duration) -> News? {
 
 // Works on the first request, once every line has had its verdict and any hint.
 fn Worksheet.answer_request(edit self, time_limit: Duration) -> News? {
-  edit request = @requests.get(0) else return none
-  number = request.number
-  if request.explainer is none { request.explainer = explainer_for(@lines, number - 1) }
+  number = try @requests.first()
+  if @explainer is none {
+    @explainer = explainer_for(@lines, number - 1)
+    @time_explaining = 0s
+  }
 
   var found: Working? = none
-  if edit request.explainer is some(explainer) {
+  if edit @explainer is some(explainer) {
     started = Clock.monotonic()
     var turn = Effort {}
     is_finished = explainer.advance(edit turn)
-    request.time_spent += Clock.monotonic() - started
-    if not is_finished and request.time_spent < time_limit { return none }
+    @time_explaining += Clock.monotonic() - started
+    if not is_finished and @time_explaining < time_limit { return none }
     found = explainer.best_so_far()
   }
 
-  @requests.remove(0)
+  @drop_requests(number, number)
   :working(number, found)
 }
 
 // Only a wrong line that got no hint can have a working.
 fn explainer_for(lines: [Line], at: Size) -> Explainer? {
   if lines[at].verdict != :wrong or lines[at].has_hint { return none }
-  (:ended(:equation(start)), :ended(:equation(written))) = (
-    lines[at - 1].progress,
-    lines[at].progress,
-  ) else panic("a wrong line and the one above it are equations")
+  :ended(:equation(start)) = lines[at - 1].progress else panic("a wrong line follows an equation")
+  :ended(:equation(written)) = lines[at].progress else panic("a wrong line is an equation")
   Explainer(lines[at - 1].text, start, written)
 }
 
@@ -385,7 +387,7 @@ fn Worksheet.first_fault(self) -> FirstFault? {
 // Work goes from the top, so an edit can send it back above a line that it has begun on.
 fn Worksheet.set_aside_below(edit self, at: Size) {
   claim @lines.size == old @lines.size and @owes_first_fault == old @owes_first_fault
-  claim @requests == old @requests
+  claim @requests == old @requests and @time_explaining == old @time_explaining
   claim every i, line in @lines {
     if i > at { line.is_set_aside_from((old @lines)[i]) } else { line == (old @lines)[i] }
   }
