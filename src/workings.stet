@@ -59,6 +59,9 @@ pub type Explainer {
 
 pub spec fn Explainer.above(self) -> Text { @on_above.above }
 
+// Only the line above counts, since a skipped line is short.
+pub spec fn Explainer.is_in_trial(self) -> Bool { @on_above.is_in_trial() }
+
 pub fn Explainer.new(take above: Text, take start: Equation, take written: Equation) -> Explainer {
   proved require line_meaning(above) == start.meaning()
   claim result.above() == above and result.written == written
@@ -92,6 +95,13 @@ pub fn Explainer.advance(edit self, edit effort: Effort) -> Bool {
   }
 
   false
+}
+
+// Frees the reading of a slipped line. The search takes up that guess again when it carries on.
+pub fn Explainer.put_off_trial(edit self) {
+  claim @above() == (old self).above() and @written == old @written and not @is_in_trial()
+
+  @on_above.put_off_trial()
 }
 
 pub fn Explainer.best_so_far(self) -> Working? {

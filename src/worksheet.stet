@@ -106,6 +106,10 @@ pub type Worksheet {
     }
   }
 
+  claim if @explainer is some(explainer) and explainer.is_in_trial() {
+    every line in @lines { not line.is_in_trial() }
+  }
+
   // No request or search for a working outlives the lines that it was about.
   claim every number in @requests { 1 <= number <= @lines.size }
   claim if @explainer is some(explainer) {
@@ -333,6 +337,7 @@ pub fn Worksheet.take_turn(edit self, time_limit: Duration) -> News? {
 
   // Hints come next and workings last, so that a long search never holds up a verdict.
   at = @lines.find_where(line => line.search is not none) else return @answer_request(time_limit)
+  if edit @explainer is some(explainer) { explainer.put_off_trial() }
   @set_aside_below(at)
 
   // The search is about this line and the one above. Saying so here keeps the proof quick.
@@ -347,6 +352,8 @@ pub fn Worksheet.take_turn(edit self, time_limit: Duration) -> News? {
 
 // Works on the first request, once every line has had its verdict and any hint.
 fn Worksheet.answer_request(edit self, time_limit: Duration) -> News? {
+  proved require every line in @lines { line.verdict is not none and line.search is none }
+
   number = try @requests.first()
   if @explainer is none {
     @explainer = explainer_for(@lines, number - 1)

@@ -341,6 +341,19 @@ test "a search for a working waits for later verdicts and hints, and gets just i
   expect sheet.turns_until(:working(2, none), 20ms) == 20
 }
 
+test "a search for a working that's set aside for a hint, at whatever turn, finds the same one" {
+  var sheet = sheet_of(["2x + 3({"1 * ".repeat(1_000)}1) = 11", "x = 7"])
+  hint = Hint { slip: :kept_sign, first_column: 4, last_column: 4_009 }
+  working = Working { order: :slip_first, skipped: "2x=14", hint }
+  sheet.explain(2)
+  while sheet.has_work() {
+    var edited = copy sheet
+    edited.write(3, "x = 8")
+    expect edited.finish().last() == :working(2, working)
+    _ = sheet.take_turn(2s)
+  }
+}
+
 test "a search that runs out of time gives the best working that it has found"
     with Clock = TickingClock {} {
   var sheet = sheet_of(["2x{" + 0".repeat(20)} + 3 = 11", "x = 7"]), told = List<Text?>()
