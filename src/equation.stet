@@ -1,7 +1,7 @@
 // Linear equations, and whether two of them have the same solutions.
 import ./fractions { Fraction }
 import ./linear { Linear }
-import ./meanings { Meaning }
+import ./meanings { Form, Meaning }
 
 // `letter` is the name of the unknown, if the equation mentions one.
 pub data Equation { left: Linear, right: Linear, letter: Char? }
@@ -85,6 +85,55 @@ fn have_same_roots(a: Linear, b: Linear) -> Bool {
   }
 
   are_proportional
+}
+
+// Whether left minus right, without its denominator, is the same in both once each is multiplied by
+// its factor.
+spec fn are_in_proportion(a_factor: Int, a: Meaning, b_factor: Int, b: Meaning) -> Bool {
+  a_factor * gap(a).slope == b_factor * gap(b).slope
+    and a_factor * gap(a).offset == b_factor * gap(b).offset
+}
+
+spec fn gap(line: Meaning) -> Form { line.left.plus(line.right.negated()) }
+
+pub proof fn proportion_keeps_solutions(a_factor: Int, a: Meaning, b_factor: Int, b: Meaning) {
+  require a_factor != 0 and b_factor != 0 and are_in_proportion(a_factor, a, b_factor, b)
+  claim a.is_equivalent_to(b)
+
+  prove every x: Fraction { a.is_solved_by(x) == b.is_solved_by(x) } by {
+    solutions_close_the_gap(a, x)
+    solutions_close_the_gap(b, x)
+    zero_together(a_factor, gap(a).at(x).top, b_factor, gap(b).at(x).top)
+  }
+}
+
+proof fn solutions_close_the_gap(line: Meaning, x: Fraction) {
+  claim line.is_solved_by(x) == (x.bottom != 0 and gap(line).at(x).top == 0)
+
+  spec left = line.left.at(x)
+  spec right = line.right.at(x)
+  zero_together(x.bottom, gap(line).at(x).top, 1, left.top * right.bottom - right.top * left.bottom)
+}
+
+pub proof fn same_sides_keep_solutions(a: Equation, b: Equation) {
+  require a.meaning().has_sides_of(b.meaning())
+  claim a.meaning().is_equivalent_to(b.meaning())
+
+  same_sides_are_in_proportion(a.left.form(), b.left.form())
+  same_sides_are_in_proportion(a.right.form(), b.right.form())
+  spec a_bottom = gap(a.meaning()).denominator
+  spec b_bottom = gap(b.meaning()).denominator
+  proportion_keeps_solutions(b_bottom, a.meaning(), a_bottom, b.meaning())
+}
+
+proof fn same_sides_are_in_proportion(a: Form, b: Form) {
+  require a.always_equals(b)
+  claim a.offset * b.denominator == b.offset * a.denominator
+  claim a.slope * b.denominator == b.slope * a.denominator
+
+  spec zero = Fraction { top: 0, bottom: 1 }
+  spec one = Fraction { top: 1, bottom: 1 }
+  prove a.at(zero).equals(b.at(zero)) and a.at(one).equals(b.at(one))
 }
 
 proof fn zero_together(a_factor: Int, a: Int, b_factor: Int, b: Int) {

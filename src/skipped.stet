@@ -1,7 +1,7 @@
 // Writes out the line that a student skipped.
 import big { Integer, Nat }
 import ./effort { Effort }
-import ./equation { Equation, have_same_sides }
+import ./equation { Equation, have_same_sides, same_sides_keep_solutions }
 import ./grammar { line_meaning }
 import ./linear { Linear }
 import ./lowest_terms { Ratio, lowest_terms }
@@ -18,7 +18,10 @@ pub type Skipped { pub readonly text: Text, pub readonly equation: Equation }
 
 // Returns none if it would be too long.
 pub fn Skipped.of(line: Equation, edit effort: Effort) -> Skipped? {
-  claim if result is some(skipped) { line.meaning().has_sides_of(skipped.equation.meaning()) }
+  claim if result is some(skipped) {
+    line.meaning().has_sides_of(skipped.equation.meaning())
+      and line.meaning().is_equivalent_to(skipped.equation.meaning())
+  }
 
   left = try side_text(line.left, line.letter, edit effort)
   right = try side_text(line.right, line.letter, edit effort)
@@ -28,6 +31,7 @@ pub fn Skipped.of(line: Equation, edit effort: Effort) -> Skipped? {
   equation = read_whole(text, edit effort)
   effort.spend_on_words(line.word_count() * equation.word_count())
   if not have_same_sides(line, equation) { panic("a skipped line reads back as it was written") }
+  proof same_sides_keep_solutions(line, equation)
   Skipped { text, equation }
 }
 

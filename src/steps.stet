@@ -1,7 +1,8 @@
 // The sound steps that a working may take. Each starts from sides that are simplified to an x term
 // and a number.
 import ./effort { Effort }
-import ./equation { Equation }
+import ./equation { Equation, proportion_keeps_solutions }
+import ./meanings { Form, Meaning }
 
 pub type Step = simplify | from_left(Move) | from_right(Move)
 
@@ -38,5 +39,34 @@ fn Move.from_left(self, line: Equation) -> Equation? {
     }
   }
 
-  Equation { left: new_left, right: new_right, letter }
+  next = Equation { left: new_left, right: new_right, letter }
+  proof moves_keep_solutions(self, line.meaning(), next.meaning())
+  next
+}
+
+// Each move multiplies the gap between the sides by a number that isn't 0.
+proof fn moves_keep_solutions(move: Move, line: Meaning, next: Meaning) {
+  spec (a, b, d) = (line.left.slope, line.left.offset, line.left.denominator)
+  spec (c, e, f) = (line.right.slope, line.right.offset, line.right.denominator)
+
+  require d != 0 and f != 0 and (move is not :divide or a != 0)
+  require (next.left, next.right) == match move {
+    :move_x_term => (form(0, b, d), form(c * d - a * f, e * d, f * d))
+    :move_number => (form(a, 0, d), form(c * d, e * d - b * f, f * d))
+    :move_both => (form(0, b * f - e * d, d * f), form(c * d - a * f, 0, f * d))
+    :divide => (form(a * d, b * d, d * a), form(c * d, e * d, f * a))
+  }
+
+  claim next.is_equivalent_to(line)
+
+  match move {
+    :move_x_term => proportion_keeps_solutions(1, next, d, line)
+    :move_number => proportion_keeps_solutions(1, next, d, line)
+    :move_both => proportion_keeps_solutions(1, next, d * f, line)
+    :divide => proportion_keeps_solutions(1, next, d * a, line)
+  }
+}
+
+spec fn form(slope: Int, offset: Int, denominator: Int) -> Form {
+  Form { slope, offset, denominator }
 }

@@ -1,7 +1,7 @@
 // Looks for a working, which gets from the line above to a wrong line by one slip and one sound
 // step, with a line between them that the student skipped.
 import ./effort { Effort }
-import ./equation { Equation, have_same_sides, have_swapped_sides }
+import ./equation { Equation, have_same_sides, have_swapped_sides, same_sides_keep_solutions }
 import ./grammar { line_meaning }
 import ./guesses { Guesser, Slipped }
 import ./hints { Hint }
@@ -122,6 +122,8 @@ fn Explainer.try_steps_after(edit self, slipped: Slipped, edit effort: Effort) {
 
   skipped = Skipped.of(slipped.equation, edit effort) else return
   for step in sound_steps {
+    invariant @above() == (old self).above()
+
     last = step.apply(skipped.equation, edit effort) else continue
     ending = ending_at(@written, last, edit effort) else continue
     effort.spend_on_words(@on_above.above.size)
@@ -139,8 +141,20 @@ fn Explainer.offer(edit self, take working: Working, ending: Ending) {
 }
 
 fn ending_at(written: Equation, last: Equation, edit effort: Effort) -> Ending? {
+  claim if result is not none {
+    last.meaning().is_equivalent_to(written.meaning())
+      and (last.meaning().has_sides_of(written.meaning())
+        or last.meaning().has_sides_of(written.meaning().swapped()))
+  }
+
   effort.spend(4)
   effort.spend_on_words(last.word_count() * written.word_count())
-  if have_same_sides(last, written) { return :as_written }
-  if have_swapped_sides(last, written) { :swapped } else { none }
+  if have_same_sides(last, written) {
+    proof same_sides_keep_solutions(last, written)
+    return :as_written
+  }
+
+  if not have_swapped_sides(last, written) { return none }
+  proof same_sides_keep_solutions(last, written.swapped())
+  :swapped
 }

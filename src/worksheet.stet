@@ -254,6 +254,7 @@ fn Worksheet.drop_requests(edit self, first: Int, last: Int) {
 pub fn Worksheet.has_work(self) -> Bool {
   claim result == not @has_told_all()
 
+  prove if @requests.first() is some(number) { not @has_told(:working(number)) }
   @owes_first_fault
     or not @requests.is_empty()
     or @lines.any(line => line.verdict is none or line.search is not none)
@@ -466,6 +467,8 @@ fn Line.search_more(edit self, time_limit: Duration) -> Outcome? {
 
 // Gives a line its verdict, if that's known, and starts the search for a hint if it's wrong.
 fn Worksheet.mark(edit self, at: Size) -> Verdict? {
+  proved require at < @lines.size and @lines[at].verdict is none
+
   told = try judge(@lines, at)
   @lines[at].verdict = told
   if told is :wrong and @lines[at].progress is :ended(:equation(written)) {
