@@ -102,7 +102,7 @@ pub proof fn proportion_keeps_solutions(a_factor: Int, a: Meaning, b_factor: Int
 
   prove every x: Fraction { a.is_solved_by(x) == b.is_solved_by(x) } by {
     solutions_close_the_gap(a, x)
-    solutions_close_the_gap(b, x)
+    solutions_close_the_gap(b, x)  // The argument is the same for both lines.
     zero_together(a_factor, gap(a).at(x).top, b_factor, gap(b).at(x).top)
   }
 }

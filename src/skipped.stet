@@ -66,8 +66,6 @@ fn read_whole(text: Str, edit effort: Effort) -> Equation {
   effort.spend(text.size)
   var reading = Reader(text)
   loop {
-    invariant reading.will_find(line_meaning(text))
-
     var plenty = Effort {}
     found = reading.advance(edit plenty) catch _ { panic("a skipped line is readable") }
     if found is some(equation) { return equation }

@@ -76,8 +76,6 @@ pub fn Explainer.advance(edit self, edit effort: Effort) -> Bool {
   claim @above() == (old self).above() and @written == old @written
 
   while effort.remains() {
-    invariant @above() == (old self).above()
-
     if edit @on_skipped is some(guesser) and not guesser.is_finished() {
       slipped = guesser.advance(edit effort) else continue
       ending = ending_at(@written, slipped.equation, edit effort) else continue
@@ -122,8 +120,6 @@ fn Explainer.try_steps_after(edit self, slipped: Slipped, edit effort: Effort) {
 
   skipped = Skipped.of(slipped.equation, edit effort) else return
   for step in sound_steps {
-    invariant @above() == (old self).above()
-
     last = step.apply(skipped.equation, edit effort) else continue
     ending = ending_at(@written, last, edit effort) else continue
     effort.spend_on_words(@on_above.above.size)
@@ -149,11 +145,7 @@ fn ending_at(written: Equation, last: Equation, edit effort: Effort) -> Ending? 
 
   effort.spend(4)
   effort.spend_on_words(last.word_count() * written.word_count())
-  if have_same_sides(last, written) {
-    proof same_sides_keep_solutions(last, written)
-    return :as_written
-  }
-
+  if have_same_sides(last, written) { return :as_written }
   if not have_swapped_sides(last, written) { return none }
   proof same_sides_keep_solutions(last, written.swapped())
   :swapped

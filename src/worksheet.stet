@@ -301,7 +301,7 @@ pub fn Worksheet.take_turn(edit self, time_limit: Duration) -> News? {
 
   claim if result is some(news) { not (old self).has_told(news.topic()) }
 
-  // A reading isn't cut short until its time is up, and nor is a search.
+  // A reading isn't cut short until its time is up, and nor is a search for a hint.
   claim every at, line in @lines {
     if line.has_timed_out() {
       (old @lines)[at].has_timed_out() or line.time_spent >= time_limit
