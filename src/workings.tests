@@ -30,6 +30,14 @@ expect shown("0.25 - 1.5x = 2", "x = -1.5") == "slip_first -3x/2=9/4 kept_sign 1
 expect shown("7 - x = 3", "x = -10") == "slip_first -x=10 kept_sign 1-1"
 expect shown("x/3 + 1 = 5", "x = 4/3") == "slip_second x/3=4 wrong_inverse 1-3"
 
+test "a sound step may only simplify" {
+  expect shown("2(x + 3) = 5(x + 2)", "2x = 5x + 16") == "slip_second 2x+6=5x+10 kept_sign 3-4"
+}
+
+test "partial_bracket is preferred to kept_sign, which also fits" {
+  expect shown("-(x + 6) = 2", "-x = -4") == "slip_first -x+6=2 partial_bracket 5-5"
+}
+
 test "two slips, two sound steps or a wrong sum have no working" {
   expect shown("5x + 3 = 2x + 12", each("7x = 15", "x = 5")) is none
   expect shown("2x + 3 = 11", "2x = 9") is none
