@@ -452,6 +452,10 @@ fn Line.read_more(edit self, time_limit: Duration) {
 }
 
 fn Line.search_more(edit self, time_limit: Duration) -> Outcome? {
+  claim if @search is some(search) {
+    (old @search)?.above() == search.above() and (old @search)?.written == search.written
+  }
+
   edit search = @search else return none
   started = Clock.monotonic()
   var turn = Effort {}
