@@ -1,11 +1,11 @@
 # Algebra Steps for Thirty
 
-A classroom server that checks students' steps in solving linear equations. It says whether each line has the same solutions as the one above, finds each student's first faulty line, and offers a hint when a common slip explains a wrong step. Students take turns of about half a millisecond, so one enormous expression doesn't hold up the class.
+A classroom server that checks students' steps in solving linear equations. It says whether each line has the same solutions as the one above, finds each student's first faulty line, and offers a hint when a common slip explains a wrong step. If none does, the app can ask for a line that the student may have skipped. Students take turns of about half a millisecond, so one enormous expression doesn't hold up the class.
 
     stet build
     tmp/main --listen 127.0.0.1:7030
 
-`--time-limit` is how much of the server's time one check may use, not counting its waits for a turn. The default is `2s`, and the search for a hint gets as much again.
+`--time-limit` is how much of the server's time one check may use, not counting its waits for a turn. The default is `2s`, and each search for a hint or a working gets as much again.
 
 Connect with any TCP client, and send the lines marked `>`:
 
@@ -18,6 +18,14 @@ Connect with any TCP client, and send the lines marked `>`:
     wrong ann 2
     first_fault ann 2
     hint ann 2 kept_sign 4-6 Did you move this term across without changing its sign?
+    > line ann 2 x = 7
+    ok ann 2
+    wrong ann 2
+    first_fault ann 2
+    no_hint ann 2
+    > explain ann 2
+    ok ann 2
+    working ann 2 slip_first 2x=14 kept_sign 4-6 Did you move this term across without changing its sign?
     > line ann 2 x + 3/2 = 5.5
     ok ann 2
     right ann 2
@@ -31,12 +39,13 @@ One connection is one classroom, which no other connection can see, and which is
 |-|-|
 | `line STUDENT N EQUATION` | Adds the student's next line, counting from 1, or rewrites line N. A rewrite cancels the old checks and hints of lines N and N + 1, and both get new verdicts. |
 | `erase STUDENT N` | Erases line N and all below it. Erasing line 1 removes the student, who can then start a new problem. |
+| `explain STUDENT N` | Asks for line N's [working](#workings). It changes no line. |
 
 Each command gets one answer, in order: `ok STUDENT N`, `refused STUDENT N REASON`, or `bad …` if it wasn't understood. Only `ok` changes anything, and every message after it is about the lines as they now are.
 
 | Reason | Meaning |
 |-|-|
-| `no_such_line` | N would leave a gap, or there's no such line to erase. |
+| `no_such_line` | N would leave a gap, or there's no such line to erase or explain. |
 | `line_too_long` | An equation may have 100,000 bytes. |
 | `worksheet_full` | A student may have 200 lines, and 500,000 bytes in all. |
 | `classroom_full` | A classroom may have 64 students. |
@@ -52,6 +61,8 @@ Results are sent as they're ready, so the app has to keep reading.
 | `unchecked STUDENT N MESSAGE` | The line above is unreadable, timed out or has a different unknown. |
 | `hint STUDENT N SLIP FIRST-LAST QUESTION` | Making SLIP at those columns of the line **above** gives wrong line N. A slip that gives it as written is named ahead of one that gives it with its sides swapped. [src/slips.stet](src/slips.stet) lists the slips. |
 | `no_hint STUDENT N` | No slip explains wrong line N, or none was found in time. |
+| `working STUDENT N ORDER SKIPPED SLIP FIRST-LAST QUESTION` | One slip and one sound step lead from the line above to line N, by way of the line SKIPPED. |
+| `no_working STUDENT N` | Line N isn't a wrong line that got `no_hint`, or it has no working, or none was found in time. |
 | `first_fault STUDENT N` | Line N is the first that's wrong or unreadable. In place of N, `none` means that all are sound, and `unknown N` that they're sound down to a line N that couldn't be checked. |
 | `bye idle`, `bye full`, `bye shutdown` | The server is closing the connection. A classroom may be silent for two hours. |
 
@@ -59,10 +70,21 @@ Columns count characters, from 1.
 
 An equation has one unknown (any letter, a to z or A to Z), whole numbers and decimals, `+ - * /` (or `− × · ÷`), and round brackets up to 200 deep. `2x` and `2(x + 1)` are products. All arithmetic is exact.
 
+## Workings
+
+A working gets from the line above to line N, side for side or with the sides swapped, by one slip and one sound step. **It's a guess,** which can fit an arithmetic error by chance. Two slips, or two sound steps, aren't looked for.
+
+- With ORDER `slip_first`, the slip is made at those columns of the line above and gives SKIPPED, side for side. With `slip_second`, the sound step gives SKIPPED, and the slip is made at those columns of SKIPPED.
+- A sound step simplifies each side to an x term and a number. It may then move one of those across, move one side's x term and the other's number across, or divide both sides by a coefficient of x that isn't 0.
+- SKIPPED has no spaces, and uses the letter of the line above. Each side has its x term and then its number, in lowest terms and leaving out either that's 0, as in `-3x/2+5/4=x/3-2` and `-x=0`. A working doesn't count if that takes over 200 characters.
+- Of several workings, one that ends at line N as written is preferred. Then come `partial_bracket`, `kept_sign` and any other slip, in that order, and then `slip_first`. If time runs out, the best so far is sent.
+- The search uses the student's turns, and waits while any of their verdicts or hints is due. Requests for a line that's still awaiting its result share that result, and asking after it was sent gets another.
+- Rewriting line N or the one above, or erasing line N, cancels the request, and nothing is sent for it.
+
 ## Limits
 
 - The server speaks only the protocol above, and an equation has at most one unknown.
-- A slip reproduces a line when each side simplifies to the same expression, with the sides either way round. Having the same solution isn't enough, so a line with two slips, or a slip and a further step, gets no hint.
+- A slip reproduces a line when each side simplifies to the same expression, with the sides either way round. Having the same solution isn't enough, so a line with two slips, or a slip and a further step, gets no hint. The second may have a working.
 - No slip divides by a coefficient of 0, so `x = 0` after `0x = 5` gets no hint. Nor does `x = 4` after `x/2 = 6`.
 - A line that isn't linear is unreadable, and can be the first fault, even if it's true, like `3 = 6/x` after `3x = 6`.
 - There's no sign-in, so the server is for a network whose callers are trusted. Memory limits the number of classrooms: each counts as 200 MiB, and together they get half of the limit, which is `STET_MEMORY` or else the container's or the machine's memory. So `STET_MEMORY=2G` gives five places. One caller on the same machine or a private network can hold them all, for two hours with each command, and its next classroom then gets `bye full`. A couple of spare places are kept for addresses that have none.
@@ -74,15 +96,16 @@ An equation has one unknown (any letter, a to z or A to Z), whole numbers and de
 |-|-|
 | **Reading.** A line means what the grammar in [src/grammar.stet](src/grammar.stet) says, wherever its turns end, and is called unreadable only if the grammar rejects it. The arithmetic is exact. | That the grammar is the notation used at school. An unreadable line's column and message. |
 | **Verdicts.** A step between two equations in the same unknown is right if exactly the same fractions solve both, and wrong otherwise, unless either ran out of time. | The reason that's given for `unchecked`. |
-| **Time.** A line whose reading has timed out is marked neither right nor wrong, and nor is the line below it. No reading or search is given up until the time that's counted against it reaches the limit. | Counting that time, and stopping when it's up. |
+| **Time.** A line whose reading has timed out is marked neither right nor wrong, and nor is the line below it. No reading, or search for a hint, is given up until the time that's counted against it reaches the limit. | Counting that time, and stopping when it's up. That a search for a working gets its whole time. |
 | **The first fault.** The line that's named is wrong or unreadable, and every line above it is sound. After `none`, all are sound. | That it's sent as soon as it's known. |
-| **Hints.** A slip is named only for a wrong line, and only if making it at those columns of the line above, where a scan found a sign or a term, gives the student's line, side for side or with the sides swapped. That also holds when the search runs out of time. | That each slip in src/slips.stet does what its name says and no more, and is made only where it makes sense, against the plain model in src/model.tests and lines worked by hand. That `partial_bracket` misses one factor on one part of a bracket and nothing else, in every way that it can, against src/bracket_model.tests. |
+| **Hints.** A hint names a slip only for a wrong line, and only if making it at those columns of the line above, where a scan found a sign or a term, gives the student's line, side for side or with the sides swapped. That also holds when the search runs out of time. | That each slip in src/slips.stet does what its name says and no more, and is made only where it makes sense, against the plain model in src/model.tests and lines worked by hand. That `partial_bracket` misses one factor on one part of a bracket and nothing else, in every way that it can, against src/bracket_model.tests. |
 | **The choice of hint.** A search that ends in time names a slip if one fits at any of the signs and terms that a scan of the line above finds. It names a swapped one only if none gives the line as written. | That the scan finds the right signs and terms, and the factors around each bracket. Which of two equally good slips is named. That a swapped one is still sent if time runs out. |
-| **Nothing left unsaid.** A classroom's work isn't done until every line has had its verdict, every wrong line its hint or `no_hint`, and every student their first fault, each once since the last edit that touched it. Until then the server doesn't wait for a command, or hang up on an app for having stopped sending. | That the work comes to an end, and the order of the results. |
-| **Edits.** A write or an erase is accepted just when the table of reasons allows it. It changes only the lines that it names, except that the line below a rewrite is judged again. No verdict or search for a hint outlives the lines that it was about. Other students' work is untouched. | Which reason a refusal gives. Getting from a command's bytes to the edit. |
-| **Turns.** Each student has one place in the queue, and neither writing nor erasing changes the order of those who stay. At each turn, every waiting student either has that turn or moves up. | That turns are short, however many brackets a line has, that enormous numbers use them up sooner, and that classrooms give way to each other. That a backlog of commands is read promptly, and stops no check. |
-| **Memory.** A student has at most one line that's half read, and one search that's partway through trying a slip. | That this keeps a student who rewrites deep lines within a 64th of a classroom's 512 MiB, and that waiting searches add little. |
+| **Workings.** One is sent only for a wrong line, and only when none of the student's verdicts or hints is due. Written out, one of its steps keeps the solutions, and the other is the slip that's named, at those columns. That also holds when the search runs out of time. That SKIPPED says what it was meant to is checked on every call, by reading it back. | That a working is found if there is one, that the preferred one is sent, that its sound step is one of those listed, and how SKIPPED is written, against the plain model in src/working_model.tests and lines worked by hand. That a line with a hint gets none. |
+| **Nothing left unsaid.** A classroom's work isn't done until every line has had its verdict, every wrong line its hint or `no_hint`, and every student their first fault, each once since the last edit that touched it. Nor is it done until each line that was asked about has had one `working` or `no_working`, unless an edit canceled the request. Until then the server doesn't wait for a command, or hang up on an app for having stopped sending. | That the work comes to an end, and the order of the results. |
+| **Edits.** A write or an erase is accepted just when the table of reasons allows it. It changes only the lines that it names, except that the line below a rewrite is judged again. No verdict or search outlives the lines that it was about, and an edit cancels just the requests for the lines that it touches. `explain` is accepted just when the line is there, and changes no line. Other students' work is untouched. | Which reason a refusal gives. Getting from a command's bytes to the edit. |
+| **Turns.** Each student has one place in the queue, and no command changes the order of those who stay. At each turn, every waiting student either has that turn or moves up. | That turns are short, however many brackets a line has or workings are asked for, that enormous numbers use them up sooner, and that classrooms give way to each other. That a backlog of commands is read promptly, and stops no check. |
+| **Memory.** A student has at most one line that's half read, one search for a working, and one search of either kind that's partway through trying a slip on a line that they wrote. | That this keeps a student who rewrites deep lines within a 64th of a classroom's 512 MiB, and that waiting searches add little. |
 
 The proofs stop at the results, so their wording on the wire is only tested, as are the connection's timeouts and shutting down. They don't rule out a panic, which would close that classroom. Indexes and overflows are checked at run time, and tests try some 57,000 odd lines for one.
 
-test/run.py runs the built server at full size, compares its verdicts with Python's fractions, and fails if a short line waits too long. Beside 29 enormous lines or searches, a student's verdict and first fault took about 15 ms. One step on the largest numbers can't be split and can take several milliseconds, so beside 29 of those they took up to 0.2 s. The test's bounds are over ten times as long, to allow for a slow machine.
+test/run.py runs the built server at full size, compares its verdicts with Python's fractions, and fails if a short line waits too long. Beside 29 enormous lines or searches, a student's verdict and first fault took about 15 ms. One step on the largest numbers can't be split and can take several milliseconds, so beside 29 of those they took up to 0.2 s. The test's bounds are over ten times as long, to allow for a slow machine. test/workings.py does the same for `explain`, and the waits beside 29 searches for workings were no longer.
