@@ -1,7 +1,7 @@
 # Notes
 
 ## Open questions
-None.
+- What mark should work get when one of its checks ran out of time? The ticket for `mark` says `wrong` for "anything else", but SPEC.md and rule 3 forbid that. For now it's `undecided`, and stays so until the app sends that line again. It's still `wrong` if another of the lines is wrong, is unreadable or changes the unknown, since more time couldn't change that mark. Should a timeout have a mark of its own, so that the app knows that asking again won't help?
 
 ## Rules that must always hold
 1. If my step keeps the same solutions, it's accepted, whatever method I used. If it doesn't, it isn't.
@@ -14,6 +14,8 @@ None.
 8. I'm told that I missed part of a bracket only if missing one factor on one part of it, and nothing else, gives the line that I wrote, or in a working, the line that I skipped.
 9. If I write out a working that I'm shown, one of its two steps keeps the solutions, and the other is just the slip that was named, at the place that was marked.
 10. However many workings someone asks for, on whatever lines, I'm not held up.
+11. I'm marked `solved` only if my line is an answer, and has the same solutions as my first line.
+12. Asking for a mark changes no line, and causes or cancels no other result.
 
 ## Other rules
 - A line is compared only with the one just above it, so a sound step from a wrong line is right.
@@ -36,6 +38,7 @@ None.
 - A student's requests for workings are answered one at a time, in the order they were made. A repeated request keeps the place of the one that it shares.
 - A search for a working tries the sound step first and the slip second before it tries them the other way round, so a very long line above may get a `slip_second` working when time runs out.
 - A line that got `no_hint` for lack of time can have a working whose sound step only simplifies.
+- A number that's written with a point is a decimal, even `2.` or `4.0`. So `x = 2.` is an answer, and `x = 4.0/2` isn't.
 - Commands are read in the order they were sent, and while any are waiting they get about half of the classroom's time.
 - The first fault is sent after a change as soon as it's known, which may be before the changed line's verdict. Several quick changes may share one report.
 - An app that closes only its sending side still gets its results, though a last command with no line ending is dropped. A shutdown drops unfinished checks.
