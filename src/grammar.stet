@@ -7,7 +7,7 @@
 //   operand  = any signs, and then a factor
 //   factor   = a number, a letter or "(" sum ")"
 import ./meanings { Form, Meaning }
-import ./symbols { number_value, symbol_at }
+import ./symbols { Symbol, number_value, symbol_at }
 import ./tokens { Kind }
 
 // What a student's line means, or none if it's unreadable.
@@ -139,4 +139,42 @@ pub spec fn is_shallow(line: [u8], from: Int, depth: Int) -> Bool {
     :close => is_shallow(line, next.end, depth - 1)
     else => is_shallow(line, next.end, depth)
   }
+}
+
+// Whether a line has a plain number on one side, and the unknown or a plain number on the other.
+pub spec fn has_answer_form(line: [u8]) -> Bool {
+  opaque
+
+  left = side_from(line, 0)
+  right = side_from(line, left.closer.end)
+  if left.closer.kind is not :equals or right.closer.kind is not :end { return false }
+  if left.parts is [:unknown] { return is_plain_number(right.parts) }
+  is_plain_number(left.parts) and (right.parts is [:unknown] or is_plain_number(right.parts))
+}
+
+pub spec type Part = whole_number | decimal | unknown | minus | over | other
+
+pub spec fn is_plain_number(parts: [Part]) -> Bool {
+  unsigned = if parts is [:minus, ..] { parts[1..] } else { parts }
+  unsigned is [:whole_number] | [:decimal] | [:whole_number, :over, :whole_number]
+}
+
+// All that's written up to the next equals sign or the end of the line, which is the `closer`.
+pub spec data WrittenSide { parts: [Part], closer: Symbol }
+
+pub spec fn side_from(line: [u8], from: Int) -> WrittenSide {
+  decreases max(line.size - from, 0)
+
+  next = symbol_at(line, from)
+  if next.kind is :equals | :end { return WrittenSide { parts: [], closer: next } }
+  part: Part = match next.kind {
+    :number => if line[next.start..next.end].has('.') { :decimal } else { :whole_number }
+    :letter => :unknown
+    :minus => :minus
+    :divide => :over
+    else => :other
+  }
+
+  rest = side_from(line, next.end)
+  WrittenSide { parts: [part] + rest.parts, closer: rest.closer }
 }
