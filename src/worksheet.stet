@@ -1,8 +1,10 @@
 // One student's lines, which are numbered from 1, and the work that's left to do on them. A line
 // holds its own unfinished check, so replacing the line cancels the check.
+import ./answers { is_answer }
 import ./effort { Effort }
 import ./grammar { line_meaning }
 import ./hints { Outcome, Search }
+import ./marks { Mark, mark_for }
 import ./reader { Reader }
 import ./truth { is_faulty, is_sound, is_true_of }
 import ./verdict { FirstFault, Reading, Verdict, judge_first, judge_step }
@@ -38,8 +40,10 @@ type Progress = underway(Reader) | ended(Reading)
 
 // A wrong line has a `search` until it gets its hint, and `has_hint` then says whether that found a
 // slip. `time_spent` is the time that the reading has used, and then starts again for each search.
+// `is_answer` is kept so that a short command can't make the server scan a long line.
 type Line {
   text: Text,
+  is_answer: Bool,
   progress: Progress,
   verdict: Verdict? = none,
   search: Search? = none,
@@ -64,7 +68,9 @@ spec fn Line.is_half_read(self) -> Bool { @progress is :underway(reading) and re
 
 spec fn Line.is_in_trial(self) -> Bool { @search is some(search) and search.is_in_trial() }
 
-fn Line.new(text: Str) -> Line { Line { text, progress: :underway(Reader(text)) } }
+fn Line.new(text: Str) -> Line {
+  Line { text, is_answer: is_answer(text), progress: :underway(Reader(text)) }
+}
 
 // `requests` has the numbers of the lines whose workings are due, in the order they were asked for.
 // Only the first has an `explainer`, so the rest take little memory.
@@ -242,6 +248,12 @@ pub fn Worksheet.explain(edit self, number: Int) fails Refusal {
   @requests.push_unique(number)
 }
 
+// Marks lines 1 to `number`, by the verdicts that they have now.
+pub fn Worksheet.mark(self, number: Int) -> Mark fails Refusal {
+  if not 1 <= number <= @lines.size { fail :no_such_line }
+  mark_for(@lines[..number].map(line => line.verdict), @lines[number - 1].is_answer)
+}
+
 fn Worksheet.drop_requests(edit self, first: Int, last: Int) {
   claim every number: Int {
     @requests.has(number) == ((old @requests).has(number) and not first <= number <= last)
@@ -333,7 +345,7 @@ pub fn Worksheet.take_turn(edit self, time_limit: Duration) -> News? {
   if @lines.find_where(line => line.verdict is none) is some(at) {
     @set_aside_below(at)
     @lines[at].read_more(time_limit)
-    return :verdict(at + 1, try @mark(at))
+    return :verdict(at + 1, try @give_verdict(at))
   }
 
   // Hints come next and workings last, so that a long search never holds up a verdict.
@@ -470,7 +482,7 @@ fn Line.search_more(edit self, time_limit: Duration) -> Outcome? {
 }
 
 // Gives a line its verdict, if that's known, and starts the search for a hint if it's wrong.
-fn Worksheet.mark(edit self, at: Size) -> Verdict? {
+fn Worksheet.give_verdict(edit self, at: Size) -> Verdict? {
   proved require at < @lines.size and @lines[at].verdict is none
 
   told = try judge(@lines, at)

@@ -189,6 +189,22 @@ fn Screen.forget(edit self, first: Int, last: Int) {
   @fault = none
 }
 
+// The mark that an app could work out for itself, from the verdicts that it has been sent.
+fn Screen.mark(self, number: Int, text: Str) -> Mark {
+  var mark: Mark = if text is "x = 4" | "x = 16" | "y = 4" { :solved } else { :unfinished }
+  for above in 1..=number {
+    told = @verdicts.get(above) else return :undecided
+    match told {
+      :start | :right => {}
+      :timeout => if mark != :wrong { mark = :undecided }
+      :unchecked(:above_unread) if @verdicts.get(above - 1) == :timeout => {}
+      else => mark = :wrong
+    }
+  }
+
+  mark
+}
+
 test "after any edits, an app shows what it would if the lines had been written once" (
   events: List<Event>,
 ) with Clock = TickingClock {} {
@@ -217,9 +233,12 @@ test "after any edits, an app shows what it would if the lines had been written 
       }
       :turn => if sheet.take_turn(5ms) is some(news) { screen.show(news) }
     }
+
+    for at, line in lines { expect sheet.mark(at + 1) == screen.mark(at + 1, line) }
   }
 
   for news in sheet.finish(5ms) { screen.show(news) }
+  for at, line in lines { expect sheet.mark(at + 1) == screen.mark(at + 1, line) }
 
   var fresh = sheet_of(lines), expected = Screen {}
   for number, _ in screen.workings {
@@ -367,6 +386,99 @@ test "a search that runs out of time gives the best working that it has found"
 
   told.dedup()
   expect told == [none, "x+3/2=11/2", "2x=14"]
+}
+
+// Each line's mark, as things stand.
+fn Worksheet.marks(self) -> List<Mark> { List.filled_by(@lines.size, at => @mark(at + 1)) }
+
+fn marks_of(lines: [Str], time_limit: Duration = 2s) -> List<Mark> {
+  var sheet = sheet_of(lines)
+  _ = sheet.finish(time_limit)
+  sheet.marks()
+}
+
+test "a sound line is solved if it's an answer" {
+  line = each("y = -3/2", "-1.5 = y", "y=-6/4", "y = − 3 ÷ 2", "y = -1.50")
+  expect marks_of(["2y + 3 = 0", line]) == [:unfinished, :solved]
+}
+
+test "a sound line is unfinished if it isn't an answer" {
+  line = each(
+    "-y = 3/2",
+    "1y = -3/2",
+    "y = 3/-2",
+    "y = -(3/2)",
+    "(y) = -1.5",
+    "y = -4.5/3",
+    "y = -6/2/2",
+    "y = 0 - 1.5",
+    "y = ---1.5",
+  )
+  expect verdict_on("2y + 3 = 0", line) == :right
+  expect marks_of(["2y + 3 = 0", line]) == [:unfinished, :unfinished]
+}
+
+expect marks_of(["y = .5"]) == [:solved]
+expect marks_of(["2x = 8", "x = +4"]) == [:unfinished, :unfinished]
+expect marks_of(["2x + 1 = 2x + 3", "1 = 3"]) == [:unfinished, :solved]
+expect marks_of(["2x + 1 = 2x + 3", "0x = 2"]) == [:unfinished, :unfinished]
+expect marks_of(["2(x + 1) = 2x + 2", "0 = 0"]) == [:unfinished, :solved]
+expect marks_of(["2(x + 1) = 2x + 2", "x = x"]) == [:unfinished, :unfinished]
+expect marks_of(["2x = 8", "x ="]) == [:unfinished, :wrong]
+expect marks_of(["2x = 8", "x = 4", "x = 5"]) == [:unfinished, :solved, :wrong]
+expect marks_of(["2x = 8", "y = 4"]) == [:unfinished, :wrong]
+expect marks_of(["x = 1/0", "x = 1.2.3"]) == [:wrong, :wrong]
+
+test "work is wrong until every step is mended" {
+  var sheet = sheet_of(["2x + 3 = 11", "2x = 14", "x = 7"])
+  expect sheet.verdicts() == [(1, :start), (2, :wrong), (3, :right)]
+  expect sheet.marks() == [:unfinished, :wrong, :wrong]
+  sheet.write(3, "x = 4")
+  _ = sheet.finish()
+  expect sheet.marks() == [:unfinished, :wrong, :wrong]
+  sheet.write(2, "2x = 8")
+  _ = sheet.finish()
+  expect sheet.marks() == [:unfinished, :unfinished, :solved]
+}
+
+test "work is undecided until each of its lines has its new verdict" {
+  var sheet = sheet_of(["2x + 3 = 11", "2x = 8", "x = 4"])
+  _ = sheet.finish()
+  sheet.write(2, "2x = 11 - 3")
+  expect sheet.marks() == [:unfinished, :undecided, :undecided]
+  _ = sheet.turns_until(:verdict(2, :right), 2s)
+  expect sheet.marks() == [:unfinished, :unfinished, :undecided]
+  _ = sheet.turns_until(:verdict(3, :right), 2s)
+  expect sheet.marks() == [:unfinished, :unfinished, :solved]
+}
+
+test "a mark waits for a verdict below a wrong line, but for no hint or working" {
+  var sheet = sheet_of(["2x + 3 = 11", "x = 7", "7 = x"])
+  sheet.explain(2)
+  _ = sheet.turns_until(:verdict(2, :wrong), 2s)
+  expect sheet.marks() == [:unfinished, :wrong, :undecided]
+  _ = sheet.turns_until(:verdict(3, :right), 2s)
+  expect sheet.marks() == [:unfinished, :wrong, :wrong]
+  expect sheet.finish() == [:hint(2, :nothing_found), kept_the_threes_sign(2)]
+}
+
+test "work is undecided after a check runs out of time, until that line is sent again"
+    with Clock = TickingClock {} {
+  (slow, final) = each((long_line(5_000, 4), Mark.solved), (long_line(5_000, 5), Mark.wrong))
+  var sheet = sheet_of(["2x = 8", slow, "x = 4", "4 = x"])
+  _ = sheet.finish(5ms)
+  expect sheet.marks() == [:unfinished, :undecided, :undecided, :undecided]
+  sheet.write(2, slow)
+  _ = sheet.finish(20ms)
+  expect sheet.mark(4) == final
+}
+
+test "a check that runs out of time hides no mistake above or below it"
+    with Clock = TickingClock {} {
+  slow = long_line(5_000, 4)
+  mistake = each("x = 5", "x =", "y = 4")
+  expect marks_of(["x = 4", mistake, slow], 5ms) == [:solved, :wrong, :wrong]
+  expect marks_of([slow, "x = 4", mistake], 5ms) == [:undecided, :undecided, :wrong]
 }
 
 // A classroom that passes its 512 MiB is closed, so each of its 64 students may count on 8.
