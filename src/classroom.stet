@@ -1,4 +1,5 @@
 // The students of one connection, and whose turn it is.
+import ./marks { Mark }
 import ./worksheet { News, Refusal, Topic, Worksheet, may_write, with_line }
 
 const max_students = 64
@@ -94,6 +95,11 @@ pub fn Classroom.explain(edit self, name: Str, number: Int) fails Refusal {
 
   at = @find(name) else fail :no_such_line
   @students[at].sheet.explain(number)
+}
+
+pub fn Classroom.mark(self, name: Str, number: Int) -> Mark fails Refusal {
+  at = @find(name) else fail :no_such_line
+  @students[at].sheet.mark(number)
 }
 
 pub fn Classroom.has_work(self) -> Bool {

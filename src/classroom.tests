@@ -87,6 +87,13 @@ test "asking for a working adds no student" {
   expect room.students.is_empty()
 }
 
+test "asking for a mark adds no student" {
+  var room = Classroom()
+  for i in 0..63 { room.write("s{i}", 1, "x = 1") }
+  expect room.mark("cy", 1) fails :no_such_line
+  room.write("late", 1, "x = 1")
+}
+
 test "a student who asks for many workings gets no extra turns" {
   var room = Classroom()
   for number in 1..=50 { room.write("bob", number, "x = {number}") }

@@ -284,3 +284,85 @@ test "thirty students in each of two classrooms ask at once, and get their own w
     }
   })
 }
+
+fn write_anns_solution() {
+  _ = send("app", "line ann 1 2x + 3 = 11\nline ann 2 2x = 8\nline ann 3 x = 4")
+}
+
+test "a mark is the only reply, each time it's asked for" with scenarios {
+  with_server(() => {
+    write_anns_solution()
+    for _ in 0..2 { expect send("app", "mark ann 3") == ["marked ann 3 solved"] }
+    expect send("app", "mark ann 2") == ["marked ann 2 unfinished"]
+    expect send("app", "mark ann 1") == ["marked ann 1 unfinished"]
+  })
+}
+
+test "a line that isn't there can't be marked" with scenarios {
+  with_server(() => {
+    write_anns_solution()
+    for subject in ["ann 0", "ann 4", "ann -9223372036854775808", "cy 1"] {
+      expect send("app", "mark {subject}") == ["refused {subject} no_such_line"]
+    }
+
+    _ = send("app", "erase ann 3")
+    expect send("app", "mark ann 3") == ["refused ann 3 no_such_line"]
+    for command in ["mark ann", "mark ann 1 x"] {
+      expect send("app", command) == [protocol.bad_command]
+    }
+
+    expect answer("mark").contains("mark STUDENT NUMBER")
+  })
+}
+
+test "a mark is sent in its order among the commands, without waiting for a verdict"
+    with scenarios {
+  with_server(() => {
+    write_anns_solution()
+    expect send("app", "line ann 2 {long_line(5_000, 4)}\nmark ann 2\nmark ann 3\nmark ann 1") == [
+      "ok ann 2",
+      "marked ann 2 undecided",
+      "marked ann 3 undecided",
+      "marked ann 1 unfinished",
+      "right ann 2",
+      "right ann 3",
+      "first_fault ann none",
+    ]
+    expect send("app", "mark ann 3") == ["marked ann 3 solved"]
+  })
+}
+
+test "work whose check ran out of time isn't marked wrong" with scenarios {
+  with_server("0s", () => {
+    expect send("app", "line ann 1 {long_line(2_000, 4)}\nline ann 2 x = 4").has("timeout ann 1")
+    expect send("app", "mark ann 1\nmark ann 2")
+      == ["marked ann 1 undecided", "marked ann 2 undecided"]
+  })
+}
+
+test "a mark between any two turns causes, cancels and reorders no other result" with scenarios {
+  work = "line bob 1 {long_line(2_000, 1)}\nline ann 1 2x + 3 = 11\nline ann 2 x = 7\nexplain ann 2"
+  with_server(() => {
+    unmarked = send("app", work)
+    marked = send("other", work + "\nmark ann 2\nmark bob 1".repeat(20))
+    expect unmarked.has(kept_the_threes_sign) and marked.has("marked bob 1 undecided")
+    expect marked.last() == "marked bob 1 unfinished"
+    expect marked.filter(reply => not reply.starts_with("marked ")) == unmarked
+  })
+}
+
+test "thirty students in each of two classrooms hand in at once, and get their own marks"
+    with scenarios {
+  (endings, marks) = (["x = 4", "x + 0 = 4", "x = 5"], ["solved", "unfinished", "wrong"])
+  with_server(() => {
+    replies = simulate(only: [], () => tasks.map_index(2, room => {
+      work = List.filled_by(30, i => "line s{i} 1 2x = 8\nline s{i} 2 {endings[(i + room) % 3]}")
+      _ = send("room-{room}", work.join("\n"))
+      send("room-{room}", List.filled_by(30, i => "mark s{i} 2").join("\n"))
+    }))
+
+    for room in 0..2 {
+      expect replies[room] == List.filled_by(30, i => "marked s{i} 2 {marks[(i + room) % 3]}")
+    }
+  })
+}

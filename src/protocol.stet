@@ -1,6 +1,7 @@
 // The text of the commands and the replies. Each is one line, without its line ending.
 import ./classroom { Notice }
 import ./hints { Hint }
+import ./marks { Mark }
 import ./verdict { Verdict }
 import ./workings { Working }
 import ./worksheet { Refusal }
@@ -10,10 +11,10 @@ const max_name_size = 64
 // Leaves room for a command's other words beside the longest equation.
 pub const max_command_size = worksheet.max_line_size + 256
 
-pub type Action = write(Text) | erase | explain
+pub type Action = write(Text) | erase | explain | mark
 pub data Command { student: Text, number: Int, action: Action }
 
-// Reads `line STUDENT NUMBER EQUATION`, `erase STUDENT NUMBER` or `explain STUDENT NUMBER`.
+// Reads `line STUDENT NUMBER EQUATION`, or `erase`, `explain` or `mark` and then `STUDENT NUMBER`.
 pub fn parse_command(line: [u8]) -> Command? {
   (verb, after_verb) = line.cut(' ')
   (name, after_name) = (try after_verb).cut(' ')
@@ -22,6 +23,7 @@ pub fn parse_command(line: [u8]) -> Command? {
     "line" => :write((equation else []).utf8_lossy())
     "erase" if equation is none => :erase
     "explain" if equation is none => :explain
+    "mark" if equation is none => :mark
     else => return none
   }
 
@@ -36,10 +38,13 @@ fn parse_name(bytes: [u8]) -> Str? {
   name
 }
 
-pub const bad_command =
-  "bad expected: line STUDENT NUMBER EQUATION, erase STUDENT NUMBER, or explain STUDENT NUMBER"
+pub const bad_command = "bad expected: line STUDENT NUMBER EQUATION, erase STUDENT NUMBER, explain STUDENT NUMBER, or mark STUDENT NUMBER"
 
 pub fn accepted(command: Command) -> Text { "ok {command.student} {command.number}" }
+
+pub fn marked(command: Command, mark: Mark) -> Text {
+  "marked {command.student} {command.number} {mark.name}"
+}
 
 pub fn refused(command: Command, refusal: Refusal) -> Text {
   "refused {command.student} {command.number} {refusal.name}"

@@ -4,6 +4,7 @@ expect parse_command("line ann 2 x = 4")
 expect parse_command("line zoë 1") == Command { student: "zoë", number: 1, action: :write("") }
 expect parse_command("erase ann 3") == Command { student: "ann", number: 3, action: :erase }
 expect parse_command("explain ann 2") == Command { student: "ann", number: 2, action: :explain }
+expect parse_command("mark ann 2") == Command { student: "ann", number: 2, action: :mark }
 
 test "anything else isn't a command" {
   line = each(
@@ -15,6 +16,8 @@ test "anything else isn't a command" {
     "erase ann 1 x",
     "explain ann",
     "explain ann 1 x",
+    "mark ann",
+    "mark ann 1 x",
     "solve ann 1 x=1",
     "line ann 99999999999999999999 x=1",
   )

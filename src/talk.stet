@@ -71,6 +71,7 @@ fn answer(edit room: Classroom, line: Received) -> Text {
       :write(text) => room.write(command.student, command.number, text)
       :erase => room.erase(command.student, command.number)
       :explain => room.explain(command.student, command.number)
+      :mark => return protocol.marked(command, room.mark(command.student, command.number))
     }
   } catch refusal {
     return protocol.refused(command, refusal)
