@@ -1,5 +1,6 @@
 // The students of one connection, and whose turn it is.
 import ./marks { Mark }
+import ./truth { is_earned }
 import ./worksheet { News, Refusal, Topic, Worksheet, may_write, with_line }
 
 const max_students = 64
@@ -98,6 +99,15 @@ pub fn Classroom.explain(edit self, name: Str, number: Int) fails Refusal {
 }
 
 pub fn Classroom.mark(self, name: Str, number: Int) -> Mark fails Refusal {
+  claim succeeds == (1 <= number <= @lines_of(name).size)
+
+  // The mark is for this student's own lines.
+  claim if succeeds {
+    is_earned(result, @lines_of(name), number)
+      and @place_of(name) is some(at)
+      and (result is :undecided) == @students[at].sheet.is_undecided(number)
+  }
+
   at = @find(name) else fail :no_such_line
   @students[at].sheet.mark(number)
 }

@@ -1,6 +1,7 @@
 // What it takes for news to be true of the text that a student wrote. Only claims use this. Lines
 // are numbered from 1.
-import ./grammar { line_meaning }
+import ./grammar { has_answer_form, line_meaning }
+import ./marks { Mark }
 import ./meanings { Meaning }
 import ./worksheet { News }
 
@@ -27,6 +28,32 @@ pub spec fn is_true_of(news: News, lines: [Text]) -> Bool {
     :first_fault(:at(number)) => is_sound_above(lines, number) and is_faulty(lines, number)
     :first_fault(:unknown(number)) => is_sound_above(lines, number)
   }
+}
+
+// Whether lines 1 to `number` have earned this mark.
+pub spec fn is_earned(mark: Mark, lines: [Text], number: Int) -> Bool {
+  1 <= number <= lines.size and match mark {
+    :solved => is_sound_above(lines, number + 1) and has_answer_form(lines[number - 1])
+    :unfinished => is_sound_above(lines, number + 1) and not has_answer_form(lines[number - 1])
+    :wrong => not is_sound_above(lines, number + 1)
+
+    // This doesn't judge the work. Worksheet's claims say when it can be given.
+    :undecided => true
+  }
+}
+
+pub spec fn has_first_lines_solutions(lines: [Text], number: Int) -> Bool {
+  meaning(lines, 1) is some(first)
+    and meaning(lines, number) is some(line)
+    and first.is_equivalent_to(line)
+}
+
+pub proof fn sound_steps_keep_solutions(lines: [Text], number: Int) {
+  require number >= 1
+  decreases number
+  claim if is_sound_above(lines, number + 1) { has_first_lines_solutions(lines, number) }
+
+  if number > 1 { sound_steps_keep_solutions(lines, number - 1) }
 }
 
 pub spec fn is_sound(lines: [Text], number: Int) -> Bool {

@@ -2,11 +2,11 @@
 // holds its own unfinished check, so replacing the line cancels the check.
 import ./answers { is_answer }
 import ./effort { Effort }
-import ./grammar { line_meaning }
+import ./grammar { has_answer_form, line_meaning }
 import ./hints { Outcome, Search }
-import ./marks { Mark, mark_for }
+import ./marks { Mark, finds_mistake, mark_for }
 import ./reader { Reader }
-import ./truth { is_faulty, is_sound, is_true_of }
+import ./truth { has_first_lines_solutions, is_earned, is_faulty, is_sound, is_true_of }
 import ./verdict { FirstFault, Reading, Verdict, judge_first, judge_step }
 import ./workings { Explainer, Working }
 
@@ -58,6 +58,7 @@ type Line {
     :ended(:out_of_time) => true
   }
 
+  claim @is_answer == has_answer_form(@text)
   claim if @search is some(search) { search.has_missed_nothing() }
 
 spec fn Line.is_busy(self) -> Bool { @progress is :underway(_) or @search is not none }
@@ -248,10 +249,53 @@ pub fn Worksheet.explain(edit self, number: Int) fails Refusal {
   @requests.push_unique(number)
 }
 
+// Whether one of lines 1 to `number` is due its verdict, or timed out with no mistake in the rest.
+pub spec fn Worksheet.is_undecided(self, number: Int) -> Bool {
+  count = min(number, @lines.size)
+  is_due = any at in 0..count { @lines[at].verdict is none }
+  has_timed_out = any at in 0..count { @lines[at].has_timed_out() }
+  has_mistake = any at in 0..count { finds_mistake(@lines[at].verdict) }
+  is_due or (has_timed_out and not has_mistake)
+}
+
 // Marks lines 1 to `number`, by the verdicts that they have now.
 pub fn Worksheet.mark(self, number: Int) -> Mark fails Refusal {
+  claim succeeds == (1 <= number <= @lines.size)
+  claim if succeeds { is_earned(result, @texts(), number) }
+  claim if succeeds { (result is :undecided) == @is_undecided(number) }
+
+  // Nobody is told that they've solved a problem with the answer to another.
+  claim if succeeds and result is :solved { has_first_lines_solutions(@texts(), number) }
+
   if not 1 <= number <= @lines.size { fail :no_such_line }
-  mark_for(@lines[..number].map(line => line.verdict), @lines[number - 1].is_answer)
+  verdicts = @lines[..number].map(line => line.verdict)
+  prove every at in 0..number { verdicts[at] == @lines[at].verdict }
+  proof verdicts_account_for_marks(self)
+  proof truth.sound_steps_keep_solutions(@texts(), number)
+  mark_for(verdicts, @lines[number - 1].is_answer)
+}
+
+proof fn verdicts_account_for_marks(sheet: Worksheet) {
+  claim every at, line in sheet.lines {
+    if line.verdict is some(:start | :right) {
+      is_sound(sheet.texts(), at + 1) and not line.has_timed_out()
+    }
+  }
+
+  claim every at, line in sheet.lines {
+    if finds_mistake(line.verdict) { not is_sound(sheet.texts(), at + 1) }
+  }
+
+  // Any other verdict comes of a timeout, or of a mistake in the line above.
+  claim every at, line in sheet.lines {
+    if line.verdict is some(:timeout | :unchecked(:above_unread)) {
+      line.has_timed_out()
+        or (at > 0
+          and (sheet.lines[at - 1].has_timed_out()
+            or sheet.lines[at - 1].verdict is none
+            or finds_mistake(sheet.lines[at - 1].verdict)))
+    }
+  }
 }
 
 fn Worksheet.drop_requests(edit self, first: Int, last: Int) {
