@@ -404,7 +404,19 @@ pub fn Worksheet.take_turn(edit self, time_limit: Duration) -> News? {
     and search.above() == @lines[at - 1].text
     and line_meaning(@lines[at].text) == search.written.meaning()
 
-  :hint(at + 1, try @lines[at].search_more(time_limit))
+  outcome = try @lines[at].search_more(time_limit)
+  proof hint_is_borne_out(self, at, outcome)  // This too keeps the proof quick.
+  :hint(at + 1, outcome)
+}
+
+proof fn hint_is_borne_out(sheet: Worksheet, at: Size, outcome: Outcome) {
+  require 0 < at < sheet.lines.size and sheet.lines[at].verdict == :wrong
+  require if outcome is :found(hint) {
+    line_meaning(sheet.lines[at].text) is some(line)
+      and hint.reproduces(sheet.lines[at - 1].text, line)
+  }
+
+  claim sheet.bears_out(:hint(at + 1, outcome))
 }
 
 // Works on the first request, once every line has had its verdict and any hint.
@@ -512,6 +524,10 @@ fn Line.search_more(edit self, time_limit: Duration) -> Outcome? {
     (old @search)?.above() == search.above() and (old @search)?.written == search.written
   }
 
+  claim if result is some(:found(hint)) {
+    old @search is some(search) and hint.reproduces(search.above(), search.written.meaning())
+  }
+
   edit search = @search else return none
   started = Clock.monotonic()
   var turn = Effort {}
@@ -528,6 +544,7 @@ fn Line.search_more(edit self, time_limit: Duration) -> Outcome? {
 // Gives a line its verdict, if that's known, and starts the search for a hint if it's wrong.
 fn Worksheet.give_verdict(edit self, at: Size) -> Verdict? {
   proved require at < @lines.size and @lines[at].verdict is none
+  claim if result is some(told) { @bears_out(:verdict(at + 1, told)) }
 
   told = try judge(@lines, at)
   @lines[at].verdict = told
