@@ -269,7 +269,6 @@ pub fn Worksheet.mark(self, number: Int) -> Mark fails Refusal {
 
   if not 1 <= number <= @lines.size { fail :no_such_line }
   verdicts = @lines[..number].map(line => line.verdict)
-  prove every at in 0..number { verdicts[at] == @lines[at].verdict }
   proof verdicts_account_for_marks(self)
   proof truth.sound_steps_keep_solutions(@texts(), number)
   mark_for(verdicts, @lines[number - 1].is_answer)
