@@ -1,6 +1,6 @@
 # Algebra Steps for Thirty
 
-A classroom server that checks students' steps in solving linear equations. It says whether each line has the same solutions as the one above, finds each student's first faulty line, and offers a hint when a common slip explains a wrong step. If none does, the app can ask for a line that the student may have skipped. Students take turns of about half a millisecond, so one enormous expression doesn't hold up the class.
+A classroom server that checks students' steps in solving linear equations. It says whether each line has the same solutions as the one above, finds each student's first faulty line, and offers a hint when a common slip explains a wrong step. If none does, the app can ask for a line that the student may have skipped. It also marks work that's handed in. Students take turns of about half a millisecond, so one enormous expression doesn't hold up the class.
 
     stet build
     tmp/main --listen 127.0.0.1:7030
@@ -30,6 +30,8 @@ Connect with any TCP client, and send the lines marked `>`:
     ok ann 2
     right ann 2
     first_fault ann none
+    > mark ann 2
+    marked ann 2 unfinished
 
 ## Protocol
 
@@ -40,12 +42,13 @@ One connection is one classroom, which no other connection can see, and which is
 | `line STUDENT N EQUATION` | Adds the student's next line, counting from 1, or rewrites line N. A rewrite cancels the old checks and hints of lines N and N + 1, and both get new verdicts. |
 | `erase STUDENT N` | Erases line N and all below it. Erasing line 1 removes the student, who can then start a new problem. |
 | `explain STUDENT N` | Asks for line N's [working](#workings). It changes no line. |
+| `mark STUDENT N` | Asks for the [mark](#marks) of lines 1 to N. It changes no line, and causes or cancels no result. |
 
-Each command gets one answer, in order: `ok STUDENT N`, `refused STUDENT N REASON`, or `bad …` if it wasn't understood. Only `ok` changes anything, and every message after it is about the lines as they now are.
+Each command gets one answer, in order: `ok STUDENT N` (or for `mark`, `marked STUDENT N MARK`), `refused STUDENT N REASON`, or `bad …` if it wasn't understood. Only `ok` changes anything, and every message after it is about the lines as they now are.
 
 | Reason | Meaning |
 |-|-|
-| `no_such_line` | N would leave a gap, or there's no such line to erase or explain. |
+| `no_such_line` | N would leave a gap, or there's no such line to erase, explain or mark. |
 | `line_too_long` | An equation may have 100,000 bytes. |
 | `worksheet_full` | A student may have 200 lines, and 500,000 bytes in all. |
 | `classroom_full` | A classroom may have 64 students. |
@@ -69,6 +72,22 @@ Results are sent as they're ready, so the app has to keep reading.
 Columns count characters, from 1.
 
 An equation has one unknown (any letter, a to z or A to Z), whole numbers and decimals, `+ - * /` (or `− × · ÷`), and round brackets up to 200 deep. `2x` and `2(x + 1)` are products. All arithmetic is exact.
+
+## Marks
+
+A mark goes by the verdicts that lines 1 to N have at that moment. It ignores the lines below, and doesn't wait for hints or workings. MARK is the first of these that fits:
+
+| Mark | Meaning |
+|-|-|
+| `undecided` | One of the lines is still due its verdict. The app can ask again later. |
+| `solved` | Each line got `start` or `right`, and line N is an answer. |
+| `unfinished` | Each line got `start` or `right`, but line N isn't an answer. |
+| `wrong` | One of the lines is wrong or unreadable, or has a different unknown from the line above. |
+| `undecided` | One of the lines got `timeout`, which never makes work wrong. The app has to send that line again before the mark can be decided. |
+
+**An answer** has a plain number on one side. Its other side is the unknown alone, or another plain number, since a problem can end at `1 = 3` or `0 = 0`.
+
+**A plain number** is a whole number, a decimal, or one whole number over another, with at most one minus, which goes in front. A fraction needn't be in lowest terms. Spaces don't matter, and `−` and `÷` count as `-` and `/`. A plus sign or a bracket makes it not plain. So `y = -6/4` and `-1.5 = y` are answers, and `-y = 3/2`, `y = 3/-2` and `y = -4.5/3` aren't.
 
 ## Workings
 
@@ -96,11 +115,12 @@ A working gets from the line above to line N, side for side or with the sides sw
 |-|-|
 | **Reading.** A line means what the grammar in [src/grammar.stet](src/grammar.stet) says, wherever its turns end, and is called unreadable only if the grammar rejects it. The arithmetic is exact. | That the grammar is the notation used at school. An unreadable line's column and message. |
 | **Verdicts.** A step between two equations in the same unknown is right if exactly the same fractions solve both, and wrong otherwise, unless either ran out of time. | The reason that's given for `unchecked`. |
-| **Time.** A line whose reading has timed out is marked neither right nor wrong, and nor is the line below it. No reading, or search for a hint, is given up until the time that's counted against it reaches the limit. | Counting that time, and stopping when it's up. That a search for a working gets its whole time. |
+| **Time.** A line whose reading has timed out gets neither `right` nor `wrong`, and nor does the line below it. No reading, or search for a hint, is given up until the time that's counted against it reaches the limit. | Counting that time, and stopping when it's up. That a search for a working gets its whole time. |
 | **The first fault.** The line that's named is wrong or unreadable, and every line above it is sound. After `none`, all are sound. | That it's sent as soon as it's known. |
 | **Hints.** A hint names a slip only for a wrong line, and only if making it at those columns of the line above, where a scan found a sign or a term, gives the student's line, side for side or with the sides swapped. That also holds when the search runs out of time. | That each slip in src/slips.stet does what its name says and no more, and is made only where it makes sense, against the plain model in src/model.tests and lines worked by hand. That `partial_bracket` misses one factor on one part of a bracket and nothing else, in every way that it can, against src/bracket_model.tests. |
 | **The choice of hint.** A search that ends in time names a slip if one fits at any of the signs and terms that a scan of the line above finds. It names a swapped one only if none gives the line as written. | That the scan finds the right signs and terms, and the factors around each bracket. Which of two equally good slips is named. That a swapped one is still sent if time runs out. |
 | **Workings.** One is sent only for a wrong line, and only when none of the student's verdicts or hints is due. Written out, one of its steps keeps the solutions, and the other is the slip that's named, at those columns. That also holds when the search runs out of time. That SKIPPED says what it was meant to is checked on every call, by reading it back. | That a working is found if there is one, that the preferred one is sent, that its sound step is one of those listed, and how SKIPPED is written, against the plain model in src/working_model.tests and lines worked by hand. That a line with a hint gets none. |
+| **Marks.** Work is `solved` only if line N is an answer, as src/grammar.stet defines it, and has the same solutions as line 1. It's `undecided` just when a verdict is due, or a check timed out and no other found a mistake. Otherwise it's `wrong` just when a line is unreadable, or a step changes the solutions or the unknown, and else `solved` or `unfinished` by whether line N is an answer. `mark` is accepted just when the line is there, and can only read the classroom. | That the grammar's answers are those described above, against a pattern and lines worked by hand. That the reply comes in its order and disturbs no other result, and takes no longer for an enormous line. |
 | **Nothing left unsaid.** A classroom's work isn't done until every line has had its verdict, every wrong line its hint or `no_hint`, and every student their first fault, each once since the last edit that touched it. Nor is it done until each line that was asked about has had one `working` or `no_working`, unless an edit canceled the request. Until then the server doesn't wait for a command, or hang up on an app for having stopped sending. | That the work comes to an end, and the order of the results. |
 | **Edits.** A write or an erase is accepted just when the table of reasons allows it. It changes only the lines that it names, except that the line below a rewrite is judged again. No verdict or search outlives the lines that it was about, and an edit cancels just the requests for the lines that it touches. `explain` is accepted just when the line is there, and changes no line. Other students' work is untouched. | Which reason a refusal gives. Getting from a command's bytes to the edit. |
 | **Turns.** Each student has one place in the queue, and no command changes the order of those who stay. At each turn, every waiting student either has that turn or moves up. | That turns are short, however many brackets a line has or workings are asked for, that enormous numbers use them up sooner, and that classrooms give way to each other. That a backlog of commands is read promptly, and stops no check. |
@@ -108,4 +128,4 @@ A working gets from the line above to line N, side for side or with the sides sw
 
 The proofs stop at the results, so their wording on the wire is only tested, as are the connection's timeouts and shutting down. They don't rule out a panic, which would close that classroom. Indexes and overflows are checked at run time, and tests try some 57,000 odd lines for one.
 
-test/run.py runs the built server at full size, compares its verdicts with Python's fractions, and fails if a short line waits too long. Beside 29 enormous lines or searches, a student's verdict and first fault took about 15 ms. One step on the largest numbers can't be split and can take several milliseconds, so beside 29 of those they took up to 0.2 s. The test's bounds are over ten times as long, to allow for a slow machine. test/workings.py does the same for `explain`, and the waits beside 29 searches for workings were no longer.
+test/run.py runs the built server at full size, compares its verdicts with Python's fractions, and fails if a short line waits too long. Beside 29 enormous lines or searches, a student's verdict and first fault took about 15 ms. One step on the largest numbers can't be split and can take several milliseconds, so beside 29 of those they took up to 0.2 s. The test's bounds are over ten times as long, to allow for a slow machine. test/workings.py does the same for `explain`, and the waits beside 29 searches for workings were no longer. test/marks.py asks for marks on the longest lines and a full worksheet.
