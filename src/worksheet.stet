@@ -403,6 +403,9 @@ pub fn Worksheet.take_turn(edit self, time_limit: Duration) -> News? {
     and search.above() == @lines[at - 1].text
     and line_meaning(@lines[at].text) == search.written.meaning()
 
+  // Setting work aside tells the student nothing.
+  prove every topic: Topic { @has_told(topic) == (old self).has_told(topic) }
+
   outcome = try @lines[at].search_more(time_limit)
   proof hint_is_borne_out(self, at, outcome)  // This too keeps the proof quick.
   :hint(at + 1, outcome)
@@ -519,6 +522,7 @@ fn Line.read_more(edit self, time_limit: Duration) {
 }
 
 fn Line.search_more(edit self, time_limit: Duration) -> Outcome? {
+  claim (result is not none) == (old @search is not none and @search is none)
   claim if @search is some(search) {
     (old @search)?.above() == search.above() and (old @search)?.written == search.written
   }
