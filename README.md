@@ -111,21 +111,23 @@ A working gets from the line above to line N, side for side or with the sides sw
 
 ## What's proved, and what's tested
 
+The proofs are about a classroom's lines and results. The connection is only tested: getting from a command's bytes to what it asks for, the wording and order of what's sent back, and waiting, timing out and shutting down.
+
 | Proved | Only tested |
 |-|-|
-| **Reading.** A line means what the grammar in [src/grammar.stet](src/grammar.stet) says, wherever its turns end, and is called unreadable only if the grammar rejects it. The arithmetic is exact. | That the grammar is the notation used at school. An unreadable line's column and message. |
+| **Reading.** A line means what the grammar in [src/grammar.stet](src/grammar.stet) says, and is called unreadable only if the grammar rejects it. The arithmetic is exact. | That the grammar is the notation used at school. An unreadable line's column and message. |
 | **Verdicts.** A step between two equations in the same unknown is right if exactly the same fractions solve both, and wrong otherwise, unless either ran out of time. | The reason that's given for `unchecked`. |
-| **Time.** A line whose reading has timed out gets neither `right` nor `wrong`, and nor does the line below it. No reading, or search for a hint, is given up until the time that's counted against it reaches the limit. | Counting that time, and stopping when it's up. That a search for a working gets its whole time. |
+| **Time.** A line that got `timeout` gets neither `right` nor `wrong`, and nor does the line below it. A check, or a search for a hint, runs out of time only when the time counted against it reaches its limit. | That its limit is the one set by `--time-limit`. Counting the time, and stopping when it's up. That a search for a working gets its whole time. |
 | **The first fault.** The line that's named is wrong or unreadable, and every line above it is sound. After `none`, all are sound. | That it's sent as soon as it's known. |
-| **Hints.** A hint names a slip only for a wrong line, and only if making it at those columns of the line above, where a scan found a sign or a term, gives the student's line, side for side or with the sides swapped. That also holds when the search runs out of time. | That each slip in src/slips.stet does what its name says and no more, and is made only where it makes sense, against the plain model in src/model.tests and lines worked by hand. That `partial_bracket` misses one factor on one part of a bracket and nothing else, in every way that it can, against src/bracket_model.tests. |
-| **The choice of hint.** A search that ends in time names a slip if one fits at any of the signs and terms that a scan of the line above finds. It names a swapped one only if none gives the line as written. | That the scan finds the right signs and terms, and the factors around each bracket. Which of two equally good slips is named. That a swapped one is still sent if time runs out. |
-| **Workings.** One is sent only for a wrong line, and only when none of the student's verdicts or hints is due. Written out, one of its steps keeps the solutions, and the other is the slip that's named, at those columns. That also holds when the search runs out of time. That SKIPPED says what it was meant to is checked on every call, by reading it back. | That a working is found if there is one, that the preferred one is sent, that its sound step is one of those listed, and how SKIPPED is written, against the plain model in src/working_model.tests and lines worked by hand. That a line with a hint gets none. |
-| **Marks.** Work is `solved` only if line N is an answer, as src/grammar.stet defines it, and has the same solutions as line 1. It's `undecided` just when a verdict is due, or a check timed out and no other found a mistake. Otherwise it's `wrong` just when a line is unreadable, or a step changes the solutions or the unknown, and else `solved` or `unfinished` by whether line N is an answer. `mark` is accepted just when the line is there, and can only read the classroom. | That the grammar's answers are those described above, against a pattern and lines worked by hand. That the reply comes in its order and disturbs no other result, and takes no longer for an enormous line. |
-| **Nothing left unsaid.** A classroom's work isn't done until every line has had its verdict, every wrong line its hint or `no_hint`, and every student their first fault, each once since the last edit that touched it. Nor is it done until each line that was asked about has had one `working` or `no_working`, unless an edit canceled the request. Until then the server doesn't wait for a command, or hang up on an app for having stopped sending. | That the work comes to an end, and the order of the results. |
-| **Edits.** A write or an erase is accepted just when the table of reasons allows it. It changes only the lines that it names, except that the line below a rewrite is judged again. No verdict or search outlives the lines that it was about, and an edit cancels just the requests for the lines that it touches. `explain` is accepted just when the line is there, and changes no line. Other students' work is untouched. | Which reason a refusal gives. Getting from a command's bytes to the edit. |
+| **Hints.** Only a wrong line gets a hint. Making the named slip at those columns of the line above gives the student's line, as written or with the sides swapped. That holds even if the search runs out of time. | That each slip does what its name says and no more, and is made only where it makes sense. That `partial_bracket` misses one factor on one part of a bracket and nothing else. Here and in the next two rows, the proofs take a slip to be whatever [src/slips.stet](src/slips.stet) does. |
+| **The choice of hint.** A search that ends in time names a slip if one fits at any of the places where the server looks. It names one that needs the sides swapped only if none gives the line as written. | That the server looks at the right signs, terms, coefficients and factors. [REVIEWS.md](REVIEWS.md) has a case that it misses, the -1 of `-x`. Which of two equally good slips is named. That a swapped one is still sent if time runs out. |
+| **Workings.** Only a wrong line gets one, and only when none of the student's verdicts or hints is due. One of its steps keeps the solutions, and the other is the named slip, at those columns. That holds even if the search runs out of time. It relies on a check that's made on every call, which reads SKIPPED back. | That a working is found if there is one, that the preferred one is sent, that its sound step is one of those listed, and how SKIPPED is written. That a line with a hint gets none. |
+| **Marks.** Work gets the mark that the [table of marks](#marks) gives it. It's `solved` only if line N is an answer and has the same solutions as line 1, and `wrong` only for a real mistake. A mark is refused just when the line isn't there, and working it out changes nothing. | That what src/grammar.stet calls an answer is what's described above. That a mark takes no longer for an enormous line. |
+| **Nothing left unsaid.** A classroom's work isn't done until every line has had its verdict, every wrong line its hint or `no_hint`, and every student their first fault, each once since the last edit that touched it. Each line that was asked about also has to have had its `working` or `no_working`, unless an edit canceled the request. | That the work comes to an end. That it carries on while the app is silent, and after the app has closed its sending side. |
+| **Edits.** A write or an erase is accepted just when the table of reasons allows it, and `explain` just when the line is there. `explain` changes no line. An edit changes only the lines that it names, and cancels the checks, hints and requests of just those lines and the one below a rewrite. Other students' work is untouched. | Which reason a refusal gives. |
 | **Turns.** Each student has one place in the queue, and no command changes the order of those who stay. At each turn, every waiting student either has that turn or moves up. | That turns are short, however many brackets a line has or workings are asked for, that enormous numbers use them up sooner, and that classrooms give way to each other. That a backlog of commands is read promptly, and stops no check. |
-| **Memory.** A student has at most one line that's half read, one search for a working, and one search of either kind that's partway through trying a slip on a line that they wrote. | That this keeps a student who rewrites deep lines within a 64th of a classroom's 512 MiB, and that waiting searches add little. |
+| **Memory.** At any time, a student has at most one line that's half read, one slip that's half tried on a line of theirs, and one search for a working. | How much memory that takes: that a busy classroom fits in the 200 MiB that it counts as, and a student who rewrites deeply bracketed lines in 8 MiB. |
 
-The proofs stop at the results, so their wording on the wire is only tested, as are the connection's timeouts and shutting down. They don't rule out a panic, which would close that classroom. Indexes and overflows are checked at run time, and tests try some 57,000 odd lines for one.
+The proofs don't rule out a panic, which would close that classroom. Indexes and overflows are checked at run time, and tests try some 57,000 odd lines for one. Slips, workings and answers are tested on lines worked by hand, and against simpler models in src/model.tests, src/bracket_model.tests, src/working_model.tests and test/marks.py.
 
 test/run.py runs the built server at full size, compares its verdicts with Python's fractions, and fails if a short line waits too long. Beside 29 enormous lines or searches, a student's verdict and first fault took about 15 ms. One step on the largest numbers can't be split and can take several milliseconds, so beside 29 of those they took up to 0.2 s. The test's bounds are over ten times as long, to allow for a slow machine. test/workings.py does the same for `explain`, and the waits beside 29 searches for workings were no longer. test/marks.py asks for marks on the longest lines and a full worksheet.
