@@ -366,3 +366,22 @@ test "thirty students in each of two classrooms hand in at once, and get their o
     }
   })
 }
+
+test "an answer with a pasted dash or space is right, and is marked solved" with scenarios {
+  (above, line) = each(("2x = -8", "x = \u{2013}4"), ("2x = 8", "x\u{a0}=\u{a0}4\u{a0}"))
+  with_server(() => {
+    expect send("app", "line ann 1 {above}\nline ann 2 {line}").has("right ann 2")
+    expect answer("mark ann 2") == "marked ann 2 solved"
+  })
+}
+
+test "a pasted dash or space is one column" with scenarios {
+  with_server(() => {
+    expect send("app", "line ann 1 5 \u{2013} 2x = 1\nline ann 2 2x = -4").last()
+      == "hint ann 2 lost_minus_moving 1-1 {Slip.lost_minus_moving.question}"
+    for line in ["x = 1 1/2", "x\u{a0}=\u{a0}1\u{a0}1/2"] {
+      expect send("app", "line bob 1 2x = 3\nline bob 2 {line}")
+        .has("unreadable bob 2 7 an operator is missing before this number")
+    }
+  })
+}

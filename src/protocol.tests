@@ -33,3 +33,9 @@ test "a name has at most 64 bytes" {
   expect parse_command("erase {"a".repeat(64)} 1") is not none
   expect parse_command("erase {"a".repeat(65)} 1") is none
 }
+
+test "outside an equation, an en dash isn't a minus and a no-break space isn't a space" {
+  expect parse_command("erase a\u{2013}b 1")?.student == "a\u{2013}b"
+  line = each("erase ann \u{2013}1", "erase\u{a0}ann 1", "erase a\u{a0}b 1", "line ann 1\u{a0}x=1")
+  expect parse_command(line) is none
+}
