@@ -30,7 +30,7 @@ pub spec fn symbol_at(line: [u8], from: Int) -> Symbol {
 spec fn kind_of(c: Int) -> Kind {
   if Int('a') <= c <= Int('z') or Int('A') <= c <= Int('Z') { return :letter }
   if c == Int('+') { return :plus }
-  if c == Int('-') or c == Int('−') { return :minus }
+  if c == Int('-') or c == Int('−') or c == Int('\u{2013}') { return :minus }
   if c == Int('*') or c == Int('×') or c == Int('·') { return :times }
   if c == Int('/') or c == Int('÷') { return :divide }
   if c == Int('(') { return :open }
@@ -40,15 +40,18 @@ spec fn kind_of(c: Int) -> Kind {
 
 pub spec fn is_numeral(byte: u8) -> Bool { '0' <= byte <= '9' or byte == '.' }
 
-spec fn is_blank(byte: u8) -> Bool { byte == ' ' or byte == '\t' }
+spec fn is_blank(c: Int) -> Bool { c == Int(' ') or c == Int('\t') or c == Int('\u{a0}') }
 
 spec fn after_blanks(line: [u8], from: Int) -> Int {
   require 0 <= from <= line.size
   decreases line.size - from
-  claim from <= result <= line.size and (result == line.size or not is_blank(line[result]))
-  claim every at in from..result { is_blank(line[at]) }
+  claim from <= result <= line.size
 
-  if from < line.size and is_blank(line[from]) { after_blanks(line, from + 1) } else { from }
+  if from < line.size and utf8_whole(line, from) and is_blank(utf8_point(line, from)) {
+    after_blanks(line, from + utf8_width(line[from]))
+  } else {
+    from
+  }
 }
 
 spec fn after_numerals(line: [u8], from: Int) -> Int {

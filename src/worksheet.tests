@@ -1,6 +1,8 @@
+import random { Rng }
 import tasks
 import ./helpers { long_line }
 import ./hints { Hint }
+import ./model
 import ./reader { Problem }
 
 fn sheet_of(lines: [Str]) -> Worksheet {
@@ -479,6 +481,40 @@ test "a check that runs out of time hides no mistake above or below it"
   mistake = each("x = 5", "x =", "y = 4")
   expect marks_of(["x = 4", mistake, slow], 5ms) == [:solved, :wrong, :wrong]
   expect marks_of([slow, "x = 4", mistake], 5ms) == [:undecided, :undecided, :wrong]
+}
+
+// Types each minus and each space in any of the ways that it can be.
+fn retyped(line: Str, edit rng: Rng) -> Text {
+  var text = ""
+  for c in line.chars {
+    text.push_char(match c {
+      '-' => ['-', '−', '\u{2013}'][rng.below(3)]
+      ' ' => [' ', '\u{a0}'][rng.below(2)]
+      else => c
+    })
+  }
+
+  text
+}
+
+fn results_and_marks(above: Str, line: Str) -> (List<News>, List<Mark>) {
+  var sheet = sheet_of([above, line])
+  sheet.explain(2)
+  results = sheet.finish()
+  (results, sheet.marks())
+}
+
+test "a step gets the same results and marks whichever minus signs and spaces it's typed with" (
+  above: model.Line,
+  seed: u64,
+) {
+  var rng = random.new(seed)
+  slips = above.slips_by_term().flat_map(slips => slips)
+  slipped = slips[rng.below(slips.size)].sides.text()
+  for line in [above.text(), slipped, "  x  =  - {rng.below(4)} ", "- x - 1 1/2 = -"] {
+    expect results_and_marks(retyped(above.text(), edit rng), retyped(line, edit rng))
+      == results_and_marks(above.text(), line)
+  }
 }
 
 // A classroom that passes its 512 MiB is closed, so each of its 64 students may count on 8.
