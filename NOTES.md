@@ -16,12 +16,14 @@
 10. However many workings someone asks for, on whatever lines, I'm not held up.
 11. I'm marked `solved` only if my line is an answer, and has the same solutions as my first line.
 12. Asking for a mark changes no line, and causes or cancels no other result.
+13. My line gets the same results whichever of the three minus signs or the two spaces I type.
 
 ## Other rules
 - A line is compared only with the one just above it, so a sound step from a wrong line is right.
 - Two equations with no solution have the same solutions, and so do two that every number solves.
 - Products and quotients go from left to right, so `1/2x` is half of x.
 - `1 1/2` and `x2` are unreadable, as are powers, and products or quotients that aren't linear, even if they would cancel later.
+- The limits on size count the bytes that were sent, so `−` and an en dash use three, and a no-break space two.
 - `x` and `X` are different unknowns.
 - A wrong line's verdict is sent before its hint is looked for, and stands if that search runs out of time.
 - A student's lines are checked from the top, and their hints wait until all of their verdicts are out.

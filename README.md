@@ -71,7 +71,7 @@ Results are sent as they're ready, so the app has to keep reading.
 
 Columns count characters, from 1.
 
-An equation has one unknown (any letter, a to z or A to Z), whole numbers and decimals, `+ - * /` (or `− × · ÷`), and round brackets up to 200 deep. `2x` and `2(x + 1)` are products. All arithmetic is exact.
+An equation has one unknown (any letter, a to z or A to Z), whole numbers and decimals, `+ - * /` (or `− × · ÷`), and round brackets up to 200 deep. Within an equation, an en dash (U+2013) also counts as `-`, and a no-break space (U+00A0) as a space. `2x` and `2(x + 1)` are products. All arithmetic is exact.
 
 ## Marks
 
@@ -87,7 +87,7 @@ A mark goes by the verdicts that lines 1 to N have at that moment. It ignores th
 
 **An answer** has a plain number on one side. Its other side is the unknown alone, or another plain number, since a problem can end at `1 = 3` or `0 = 0`.
 
-**A plain number** is a whole number, a decimal, or one whole number over another, with at most one minus, which goes in front. A fraction needn't be in lowest terms. Spaces don't matter, and `−` and `÷` count as `-` and `/`. A plus sign or a bracket makes it not plain. So `y = -6/4` and `-1.5 = y` are answers, and `-y = 3/2`, `y = 3/-2` and `y = -4.5/3` aren't.
+**A plain number** is a whole number, a decimal, or one whole number over another, with at most one minus, which goes in front. A fraction needn't be in lowest terms. Spaces don't matter, `−` and an en dash count as `-`, and `÷` as `/`. A plus sign or a bracket makes it not plain. So `y = -6/4` and `-1.5 = y` are answers, and `-y = 3/2`, `y = 3/-2` and `y = -4.5/3` aren't.
 
 ## Workings
 

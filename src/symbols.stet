@@ -42,7 +42,7 @@ pub spec fn is_numeral(byte: u8) -> Bool { '0' <= byte <= '9' or byte == '.' }
 
 spec fn is_blank(c: Int) -> Bool { c == Int(' ') or c == Int('\t') or c == Int('\u{a0}') }
 
-spec fn after_blanks(line: [u8], from: Int) -> Int {
+pub spec fn after_blanks(line: [u8], from: Int) -> Int {
   require 0 <= from <= line.size
   decreases line.size - from
   claim from <= result <= line.size
@@ -52,6 +52,15 @@ spec fn after_blanks(line: [u8], from: Int) -> Int {
   } else {
     from
   }
+}
+
+pub proof fn skips_ascii_blanks(line: [u8], from: Int, to: Int) {
+  require 0 <= from <= to <= line.size
+  require every at in from..to { line[at] == ' ' or line[at] == '\t' }
+  decreases to - from
+  claim after_blanks(line, from) == after_blanks(line, to)
+
+  if from < to { skips_ascii_blanks(line, from + 1, to) }
 }
 
 spec fn after_numerals(line: [u8], from: Int) -> Int {

@@ -1,5 +1,5 @@
 // Splits a line into numbers, letters and symbols.
-import ./symbols { Symbol, symbol_at }
+import ./symbols { Symbol, after_blanks, symbol_at }
 
 // A range of bytes in a line.
 pub data Span { start: Size, end: Size }
@@ -28,7 +28,8 @@ pub fn Kind.ends_value(self) -> Bool { self is :number | :letter | :close }
 
 pub data Token { kind: Kind, span: Span }
 
-const blanks = ascii_set(" \t")
+const no_break_space: Char = '\u{a0}'
+const ascii_blanks = ascii_set(" \t")
 const numerals = ascii_set("0123456789.")
 
 table kind_of(first: Char) -> Kind {
@@ -36,6 +37,7 @@ table kind_of(first: Char) -> Kind {
   'a'..='z' or 'A'..='Z' => :letter
   '+'                    => :plus
   '-' or '−'             => :minus
+  '\u{2013}'             => :minus  // This is an en dash.
   '*' or '×' or '·'      => :times
   '/' or '÷'             => :divide
   '('                    => :open
@@ -49,10 +51,25 @@ pub fn next(line: Str, position: Size) -> Token {
   claim symbol_at(line, position)
     == Symbol { kind: result.kind, start: result.span.start, end: result.span.end }
 
-  start = line.skip(position, blanks)
+  start = skip_blanks(line, position)
   (first, size) = line.decode_char(start)
     else return Token { kind: :end, span: Span { start, end: start } }
   kind = kind_of(first)
   end = if kind is :number { line.skip(start, numerals) } else { start + size }
   Token { kind, span: Span { start, end } }
+}
+
+fn skip_blanks(line: Str, position: Size) -> Size {
+  require position <= line.size
+  claim result == after_blanks(line, position)
+
+  var at = position
+  loop {
+    invariant at <= line.size and after_blanks(line, at) == after_blanks(line, position)
+
+    end = line.skip(at, ascii_blanks)
+    proof symbols.skips_ascii_blanks(line, at, end)
+    some((tokens.no_break_space, size)) = line.decode_char(end) else return end
+    at = end + size
+  }
 }
