@@ -86,6 +86,15 @@ expect hint_for("2x + 4 = 10", "x + 2 = 1/5") == hint_at(:divided_backwards, 1, 
 expect hint_for("2x + 4 = 10", "x + 4 = 8") == hint_at(:subtracted_coefficient, 1, 2)
 expect hint_for("2x + 6 = 0", "x + 6 = 0") == hint_at(:scaled_one_term, 1, 2)
 
+expect hint_for("5 - x = 2", "x - 5 = 2") == hint_at(:lost_minus_dividing, 3, 5)
+expect hint_for("5 - x = 2", "5 + x = -2") == hint_at(:scaled_one_term, 3, 5)
+expect hint_for("3 - (x + 1) = 5", "x + 1 - 3 = 5") == hint_at(:lost_minus_dividing, 3, 11)
+expect hint_for("-x = 5", "x = 6") == hint_at(:subtracted_coefficient, 1, 2)
+expect hint_for("-x = 5", "x = -1/5") == hint_at(:divided_backwards, 1, 2)
+expect hint_for("-x = 5", "x = 5") == hint_at(:lost_minus, 1, 1)
+expect hint_for("x = 5", "x = 4") is none
+expect hint_for("(x) = 5", "x = 4") is none
+
 test "missing one of a bracket's factors is a slip, and missing both is two" {
   above = "2(x + 3)/4 = 5"
   expect hint_for(above, each("2x + 3/4 = 5", "x/2 + 3 = 5")) is none
