@@ -287,6 +287,16 @@ test "a minus can be lost in dividing just if a number is negative, however it's
   }
 }
 
+test "the unknown or its bracket has the coefficient -1 just if its signs come to a minus" {
+  signs = "{each("", "+", "-")}{each("", " +", " -")}{each("", "+", "-")}"
+  core = each("x", "(x + 10)", "(-x - 10)")
+  term = "{signs}{core}".trim_start()
+  is_minus = signs.count("-") % 2 == 1
+  expect hint_for("{term} = 5", "{core} = 6")
+    == if is_minus { hint_at(:subtracted_coefficient, 1, term.size) } else { none }
+  expect hint_for("{term} = 5", "{core} = 4") is none
+}
+
 // How many guesses a search takes up in its first turn. The line above has no minus sign to lose,
 // so `lost_minus` is never read, where `dropped_term` is read and compared.
 fn guesses_in_a_turn(slip: Slip, above: Str, line: Str) -> Int {

@@ -6,7 +6,7 @@ import ./slips { Slip }
 
 // With so few numbers, different slips often give the same line, and a side is often 0.
 type Digit = Int where 1 <= it <= 3
-type Shape = zero | number(Digit) | unknown | multiple(Digit) | fraction(Digit) | bracket(Digit)
+type Shape = zero | number(Digit) | unknown | multiple(Digit) | fraction(Digit) | bracket(Digit?)
 data Term { is_negative: Bool, shape: Shape }
 type Side = List<Term> where 1 <= it.size <= 3
 
@@ -54,19 +54,8 @@ fn slips_in_term(side: [Term], at: Size, other_side: [Term], margin: Int) -> Lis
     made.push(slipped_at(slip, first, first, rest.minus(value), other))
   }
 
-  (x, one, coefficient) = (Linear.unknown(), Linear.of(1), term.coefficient())
-  if term.shape is :bracket(_) {
-    plus = last - " 1)".size
-
-    // A term that the coefficient misses is left as it is, or gets just the minus.
-    for sign in [one, one.negated()].first_items(if term.is_negative { 2 } else { 1 }) {
-      for partly in [coefficient.times(x).plus(sign), sign.times(x).plus(coefficient)] {
-        made.push(slipped_at(:partial_bracket, plus, plus, rest.plus(partly), other))
-      }
-    }
-
-    flipped = coefficient.times(x.minus(one))
-    made.push(slipped_at(:flipped_plus, plus, plus, rest.plus(flipped), other))
+  for (slip, column, slipped) in term.slips_inside(last) {
+    made.push(slipped_at(slip, column, column, rest.plus(slipped), other))
   }
 
   var results: List<(Slip, Linear, Linear)> = [
@@ -81,7 +70,7 @@ fn slips_in_term(side: [Term], at: Size, other_side: [Term], margin: Int) -> Lis
 
   results.push((:subtracted_backwards, rest, value.minus(other)))
 
-  if term.shape is :multiple(_) | :fraction(_) | :bracket(_) {
+  for coefficient in term.coefficients() {
     all_divided = whole.over(coefficient)
     one_divided = rest.plus(value.over(coefficient))
     if is_negative(coefficient) or is_negative(other) {
@@ -101,6 +90,27 @@ fn slips_in_term(side: [Term], at: Size, other_side: [Term], margin: Int) -> Lis
   made + results.map(((slip, left, right)) => slipped_at(slip, first, last, left, right))
 }
 
+// What the term comes to for each slip at a sign in its brackets, and that sign's column. The term
+// ends at column `last`.
+fn Term.slips_inside(self, last: Int) -> List<(Slip, Int, Linear)> {
+  :bracket(number) = @shape else return []
+  (x, one, multiplier) = (Linear.unknown(), Linear.of(1), @multiplier())
+  plus = last - " 1)".size
+
+  // A term that the multiplier misses is left as it is, or gets just the minus.
+  var signs = List<Linear>(), made = List<(Slip, Int, Linear)>()
+  if @is_negative or number is not none { signs.push(one) }
+  if @is_negative and number is not none { signs.push(one.negated()) }
+  for sign in signs {
+    for partly in [multiplier.times(x).plus(sign), sign.times(x).plus(multiplier)] {
+      made.push((:partial_bracket, plus, partly))
+    }
+  }
+
+  made.push((:flipped_plus, plus, multiplier.times(x.minus(one))))
+  made
+}
+
 fn slipped_at(
   slip: Slip,
   first_column: Int,
@@ -111,11 +121,21 @@ fn slipped_at(
   Slipped { hint: Hint { slip, first_column, last_column }, sides: Sides { left, right } }
 }
 
-fn Term.coefficient(self) -> Linear {
+// Those that a student might clear, in the order they're tried.
+fn Term.coefficients(self) -> List<Linear> {
+  match @shape {
+    :zero | :number(_) => []
+    :unknown | :bracket(none) => if @is_negative { [Linear.of(-1)] } else { [] }
+    :multiple(_) | :fraction(_) | :bracket(some(_)) => [@multiplier()]
+  }
+}
+
+fn Term.multiplier(self) -> Linear {
   size = match @shape {
     :zero => Linear.of(0)
     :unknown => Linear.of(1)
-    :number(n) | :multiple(n) | :bracket(n) => Linear.of(n)
+    :number(n) | :multiple(n) => Linear.of(n)
+    :bracket(n) => Linear.of(n else 1)
     :fraction(n) => Linear.of(1).over(Linear.of(n))
   }
 
@@ -124,9 +144,9 @@ fn Term.coefficient(self) -> Linear {
 
 fn Term.value(self) -> Linear {
   match @shape {
-    :zero | :number(_) => @coefficient()
-    :unknown | :multiple(_) | :fraction(_) => @coefficient().times(Linear.unknown())
-    :bracket(_) => @coefficient().times(Linear.unknown().plus(Linear.of(1)))
+    :zero | :number(_) => @multiplier()
+    :unknown | :multiple(_) | :fraction(_) => @multiplier().times(Linear.unknown())
+    :bracket(_) => @multiplier().times(Linear.unknown().plus(Linear.of(1)))
   }
 }
 
@@ -160,7 +180,8 @@ fn side_text(side: [Term]) -> Text {
       :unknown => "x"
       :multiple(n) => "{n}x"
       :fraction(n) => "x/{n}"
-      :bracket(n) => "{n}(x + 1)"
+      :bracket(none) => "(x + 1)"
+      :bracket(some(n)) => "{n}(x + 1)"
     })
   }
 
