@@ -120,7 +120,7 @@ The proofs are about a classroom's lines and results. The connection is only tes
 | **Time.** A line that got `timeout` gets neither `right` nor `wrong`, and nor does the line below it. A check, or a search for a hint, runs out of time only when the time counted against it reaches its limit. | That its limit is the one set by `--time-limit`. Counting the time, and stopping when it's up. That a search for a working gets its whole time. |
 | **The first fault.** The line that's named is wrong or unreadable, and every line above it is sound. After `none`, all are sound. | That it's sent as soon as it's known. |
 | **Hints.** Only a wrong line gets a hint. Making the named slip at those columns of the line above gives the student's line, as written or with the sides swapped. That holds even if the search runs out of time. | That each slip does what its name says and no more, and is made only where it makes sense. That `partial_bracket` misses one factor on one part of a bracket and nothing else. Here and in the next two rows, the proofs take a slip to be whatever [src/slips.stet](src/slips.stet) does. |
-| **The choice of hint.** A search that ends in time names a slip if one fits at any of the places where the server looks. It names one that needs the sides swapped only if none gives the line as written. | That the server looks at the right signs, terms, coefficients and factors. [REVIEWS.md](REVIEWS.md) has a case that it misses, the -1 of `-x`. Which of two equally good slips is named. That a swapped one is still sent if time runs out. |
+| **The choice of hint.** A search that ends in time names a slip if one fits at any of the places where the server looks. It names one that needs the sides swapped only if none gives the line as written. | That the server looks at the right signs, terms, coefficients and factors. Which of two equally good slips is named. That a swapped one is still sent if time runs out. |
 | **Workings.** Only a wrong line gets one, and only when none of the student's verdicts or hints is due. One of its steps keeps the solutions, and the other is the named slip, at those columns. That holds even if the search runs out of time. It relies on a check that's made on every call, which reads SKIPPED back. | That a working is found if there is one, that the preferred one is sent, that its sound step is one of those listed, and how SKIPPED is written. That a line with a hint gets none. |
 | **Marks.** Work gets the mark that the [table of marks](#marks) gives it. It's `solved` only if line N is an answer and has the same solutions as line 1, and `wrong` only for a real mistake. A mark is refused just when the line isn't there, and working it out changes nothing. | That what src/grammar.stet calls an answer is what's described above. That a mark takes no longer for an enormous line. |
 | **Nothing left unsaid.** A classroom's work isn't done until every line has had its verdict, every wrong line its hint or `no_hint`, and every student their first fault, each once since the last edit that touched it. Each line that was asked about also has to have had its `working` or `no_working`, unless an edit canceled the request. | That the work comes to an end. That it carries on while the app is silent, and after the app has closed its sending side. |

@@ -20,8 +20,15 @@ pub data Omission { bracket: Span, factor: Span, applied_to: Part }
 // The terms ahead of the sign, or the terms from that sign on.
 pub type Part = ahead | rest
 
-// The part of a term that has been scanned. `factor_start` is where its latest factor began.
-type Term { span: Span, factor_count: Int = 0, factor_start: Size = 0, core: Span? = none }
+// The part of a term that has been scanned. `factor_start` is where its latest factor began,
+// and `is_negative` is whether the signs that it starts with come to a minus.
+type Term {
+  span: Span,
+  is_negative: Bool = false,
+  factor_count: Int = 0,
+  factor_start: Size = 0,
+  core: Span? = none,
+}
 
 // How a factor joins those before it.
 type Operation = multiplies | divides
@@ -135,6 +142,7 @@ fn sites_at(sign: Span, bracket: Bracket, line: Str) -> List<Site> {
 fn Finder.extend_term(edit self, token: Token) {
   var term = @term else Term { span: token.span }
   term.span.end = token.span.end
+  if term.factor_count == 0 and token.kind is :minus { term.is_negative = not term.is_negative }
   if @brackets.is_empty() and token.kind is :number | :letter | :open {
     term.factor_count += 1
     term.factor_start = token.span.start
@@ -159,5 +167,5 @@ fn Finder.extend_term(edit self, token: Token) {
 }
 
 fn Term.site(self) -> Site {
-  Site { span: @span, role: :term(if @factor_count > 1 { @core } else { none }) }
+  Site { span: @span, role: :term(if @factor_count > 1 or @is_negative { @core } else { none }) }
 }

@@ -12,7 +12,7 @@ fn described(line: Str) -> Text {
 }
 
 expect described("2x + 3 = 11") == "[2x] of x, sign +, [+ 3], [11]"
-expect described("-x = 2*-3") == "sign -, [-x], sign -, [2*-3]"
+expect described("-x = 2*-3") == "sign -, [-x] of x, sign -, [2*-3]"
 expect described("x/2 = (x)") == "[x/2] of x, [(x)]"
 
 expect described("3(-(x) - 1)/4 = 0")
@@ -92,7 +92,8 @@ fn Writer.add_sum(edit self, terms: [Product], place: Place, may_hold_unknown: B
     without_plus = @span_from(if at == 1 { start + 1 } else { start })
     for bracket in @brackets.split_off(outer_brackets) { @add_splits(bracket, without_plus) }
 
-    role: Role = :term(if term.others.is_empty() { none } else { core })
+    is_negative = (at > 1) != term.first.is_negative
+    role: Role = :term(if term.others.is_empty() and not is_negative { none } else { core })
     if place is :side { @sites.push(Site { span: @span_from(start), role }) }
   }
 
