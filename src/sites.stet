@@ -2,6 +2,7 @@
 import ./brackets { Bracket, Survey }
 import ./effort { Effort }
 import ./symbols { Symbol, symbol_at }
+import ./terms { Coefficient, Term }
 import ./tokens { Kind, Span, Token }
 
 pub data Site { span: Span, role: Role }
@@ -10,25 +11,15 @@ pub data Site { span: Span, role: Role }
 // - `:split` is a sign that separates two terms in a bracket that could be multiplied out. A
 //   divisor can't be. There's one for each way to miss a factor there, and they come before its
 //   `:sign`.
-// - `:term` is a term outside all brackets, with its sign. If it's a multiple of the unknown, or of
-//   a bracket that holds the unknown, then `core` is that letter or bracket.
-pub type Role = sign | split(Omission) | term(core: Span?)
+// - `:term` is a term outside all brackets, with its sign.
+// - `:coefficient` is such a term too. There's one for each of its coefficients, after its `:term`.
+pub type Role = sign | split(Omission) | term | coefficient(Coefficient)
 
 // `factor` stands just before or just after `bracket`, and is applied to only one part of it.
 pub data Omission { bracket: Span, factor: Span, applied_to: Part }
 
 // The terms ahead of the sign, or the terms from that sign on.
 pub type Part = ahead | rest
-
-// The part of a term that has been scanned. `factor_start` is where its latest factor began,
-// and `is_negative` is whether the signs that it starts with come to a minus.
-type Term {
-  span: Span,
-  is_negative: Bool = false,
-  factor_count: Int = 0,
-  factor_start: Size = 0,
-  core: Span? = none,
-}
 
 // How a factor joins those before it.
 type Operation = multiplies | divides
@@ -109,7 +100,10 @@ fn Finder.scan(edit self, line: Str, token: Token) -> List<Site> {
   separates_terms = is_sign and @previous is some(kind) and kind.ends_value()
   ends_side = token.kind is :equals | :end
   if (ends_side or (separates_terms and @brackets.is_empty())) and @term.take() is some(term) {
-    found.push(term.site())
+    found.push(Site { span: term.span, role: :term })
+    for coefficient in term.coefficients() {
+      found.push(Site { span: term.span, role: :coefficient(coefficient) })
+    }
   }
 
   if separates_terms and @brackets.last() is some(:multiplies) and @term is some(term) {
@@ -140,20 +134,9 @@ fn sites_at(sign: Span, bracket: Bracket, line: Str) -> List<Site> {
 }
 
 fn Finder.extend_term(edit self, token: Token) {
-  var term = @term else Term { span: token.span }
-  term.span.end = token.span.end
-  if term.factor_count == 0 and token.kind is :minus { term.is_negative = not term.is_negative }
-  if @brackets.is_empty() and token.kind is :number | :letter | :open {
-    term.factor_count += 1
-    term.factor_start = token.span.start
-  }
-
-  // The core is the whole factor that the letter is in, so it grows until that factor ends.
-  is_in_core = not @brackets.is_empty() and term.core?.start == term.factor_start
-  is_in_divisor = (@brackets.first() else @operation) is :divides
-  if (token.kind is :letter and not is_in_divisor) or is_in_core {
-    term.core = Span { start: term.factor_start, end: token.span.end }
-  }
+  var term = @term.take() else Term(token.span.start)
+  term.accept(token)
+  @term = term
 
   if token.kind is :open { @brackets.push(@operation) }
   if token.kind is :close { _ = @brackets.pop() }
@@ -162,10 +145,4 @@ fn Finder.extend_term(edit self, token: Token) {
     :plus | :minus => @operation
     else => :multiplies
   }
-
-  @term = term
-}
-
-fn Term.site(self) -> Site {
-  Site { span: @span, role: :term(if @factor_count > 1 or @is_negative { @core } else { none }) }
 }

@@ -5,21 +5,21 @@ fn described(line: Str) -> Text {
     .map(site => match site.role {
       :sign => "sign {site.span.of(line)}"
       :split(omission) => "{omission.factor.of(line)} on {omission.applied_to}"
-      :term(none) => "[{site.span.of(line)}]"
-      :term(some(core)) => "[{site.span.of(line)}] of {core.of(line)}"
+      :term => "[{site.span.of(line)}]"
+      :coefficient(coefficient) => "of {coefficient.cleared_from(line, site.span)}"
     })
     .join(", ")
 }
 
-expect described("2x + 3 = 11") == "[2x] of x, sign +, [+ 3], [11]"
-expect described("-x = 2*-3") == "sign -, [-x] of x, sign -, [2*-3]"
-expect described("x/2 = (x)") == "[x/2] of x, [(x)]"
+expect described("2x + 3 = 11") == "[2x], of x, sign +, [+ 3], [11]"
+expect described("-x = 2*-3") == "sign -, [-x], of x, sign -, [2*-3]"
+expect described("x/2 = (x)") == "[x/2], of x, [(x)]"
 
 expect described("3(-(x) - 1)/4 = 0")
   == "sign -, 3 on ahead, 3 on rest, /4 on ahead, /4 on rest, sign -, "
-    + "[3(-(x) - 1)/4] of (-(x) - 1), [0]"
+    + "[3(-(x) - 1)/4], of (-(x) - 1), [0]"
 
-expect described("(1 + 2)x = 0") == "x on ahead, x on rest, sign +, [(1 + 2)x] of x, [0]"
+expect described("(1 + 2)x = 0") == "x on ahead, x on rest, sign +, [(1 + 2)x], of x, [0]"
 
 type Factor = number | unknown | bracket(Sum)
 data Operand { is_negative: Bool, factor: Factor }
@@ -92,9 +92,13 @@ fn Writer.add_sum(edit self, terms: [Product], place: Place, may_hold_unknown: B
     without_plus = @span_from(if at == 1 { start + 1 } else { start })
     for bracket in @brackets.split_off(outer_brackets) { @add_splits(bracket, without_plus) }
 
+    if place is :bracket { continue }
+    span = @span_from(start)
+    @sites.push(Site { span, role: :term })
     is_negative = (at > 1) != term.first.is_negative
-    role: Role = :term(if term.others.is_empty() and not is_negative { none } else { core })
-    if place is :side { @sites.push(Site { span: @span_from(start), role }) }
+    if core is some(unknown) and (is_negative or not term.others.is_empty()) {
+      @sites.push(Site { span, role: :coefficient(:all_but(unknown)) })
+    }
   }
 
   signs
@@ -133,7 +137,7 @@ test "the sites are a line's signs and terms, however its brackets nest" (left: 
   expect sites_in(line.text) == line.sites
 }
 
-expect described("x(1 + 2) = 0") == "x on ahead, x on rest, sign +, [x(1 + 2)] of x, [0]"
+expect described("x(1 + 2) = 0") == "x on ahead, x on rest, sign +, [x(1 + 2)], of x, [0]"
 
 expect described("2(3(x - 1)) = 0")
-  == "3 on ahead, 3 on rest, sign -, [2(3(x - 1))] of (3(x - 1)), [0]"
+  == "3 on ahead, 3 on rest, sign -, [2(3(x - 1))], of (3(x - 1)), [0]"

@@ -20,9 +20,14 @@ pub table Slip           | question: Str {
   scaled_one_term        | "Did you leave out the other terms on this side when you cleared this coefficient?"
 }
 
-// Whether it's worth trying at the site. A sign has up to six splits, which only one slip can use.
+// Whether it's worth trying at the site.
 pub fn Slip.suits(self, site: Site) -> Bool {
-  site.role is not :split(_) or self is :partial_bracket
+  match self {
+    :partial_bracket => site.role is :split(_)
+    :lost_minus | :flipped_plus => site.role is :sign
+    :kept_sign | :dropped_term | :lost_minus_moving | :subtracted_backwards => site.role is :term
+    else => site.role is :coefficient(_)
+  }
 }
 
 // Returns the line with the slip made at `site`, or none if it can't be made there. Each side stays
@@ -38,8 +43,8 @@ pub fn Slip.apply(self, line: Str, site: Site) -> Text? {
 // text doesn't show that, as in `-4 + 10`. For that slip, this returns a line with those two as its
 // sides, for the caller to read.
 pub fn Slip.needs_minus_in(self, line: Str, site: Site) -> Text? {
-  (:lost_minus_dividing, :term(some(core))) = (self, site.role) else return none
-  "{coefficient_of(line, site.span, core)} = {split_around(line, site.span).other}"
+  (:lost_minus_dividing, :coefficient(coefficient)) = (self, site.role) else return none
+  "{coefficient.text(line, site.span)} = {split_around(line, site.span).other}"
 }
 
 // Returns what becomes of the side that holds the site, and of the other side.
@@ -50,15 +55,15 @@ fn Slip.new_sides(self, line: Str, site: Site) -> (Text, Text)? {
     (:lost_minus, :sign) if starts_with_minus(part) => ("{before}+{after}", other)
     (:flipped_plus, :sign) if part == "+" => ("{before}-{after}", other)
 
-    (:kept_sign, :term(_)) => ("{before} + 0 {after}", "{other} + ({part})")
-    (:dropped_term, :term(_)) => ("{before} + 0 {after}", other)
-    (:lost_minus_moving, :term(_)) => ("{before} + {try strip_minus(after)}", "{other} - ({part})")
-    (:subtracted_backwards, :term(_)) => ("{before} + 0 {after}", "{part} - ({other})")
+    (:kept_sign, :term) => ("{before} + 0 {after}", "{other} + ({part})")
+    (:dropped_term, :term) => ("{before} + 0 {after}", other)
+    (:lost_minus_moving, :term) => ("{before} + {try strip_minus(after)}", "{other} - ({part})")
+    (:subtracted_backwards, :term) => ("{before} + 0 {after}", "{part} - ({other})")
 
-    (_, :term(some(core))) => {
-      coefficient = coefficient_of(line, site.span, core)
+    (_, :coefficient(cleared)) => {
+      coefficient = cleared.text(line, site.span)
       side_divided = "({before}{part}{after})/{coefficient}"
-      term_divided = "{before} + {core.of(line)}{after}"
+      term_divided = "{before} + {cleared.cleared_from(line, site.span)}{after}"
       match self {
         :lost_minus_dividing => (side_divided, "-({other})/{coefficient}")
         :wrong_inverse => (side_divided, "({other}){coefficient}")
@@ -92,10 +97,6 @@ fn with_factor_missed(line: Str, sign: Span, omission: Omission) -> Text {
   whole = Span { start: min(span.start, bracket.start), end: max(span.end, bracket.end) }
   parts = split_around(line, whole)
   "{parts.before}{moved}{parts.after}"
-}
-
-fn coefficient_of(line: Str, term: Span, core: Span) -> Text {
-  "({line[term.start..core.start]}(1){line[core.end..term.end]})"
 }
 
 // One side of an equation is `before`, `part` and `after`, and `other` is its other side.
