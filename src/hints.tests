@@ -95,6 +95,16 @@ expect hint_for("-x = 5", "x = 5") == hint_at(:lost_minus, 1, 1)
 expect hint_for("x = 5", "x = 4") is none
 expect hint_for("(x) = 5", "x = 4") is none
 
+expect hint_for("2x/3 + 1 = 5", "2x + 1 = 15") == hint_at(:scaled_one_term, 1, 4)
+expect hint_for("2x/3 = 4", "2x = 4") == hint_at(:scaled_one_side, 1, 4)
+expect hint_for("2x/3 = 4", "2x = 4/3") == hint_at(:wrong_inverse, 1, 4)
+expect hint_for("2x/3 = 4", "x = 8/3") == hint_at(:wrong_inverse, 1, 4)
+expect hint_for("1 - x/3 = 5", "1 - x = 15") == hint_at(:scaled_one_term, 3, 7)
+expect hint_for("2(x + 1)/3 + 1 = 5", "2(x + 1) + 1 = 15") == hint_at(:scaled_one_term, 1, 10)
+expect hint_for("(2/3)x + 1 = 5", "2x + 1 = 15") is none
+expect hint_for("(2x)/3 = 4", "x = 8/3") is none
+expect hint_for("x/2 + x/3 = 5", "3x + 2x = 5") is none
+
 test "missing one of a bracket's factors is a slip, and missing both is two" {
   above = "2(x + 3)/4 = 5"
   expect hint_for(above, each("2x + 3/4 = 5", "x/2 + 3 = 5")) is none
