@@ -307,6 +307,16 @@ test "the unknown or its bracket has the coefficient -1 just if its signs come t
   expect hint_for("{term} = 5", "{core} = 4") is none
 }
 
+test "a term's last divisor can be cleared by itself, just if the term ends there" {
+  rest = "{each("", "-", "- -")}{each("x", "2x", "x*-2", "x/2", "1/2x", "2(x + 1)", "(x/2)")}"
+  (division, divisor) = each(("/7", 7), (" ÷ 7", 7), ("/-7", -7), ("/+(8 - 1)", 7), ("/(14/2)", 7))
+  (term, line) = ("{rest}{division}", "{rest} + 1 = {100 * divisor}")
+  expect hint_for("{term} + 1 = 100", line) == hint_at(:scaled_one_term, 1, term.char_count())
+  for last in ["*5", "(5)", "/5"] {
+    expect hint_for("{term}{last} + 1 = 100", "{rest}{last} + 1 = {100 * divisor}") is none
+  }
+}
+
 // How many guesses a search takes up in its first turn. The line above has no minus sign to lose,
 // so `lost_minus` is never read, where `dropped_term` is read and compared.
 fn guesses_in_a_turn(slip: Slip, above: Str, line: Str) -> Int {

@@ -6,7 +6,15 @@ import ./slips { Slip }
 
 // With so few numbers, different slips often give the same line, and a side is often 0.
 type Digit = Int where 1 <= it <= 3
-type Shape = zero | number(Digit) | unknown | multiple(Digit) | fraction(Digit) | bracket(Digit?)
+
+type Shape =
+  | zero
+  | number(Digit)
+  | unknown
+  | multiple(Digit)
+  | fraction(top: Digit?, bottom: Digit)
+  | bracket(Digit?)
+
 data Term { is_negative: Bool, shape: Shape }
 type Side = List<Term> where 1 <= it.size <= 3
 
@@ -126,7 +134,8 @@ fn Term.coefficients(self) -> List<Linear> {
   match @shape {
     :zero | :number(_) => []
     :unknown | :bracket(none) => if @is_negative { [Linear.of(-1)] } else { [] }
-    :multiple(_) | :fraction(_) | :bracket(some(_)) => [@multiplier()]
+    :multiple(_) | :bracket(some(_)) => [@multiplier()]
+    :fraction(_, bottom) => [@multiplier(), Linear.of(1).over(Linear.of(bottom))]
   }
 }
 
@@ -136,7 +145,7 @@ fn Term.multiplier(self) -> Linear {
     :unknown => Linear.of(1)
     :number(n) | :multiple(n) => Linear.of(n)
     :bracket(n) => Linear.of(n else 1)
-    :fraction(n) => Linear.of(1).over(Linear.of(n))
+    :fraction(top, bottom) => Linear.of(top else 1).over(Linear.of(bottom))
   }
 
   if @is_negative { size.negated() } else { size }
@@ -145,7 +154,7 @@ fn Term.multiplier(self) -> Linear {
 fn Term.value(self) -> Linear {
   match @shape {
     :zero | :number(_) => @multiplier()
-    :unknown | :multiple(_) | :fraction(_) => @multiplier().times(Linear.unknown())
+    :unknown | :multiple(_) | :fraction(_, _) => @multiplier().times(Linear.unknown())
     :bracket(_) => @multiplier().times(Linear.unknown().plus(Linear.of(1)))
   }
 }
@@ -179,7 +188,8 @@ fn side_text(side: [Term]) -> Text {
       :number(n) => "{n}"
       :unknown => "x"
       :multiple(n) => "{n}x"
-      :fraction(n) => "x/{n}"
+      :fraction(none, bottom) => "x/{bottom}"
+      :fraction(some(top), bottom) => "{top}x/{bottom}"
       :bracket(none) => "(x + 1)"
       :bracket(some(n)) => "{n}(x + 1)"
     })
