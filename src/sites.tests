@@ -17,7 +17,7 @@ expect described("x/2 = (x)") == "[x/2], of x, [(x)]"
 
 expect described("3(-(x) - 1)/4 = 0")
   == "sign -, 3 on ahead, 3 on rest, /4 on ahead, /4 on rest, sign -, "
-    + "[3(-(x) - 1)/4], of (-(x) - 1), [0]"
+    + "[3(-(x) - 1)/4], of (-(x) - 1), of 3(-(x) - 1), [0]"
 
 expect described("(1 + 2)x = 0") == "x on ahead, x on rest, sign +, [(1 + 2)x], of x, [0]"
 
@@ -79,7 +79,9 @@ fn Writer.add_sum(edit self, terms: [Product], place: Place, may_hold_unknown: B
     // Only one factor holds the unknown, so that the line is linear. A divisor may mention it too,
     // as `(0x + 2)` does.
     var core = @add_operand(:times, term.first, may_hold_unknown)
+    var division: Span? = none
     for (operator, operand) in term.others {
+      operator_start = @text.size
       if operator is :times {
         @text.add("*")
         core = @add_operand(operator, operand, may_hold_unknown and core is none) else core
@@ -87,6 +89,8 @@ fn Writer.add_sum(edit self, terms: [Product], place: Place, may_hold_unknown: B
         @text.add("/")
         _ = @add_operand(operator, operand, may_hold_unknown)
       }
+
+      division = if operator is :divide { @span_from(operator_start) } else { none }
     }
 
     without_plus = @span_from(if at == 1 { start + 1 } else { start })
@@ -98,6 +102,9 @@ fn Writer.add_sum(edit self, terms: [Product], place: Place, may_hold_unknown: B
     is_negative = (at > 1) != term.first.is_negative
     if core is some(unknown) and (is_negative or not term.others.is_empty()) {
       @sites.push(Site { span, role: :coefficient(:all_but(unknown)) })
+      if division is some(last) and (is_negative or term.others.size > 1) {
+        @sites.push(Site { span, role: :coefficient(:division(last)) })
+      }
     }
   }
 

@@ -4,7 +4,7 @@ import ./helpers { read_equation, sites_in }
 import ./linear { Linear }
 
 // It has what the lines of model.tests lack: nested brackets, a coefficient in two parts, and the
-// symbols that aren't ASCII. The bracket is 3x - 2, and its coefficient is -4.
+// symbols that aren't ASCII. The bracket is 3x - 2, and its coefficients are -4 and 1/2.
 const above = "−8×(3(x − 1) + 1)÷2 − 12 = 20"
 
 // What each slip gives at each site where it can be made, worked out by hand.
@@ -26,12 +26,12 @@ fn by_hand(slip: Slip) -> List<Text> {
     :dropped_term => ["-12 = 20", "-12x + 8 = 20", "-12x - 4 = 0"]
     :lost_minus_moving => ["12 = 12x + 12"]
     :subtracted_backwards => ["-12 = -12x - 12", "-12x + 8 = -32", "12x + 24 = 0"]
-    :lost_minus_dividing => ["3x + 1 = 5"]
-    :wrong_inverse => ["3x + 1 = -80"]
-    :subtracted_coefficient => ["3x - 14 = 24"]
-    :divided_backwards => ["3x + 1 = -1/5"]
-    :scaled_one_side => ["3x + 1 = 20"]
-    :scaled_one_term => ["3x - 14 = -5"]
+    :lost_minus_dividing => ["3x + 1 = 5", "-24x - 8 = -40"]
+    :wrong_inverse => ["3x + 1 = -80", "-24x - 8 = 10"]
+    :subtracted_coefficient => ["3x - 14 = 24", "-24x + 4 = 19.5"]
+    :divided_backwards => ["3x + 1 = -1/5", "-24x - 8 = 1/40"]
+    :scaled_one_side => ["3x + 1 = 20", "-24x - 8 = 20"]
+    :scaled_one_term => ["3x - 14 = -5", "-24x + 4 = 40"]
   }
 }
 

@@ -2,21 +2,24 @@
 // so this goes a token at a time.
 import ./tokens { Span, Token }
 
-// `:all_but` is the whole term apart from its core, which is the unknown or a bracket that holds
-// it.
-pub type Coefficient = | all_but(core: Span)
+// - `:all_but` is the whole term apart from its core, which is the unknown or a bracket that holds
+//   it.
+// - `:division` is one over the term's last divisor. Its span begins at the division sign.
+pub type Coefficient = all_but(core: Span) | division(Span)
 
 // The coefficient of the term at that span, in brackets.
 pub fn Coefficient.text(self, line: Str, term: Span) -> Text {
   match self {
     :all_but(core) => "({line[term.start..core.start]}(1){line[core.end..term.end]})"
+    :division(division) => "(1{division.of(line)})"
   }
 }
 
 // What's left of the term once the coefficient is cleared.
-pub fn Coefficient.cleared_from(self, line: Str, _term: Span) -> Text {
+pub fn Coefficient.cleared_from(self, line: Str, term: Span) -> Text {
   match self {
     :all_but(core) => core.of(line)
+    :division(division) => line[term.start..division.start] + line[division.end..term.end]
   }
 }
 
@@ -54,7 +57,15 @@ pub fn Term.accept(edit self, token: Token) {
 // In the order they're tried.
 pub fn Term.coefficients(self) -> List<Coefficient> {
   core = @product.core else return []
-  if @product.factor_count > 1 or @is_negative { [:all_but(core)] } else { [] }
+  var found = List<Coefficient>()
+  if @product.factor_count > 1 or @is_negative { found.push(:all_but(core)) }
+
+  // In a term like `x/2`, the second would be the same as the first.
+  if @product.division is some(division) and (@product.factor_count > 2 or @is_negative) {
+    found.push(:division(division))
+  }
+
+  found
 }
 
 // Takes a token that's outside the brackets of the product's factors, or that opens one.
