@@ -105,6 +105,16 @@ expect hint_for("(2/3)x + 1 = 5", "2x + 1 = 15") is none
 expect hint_for("(2x)/3 = 4", "x = 8/3") is none
 expect hint_for("x/2 + x/3 = 5", "3x + 2x = 5") is none
 
+expect hint_for("(x/2) = 6", "x = 3") == hint_at(:wrong_inverse, 1, 5)
+expect hint_for("(x/2) = 6", "x = 6") == hint_at(:scaled_one_side, 1, 5)
+expect hint_for("(x/2) = 6", "x = 1/12") == hint_at(:divided_backwards, 1, 5)
+expect hint_for("((2x)) = 8", "x = 6") == hint_at(:subtracted_coefficient, 1, 6)
+expect hint_for("4 + (-2x) = 10", "x - 2 = 5") == hint_at(:lost_minus_dividing, 3, 9)
+expect hint_for("((x + 1)/2) = 6", "x + 1 = 3") == hint_at(:wrong_inverse, 1, 11)
+expect hint_for("(x/2) + (x/3) = 5", "x + (x/3) = 10") == hint_at(:scaled_one_term, 1, 5)
+expect hint_for("5 - (x/2) = 6", "5 + x = -12") == hint_at(:scaled_one_term, 3, 9)
+expect hint_for("(2x/3) + 1 = 5", "2x + 1 = 15") == hint_at(:scaled_one_term, 1, 6)
+
 test "missing one of a bracket's factors is a slip, and missing both is two" {
   above = "2(x + 3)/4 = 5"
   expect hint_for(above, each("2x + 3/4 = 5", "x/2 + 3 = 5")) is none

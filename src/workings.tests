@@ -31,6 +31,7 @@ expect shown("7 - x = 3", "x = -10") == "slip_first -x=10 kept_sign 1-1"
 expect shown("x/3 + 1 = 5", "x = 4/3") == "slip_second x/3=4 wrong_inverse 1-3"
 expect shown("2x/3 + 1 = 5", "2x = 14") == "slip_first 2x+1=15 scaled_one_term 1-4"
 expect shown("2x/3 + 1 = 5", "2x = 4/3") == "slip_second 2x/3=4 wrong_inverse 1-4"
+expect shown("(x/2) + (x/3) = 5", "x = 15/2") == "slip_first 4x/3=10 scaled_one_term 1-5"
 
 test "a sound step may only simplify" {
   expect shown("2(x + 3) = 5(x + 2)", "2x = 5x + 16") == "slip_second 2x+6=5x+10 kept_sign 3-4"
