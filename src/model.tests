@@ -14,6 +14,7 @@ type Shape =
   | multiple(Digit)
   | fraction(top: Digit?, bottom: Digit)
   | bracket(Digit?)
+  | bracketed(Term)
 
 data Term { is_negative: Bool, shape: Shape }
 type Side = List<Term> where 1 <= it.size <= 3
@@ -101,6 +102,15 @@ fn slips_in_term(side: [Term], at: Size, other_side: [Term], margin: Int) -> Lis
 // What the term comes to for each slip at a sign in its brackets, and that sign's column. The term
 // ends at column `last`.
 fn Term.slips_inside(self, last: Int) -> List<(Slip, Int, Linear)> {
+  if @shape is :bracketed(inner) {
+    var inside = inner.slips_inside(last - 1)
+    if inner.is_negative {
+      inside.insert(0, (:lost_minus, last - side_text([inner]).size, inner.value().negated()))
+    }
+
+    return inside.map(((slip, column, value)) => (slip, column, @signed(value)))
+  }
+
   :bracket(number) = @shape else return []
   (x, one, multiplier) = (Linear.unknown(), Linear.of(1), @multiplier())
   plus = last - " 1)".size
@@ -136,19 +146,30 @@ fn Term.coefficients(self) -> List<Linear> {
     :unknown | :bracket(none) => if @is_negative { [Linear.of(-1)] } else { [] }
     :multiple(_) | :bracket(some(_)) => [@multiplier()]
     :fraction(_, bottom) => [@multiplier(), Linear.of(1).over(Linear.of(bottom))]
+    :bracketed(inner) => {
+      without = Term { ..inner, is_negative: @is_negative != inner.is_negative }.coefficients()
+      if @is_negative and not inner.value().is_constant() {
+        [Linear.of(-1)] + without
+      } else {
+        without
+      }
+    }
   }
 }
 
 fn Term.multiplier(self) -> Linear {
-  size = match @shape {
+  @signed(match @shape {
     :zero => Linear.of(0)
     :unknown => Linear.of(1)
     :number(n) | :multiple(n) => Linear.of(n)
     :bracket(n) => Linear.of(n else 1)
     :fraction(top, bottom) => Linear.of(top else 1).over(Linear.of(bottom))
-  }
+    :bracketed(inner) => inner.multiplier()
+  })
+}
 
-  if @is_negative { size.negated() } else { size }
+fn Term.signed(self, value: Linear) -> Linear {
+  if @is_negative { value.negated() } else { value }
 }
 
 fn Term.value(self) -> Linear {
@@ -156,6 +177,7 @@ fn Term.value(self) -> Linear {
     :zero | :number(_) => @multiplier()
     :unknown | :multiple(_) | :fraction(_, _) => @multiplier().times(Linear.unknown())
     :bracket(_) => @multiplier().times(Linear.unknown().plus(Linear.of(1)))
+    :bracketed(inner) => @signed(inner.value())
   }
 }
 
@@ -192,6 +214,7 @@ fn side_text(side: [Term]) -> Text {
       :fraction(some(top), bottom) => "{top}x/{bottom}"
       :bracket(none) => "(x + 1)"
       :bracket(some(n)) => "{n}(x + 1)"
+      :bracketed(inner) => "({side_text([inner])})"
     })
   }
 

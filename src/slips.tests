@@ -1,5 +1,5 @@
 import ./bracket_model { Miss, drawn_side }
-import ./equation { have_same_sides }
+import ./equation { Equation, have_same_sides }
 import ./helpers { read_equation, sites_in }
 import ./linear { Linear }
 
@@ -80,5 +80,58 @@ test "partial_bracket misses one factor on one part of a bracket, and changes no
   // Every such line is made, unless it's no different from the line above.
   for miss in side.misses {
     expect is_among(miss, made) or miss.value.is_same_as(side.value)
+  }
+}
+
+// What the slips in clearing a coefficient make of `term = 7`.
+fn clearings(term: Str) -> List<(Slip, Equation)> {
+  line = "{term} = 7"
+  var made = List<(Slip, Equation)>()
+  for site in sites_in(line) {
+    for slip in Slip.all[Int(Slip.lost_minus_dividing)..] {
+      text = slip.apply(line, site) else continue
+      expect site.span.of(line) == term
+      made.push((slip, read_equation(text)))
+    }
+  }
+
+  made
+}
+
+fn are_all_among(lines: [(Slip, Equation)], others: [(Slip, Equation)]) -> Bool {
+  lines.all(line => others.any(other => other.0 == line.0 and have_same_sides(other.1, line.1)))
+}
+
+const products: List<Text> = [
+  "2",
+  "x",
+  "2x",
+  "x/-2",
+  "2x/3",
+  "(2x)/3",
+  "(2/3)x",
+  "(-(x - 1))2/(1 + 2)",
+  "6/(0x + 2)",
+]
+
+test "a term in brackets has the coefficients that it would have without them, and any -1" {
+  signs = each("", "-", "+ -", "- -")
+  var inside = "{each("", "-")}{each(products)}"
+  for _ in 0..each(0..=2) { inside = "{each("", "-")}( {inside} )" }
+
+  var expected = clearings("{signs}{inside}")
+  if signs.count("-") == 1 and inside.has('x') { expected.append(clearings("-1({inside})")) }
+  made = clearings("{signs}({inside})")
+  expect are_all_among(expected, made) and are_all_among(made, expected)
+}
+
+test "brackets that hold a sum, or only part of a term, add no coefficient" {
+  inside = each("-x", "2x", "(2x/3)", "-(-2x)")
+  for sum in ["({inside} + 1)", "(1 - {inside})", "(({inside} + 1))"] {
+    expect clearings(sum).is_empty() and clearings("-{sum}").size == 6
+  }
+
+  for term in ["({inside})5", "5({inside})", "(({inside})/5)", "((5)({inside}))"] {
+    expect clearings(term).size == 6
   }
 }
