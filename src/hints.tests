@@ -174,6 +174,11 @@ test "a term in 200 brackets can be moved" {
     == Hint { slip: :kept_sign, first_column: 4, last_column: 406 }
 }
 
+test "a term in 200 brackets keeps its coefficients" {
+  (line, slip) = each(("x = 6", Slip.lost_minus_dividing), ("-2x = 4", Slip.scaled_one_side))
+  expect hint_for("{bracketed("-2x/3", 200)} = 4", line) == hint_at(slip, 1, 405)
+}
+
 test "a factor can be missed on the innermost of 200 brackets" {
   expect hint_for("{bracketed("2(x + 3)/4", 199)} = 5", "x/2 + 6 = 5")
     == hint_at(:partial_bracket, 204, 204)
@@ -318,7 +323,8 @@ test "the unknown or its bracket has the coefficient -1 just if its signs come t
 }
 
 test "a term's last divisor can be cleared by itself, just if the term ends there" {
-  rest = "{each("", "-", "- -")}{each("x", "2x", "x*-2", "x/2", "1/2x", "2(x + 1)", "(x/2)")}"
+  rest =
+    "{each("", "-", "- -")}{each("x", "2x", "x*-2", "x/2", "1/2x", "2(x + 1)", "(x/2)", "(-x)")}"
   (division, divisor) = each(("/7", 7), (" ÷ 7", 7), ("/-7", -7), ("/+(8 - 1)", 7), ("/(14/2)", 7))
   (term, line) = ("{rest}{division}", "{rest} + 1 = {100 * divisor}")
   expect hint_for("{term} + 1 = 100", line) == hint_at(:scaled_one_term, 1, term.char_count())

@@ -112,7 +112,7 @@ fn Finder.scan(edit self, line: Str, token: Token) -> List<Site> {
     found.push(Site { span: token.span, role: :sign })
   }
 
-  if not ends_side { @extend_term(token) }
+  if not ends_side { @extend_term(line, token) }
 
   @position = token.span.end
   @previous = token.kind
@@ -133,9 +133,9 @@ fn sites_at(sign: Span, bracket: Bracket, line: Str) -> List<Site> {
   found
 }
 
-fn Finder.extend_term(edit self, token: Token) {
+fn Finder.extend_term(edit self, line: Str, token: Token) {
   var term = @term.take() else Term(token.span.start)
-  term.accept(token)
+  term.accept(line, token)
   @term = term
 
   if token.kind is :open { @brackets.push(@operation) }

@@ -28,8 +28,14 @@ data Product { first: Operand, others: List<(Operator, Operand)> }
 type Sum = List<Product> where 1 <= it.size <= 3
 
 // Writes out a line from its structure, so it knows each site without scanning for it.
-// `brackets` has those that multiply, in terms that aren't finished yet.
-type Writer { text: Text = "", sites: List<Site> = [], brackets: List<Multiplied> = [] }
+// `brackets` has those that multiply, in terms that aren't finished yet. `coefficients` are those
+// of the latest term to be finished.
+type Writer {
+  text: Text = "",
+  sites: List<Site> = [],
+  brackets: List<Multiplied> = [],
+  coefficients: List<Coefficient> = [],
+}
 
 // `signs` are those that separate the bracket's terms.
 type Multiplied { span: Span, signs: List<Span> }
@@ -61,7 +67,8 @@ fn Writer.add_splits(edit self, bracket: Multiplied, term: Span) {
   }
 }
 
-type Place = side | bracket
+// For each term that a sum is inside, whether the signs up to its first factor come to a minus.
+type Place = List<Bool>
 
 // Returns the signs that separate the terms.
 fn Writer.add_sum(edit self, terms: [Product], place: Place, may_hold_unknown: Bool) -> List<Span> {
@@ -75,19 +82,22 @@ fn Writer.add_sum(edit self, terms: [Product], place: Place, may_hold_unknown: B
     }
 
     outer_brackets = @brackets.size
+    is_negative =
+      [place.last() == true, at > 1, term.first.is_negative].count(minus => minus) % 2 == 1
+    inner = place + [is_negative]
 
     // Only one factor holds the unknown, so that the line is linear. A divisor may mention it too,
     // as `(0x + 2)` does.
-    var core = @add_operand(:times, term.first, may_hold_unknown)
+    var core = @add_operand(:times, term.first, inner, may_hold_unknown)
     var division: Span? = none
     for (operator, operand) in term.others {
       operator_start = @text.size
       if operator is :times {
         @text.add("*")
-        core = @add_operand(operator, operand, may_hold_unknown and core is none) else core
+        core = @add_operand(operator, operand, inner, may_hold_unknown and core is none) else core
       } else {
         @text.add("/")
-        _ = @add_operand(operator, operand, may_hold_unknown)
+        _ = @add_operand(operator, operand, inner, may_hold_unknown)
       }
 
       division = if operator is :divide { @span_from(operator_start) } else { none }
@@ -96,15 +106,21 @@ fn Writer.add_sum(edit self, terms: [Product], place: Place, may_hold_unknown: B
     without_plus = @span_from(if at == 1 { start + 1 } else { start })
     for bracket in @brackets.split_off(outer_brackets) { @add_splits(bracket, without_plus) }
 
-    if place is :bracket { continue }
-    span = @span_from(start)
-    @sites.push(Site { span, role: :term })
-    is_negative = (at > 1) != term.first.is_negative
-    if core is some(unknown) and (is_negative or not term.others.is_empty()) {
-      @sites.push(Site { span, role: :coefficient(:all_but(unknown)) })
+    var found = List<Coefficient>()
+    is_first_minus = is_negative and not place.has(true)
+    if core is some(unknown) and (is_first_minus or not term.others.is_empty()) {
+      found.push(:all_but(unknown))
       if division is some(last) and (is_negative or term.others.size > 1) {
-        @sites.push(Site { span, role: :coefficient(:division(last)) })
+        found.push(:division(last))
       }
+    }
+
+    if term.others.is_empty() and term.first.factor is :bracket([_]) { found.append(@coefficients) }
+    @coefficients = found
+    if place.is_empty() {
+      span = @span_from(start)
+      @sites.push(Site { span, role: :term })
+      @sites.append(found.map(coefficient => Site { span, role: :coefficient(coefficient) }))
     }
   }
 
@@ -116,6 +132,7 @@ fn Writer.add_operand(
   edit self,
   operator: Operator,
   operand: Operand,
+  place: Place,
   may_hold_unknown: Bool,
 ) -> Span? {
   if operand.is_negative { @add_sign("-") }
@@ -125,7 +142,7 @@ fn Writer.add_operand(
     :number | :unknown => @text.add("2.5")
     :bracket(terms) => {
       @text.add("(")
-      signs = @add_sum(terms, :bracket, may_hold_unknown)
+      signs = @add_sum(terms, place, may_hold_unknown)
       @text.add(")")
       if operator is :times {
         @brackets.push(Multiplied { span: @span_from(start), signs })
@@ -138,9 +155,9 @@ fn Writer.add_operand(
 
 test "the sites are a line's signs and terms, however its brackets nest" (left: Sum, right: Sum) {
   var line = Writer {}
-  _ = line.add_sum(left, :side, true)
+  _ = line.add_sum(left, [], true)
   line.text.add(" =")
-  _ = line.add_sum(right, :side, true)
+  _ = line.add_sum(right, [], true)
   expect sites_in(line.text) == line.sites
 }
 
