@@ -5,7 +5,7 @@
 
 ## Rules that must always hold
 1. If my step keeps the same solutions, it's accepted, whatever method I used. If it doesn't, it isn't.
-2. A hint tells me of a slip only if making that one slip on the line above, and no other, gives the line that I wrote.
+2. A hint tells me of a slip only if making that one slip on the line above, at the place that's marked, and no other, gives the line that I wrote.
 3. If the check of my line runs out of time, my line isn't marked wrong.
 4. Someone else's enormous expression doesn't hold me up, however many brackets it has. Nobody gets two turns while I wait for one.
 5. Once I rewrite a line, I hear nothing more about what it used to say.
@@ -30,6 +30,9 @@
 - A line that's half read when one above it is rewritten is read again from its start, with its whole time limit.
 - In `lost_minus_dividing`, `wrong_inverse` and `divided_backwards`, every term of the side that holds the coefficient is divided by it correctly. Only the other side is wrong: it gets the wrong sign, is multiplied by the coefficient, or is divided into it.
 - `lost_minus_dividing` needs a coefficient or another side that's negative once it's simplified, like `4 - 10` or `-2x - 1`. `-4 + 10` and `-x + 8` aren't.
+- A last divisor includes any signs after its division sign, so clearing it from `2x/-3` divides by -1/3 and leaves `2x`.
+- `lost_minus_dividing` goes by the coefficient that's cleared, so the 1/3 of `-x/3` has no minus to lose.
+- A term's coefficients are tried one after another, each with all six slips: any -1 before a bracket, then the whole coefficient, and then one over the last divisor.
 - For `partial_bracket`, all that stands before a bracket in the term that it's directly in is one factor, and all that stands after it is another. One of them is applied only to the terms ahead of a sign that separates two terms in the bracket, or only to those from that sign on, and the other to every term. The hint marks that sign.
 - A minus that starts the bracket's term is missed along with the factor before the bracket, or applied to every term. It's never missed along with the factor after the bracket.
 - If a term starts with several signs, the first minus among them is the one that starts it, even after a plus, and any later one is part of the factor. So `5 - 2x - 3` is `partial_bracket` after `5 + -2(x + 3)`, though not after `5 + (-2)(x + 3)`.

@@ -89,6 +89,17 @@ A mark goes by the verdicts that lines 1 to N have at that moment. It ignores th
 
 **A plain number** is a whole number, a decimal, or one whole number over another, with at most one minus, which goes in front. A fraction needn't be in lowest terms. Spaces don't matter, `−` and an en dash count as `-`, and `÷` as `/`. A plus sign or a bracket makes it not plain. So `y = -6/4` and `-1.5 = y` are answers, and `-y = 3/2`, `y = 3/-2` and `y = -4.5/3` aren't.
 
+## Coefficients
+
+Six slips are made in clearing a coefficient: `lost_minus_dividing`, `wrong_inverse`, `subtracted_coefficient`, `divided_backwards`, `scaled_one_side` and `scaled_one_term`. A hint or a working marks the whole term, with its signs and brackets. The terms of each side have these coefficients:
+
+| Term | Coefficient | Example |
+|-|-|-|
+| The unknown, or a bracket that holds it, with other factors | All the rest of the term | `-2x/3` has -2/3, which leaves `x`. |
+| Just the unknown or such a bracket, with signs that come to a minus | -1 | `-(x + 1)` has -1, which leaves `(x + 1)`. A bare `x` has none. |
+| One that has a coefficient and ends in a division | Also one over that last divisor | `-2x/3` has 1/3, which leaves `-2x`. |
+| One that's all in brackets after its signs, if they hold just one term | Also those that it would have without them | `-((2x))` has -2 as well as -1. |
+
 ## Workings
 
 A working gets from the line above to line N, side for side or with the sides swapped, by one slip and one sound step. **It's a guess,** which can fit an arithmetic error by chance. Two slips, or two sound steps, aren't looked for.
@@ -104,6 +115,7 @@ A working gets from the line above to line N, side for side or with the sides sw
 
 - The server speaks only the protocol above, and an equation has at most one unknown.
 - A slip reproduces a line when each side simplifies to the same expression, with the sides either way round. Having the same solution isn't enough, so a line with two slips, or a slip and a further step, gets no hint. The second may have a working.
+- No [coefficients](#coefficients) are looked for but those above, and only one is cleared at a time. So there's no hint for `2x + 1 = 15` after `(2/3)x + 1 = 5`, for `x = 8/3` after `(2x)/3 = 4`, or for `3x + 2x = 5` after `x/2 + x/3 = 5`.
 - No slip divides by a coefficient of 0, so `x = 0` after `0x = 5` gets no hint. Nor does `x = 4` after `x/2 = 6`.
 - A line that isn't linear is unreadable, and can be the first fault, even if it's true, like `3 = 6/x` after `3x = 6`.
 - There's no sign-in, so the server is for a network whose callers are trusted. Memory limits the number of classrooms: each counts as 200 MiB, and together they get half of the limit, which is `STET_MEMORY` or else the container's or the machine's memory. So `STET_MEMORY=2G` gives five places. One caller on the same machine or a private network can hold them all, for two hours with each command, and its next classroom then gets `bye full`. A couple of spare places are kept for addresses that have none.
