@@ -17,11 +17,12 @@ LONGEST_NUMBERS = f".{'7' * 99_900}(x+1){'+2x' * 30}=1", f".{'3' * 99_900}(x+1)=
 
 
 @contextlib.contextmanager
-def server(time_limit=None):
+def server(time_limit=None, memory=None):
     command = [os.environ["PROGRAM"], "--listen", "%s:%d" % ADDRESS]
     if time_limit:
         command += ["--time-limit", time_limit]
-    with subprocess.Popen(command, stdout=subprocess.PIPE) as process:
+    environment = {**os.environ, "STET_MEMORY": memory} if memory else None
+    with subprocess.Popen(command, stdout=subprocess.PIPE, env=environment) as process:
         try:
             assert process.stdout.readline().startswith(b"listening")
             yield process
@@ -41,6 +42,11 @@ class App:
 
     def write(self, student, number, equation):
         self.send(f"line {student} {number} {equation}\n")
+
+    def close(self):
+        """This is an ordinary close if every reply has been read, and otherwise a reset."""
+        self.replies.close()
+        self.socket.close()
 
     def read_through(self, prefix):
         replies = []
