@@ -1,9 +1,11 @@
 #!/usr/bin/env python3
 """Closes classrooms while the built server is working for them, which takes no time in a scene."""
 import os
+import socket
+import struct
 import time
 
-from harness import App, server
+from harness import ENORMOUS, App, server
 
 PLACES = 5
 MEMORY = "2G"
@@ -26,6 +28,27 @@ def searching_for_hints():
     return app
 
 
+def reading_lines():
+    app = App()
+    for student in range(10):
+        app.write(student, 1, ENORMOUS)
+    app.read_through("ok 9 1")
+    return app
+
+
+def searching_for_workings():
+    """The search for this step's working takes over ten times as long as that for its hint."""
+    app = App()
+    for student in range(60):
+        app.write(student, 1, f".{7 ** 220}(x+1){'+2x' * 20}=.{3 ** 400}(x+1)")
+        app.write(student, 2, "x = 17")
+    for _ in range(60):
+        app.read_through("no_hint")
+    app.send("".join(f"explain {student} 2\n" for student in range(60)))
+    app.read_through("ok 59 2")
+    return app
+
+
 def processor_seconds(process):
     with open(f"/proc/{process.pid}/stat") as stat:
         user, system = stat.read().rpartition(")")[2].split()[11:13]
@@ -33,16 +56,18 @@ def processor_seconds(process):
 
 
 def expect_every_place_to_be_freed(process):
-    time.sleep(5)
-    before = processor_seconds(process)
-    apps = [App() for _ in range(PLACES)]
-    for app in apps:
+    deadline = time.monotonic() + 5
+    while True:
+        before = processor_seconds(process)
+        time.sleep(0.5)
+        if processor_seconds(process) == before:
+            break
+        assert time.monotonic() < deadline, "the server is still working"
+
+    for app in [App() for _ in range(PLACES)]:
         app.write("ann", 1, "x = 1")
         reply = app.replies.readline()
         assert reply == "ok ann 1\n", reply
-    time.sleep(0.5)
-    used = processor_seconds(process) - before
-    assert used < 0.1, f"the server worked for {used:.2f} s more"
 
 
 def closed_classrooms_give_up_their_places(process):
@@ -51,5 +76,23 @@ def closed_classrooms_give_up_their_places(process):
     expect_every_place_to_be_freed(process)
 
 
+def any_close_ends_the_work(process, apps):
+    assert App().replies.readline() == "bye full\n"
+    _, in_a_command, in_a_refused_command, stopped_sending, reset = apps
+    in_a_command.send("line ann 1 x =")
+    in_a_refused_command.send(f"line ann 1 {ENORMOUS * 2}")
+    in_a_refused_command.read_through("refused ann 1")
+    stopped_sending.socket.shutdown(socket.SHUT_WR)
+    reset.socket.setsockopt(socket.SOL_SOCKET, socket.SO_LINGER, struct.pack("ii", 1, 0))
+
+    time.sleep(0.2)
+    for app in apps:
+        app.close()
+    expect_every_place_to_be_freed(process)
+
+
 with server(memory=MEMORY) as running:
     closed_classrooms_give_up_their_places(running)
+for busy_classroom in reading_lines, searching_for_hints, searching_for_workings:
+    with server(memory=MEMORY) as running:
+        any_close_ends_the_work(running, [busy_classroom() for _ in range(PLACES)])

@@ -9,6 +9,10 @@ import time
 
 ADDRESS = ("127.0.0.1", int(os.environ["PORT"]))
 
+# A line of the greatest length, in which every term is added to an enormous fraction.
+ENORMOUS = ("x+." + "7" * 49_995 + "+1" * 25_000) + "=1"
+assert len(ENORMOUS) == 100_000
+
 # A line with too many sites for any search to finish.
 MANY_TERMS = "x" + "+1" * 49_998 + "=1"
 

@@ -6,11 +6,7 @@ import threading
 import time
 from fractions import Fraction
 
-from harness import LONGEST_NUMBERS, MANY_TERMS, App, server, short_lines_are_prompt
-
-# A line of the greatest length, in which every term is added to an enormous fraction.
-ENORMOUS = ("x+." + "7" * 49_995 + "+1" * 25_000) + "=1"
-assert len(ENORMOUS) == 100_000
+from harness import ENORMOUS, LONGEST_NUMBERS, MANY_TERMS, App, server, short_lines_are_prompt
 
 # Lines whose searches have brackets to measure: one long one, many in a row, many in one term, and
 # many inside each other.
