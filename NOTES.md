@@ -17,6 +17,7 @@
 11. I'm marked `solved` only if my line is an answer, and has the same solutions as my first line.
 12. Asking for a mark changes no line, and causes or cancels no other result.
 13. My line gets the same results whichever of the three minus signs or the two spaces I type.
+14. A classroom that has closed doesn't keep mine out for more than a few seconds.
 
 ## Other rules
 - A line is compared only with the one just above it, so a sound step from a wrong line is right.

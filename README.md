@@ -67,6 +67,7 @@ Results are sent as they're ready, so the app has to keep reading.
 | `working STUDENT N ORDER SKIPPED SLIP FIRST-LAST QUESTION` | One slip and one sound step lead from the line above to line N, by way of the line SKIPPED. |
 | `no_working STUDENT N` | Line N isn't a wrong line that got `no_hint`, or it has no working, or none was found in time. |
 | `first_fault STUDENT N` | Line N is the first that's wrong or unreadable. In place of N, `none` means that all are sound, and `unknown N` that they're sound down to a line N that couldn't be checked. |
+| `busy` | The app has closed its sending side, and results are still to come. The app ignores this. It's sent at most once a second, to find out whether the app is still there. |
 | `bye idle`, `bye full`, `bye shutdown` | The server is closing the connection. A classroom may be silent for two hours. |
 
 Columns count characters, from 1.
@@ -119,7 +120,7 @@ A working gets from the line above to line N, side for side or with the sides sw
 - No slip divides by a coefficient of 0, so `x = 0` after `0x = 5` gets no hint. Nor does `x = 4` after `x/2 = 6`.
 - A line that isn't linear is unreadable, and can be the first fault, even if it's true, like `3 = 6/x` after `3x = 6`.
 - There's no sign-in, so the server is for a network whose callers are trusted. Memory limits the number of classrooms: each counts as 200 MiB, and together they get half of the limit, which is `STET_MEMORY` or else the container's or the machine's memory. So `STET_MEMORY=2G` gives five places. One caller on the same machine or a private network can hold them all, for two hours with each command, and its next classroom then gets `bye full`. A couple of spare places are kept for addresses that have none.
-- Work ends with its connection, so an app that reconnects sends its lines again.
+- Work ends with its connection, so an app that reconnects sends its lines again. A closed classroom stops working and gives up its place within five seconds, and usually two.
 
 ## What's proved, and what's tested
 

@@ -40,6 +40,8 @@ fn parse_name(bytes: [u8]) -> Str? {
 
 pub const bad_command = "bad expected: line STUDENT NUMBER EQUATION, erase STUDENT NUMBER, explain STUDENT NUMBER, or mark STUDENT NUMBER"
 
+pub const busy = "busy"
+
 pub fn accepted(command: Command) -> Text { "ok {command.student} {command.number}" }
 
 pub fn marked(command: Command, mark: Mark) -> Text {

@@ -19,6 +19,8 @@ pub const options: listener.Options = listener.Options {
   memory_per_connection: 200 << 20,
 }
 
+const busy_interval = 1s
+
 // Alternates between commands and turns, so that neither can starve the other. Commands that are
 // waiting get as much time as the last turn took, since a long turn is worth hundreds of them.
 pub fn serve_classroom(edit connection: Connection, time_limit: Duration) fails EndReason {
@@ -37,8 +39,23 @@ pub fn serve_classroom(edit connection: Connection, time_limit: Duration) fails 
     }
   }
 
-  // The app may have closed only its sending side, and still be waiting for verdicts.
-  while room.has_work() { _ = give_turn(edit connection, edit room, time_limit) }
+  finish_work(edit connection, edit room, time_limit)
+}
+
+// The app has stopped sending. It may still be waiting for results, or it may have gone, and only
+// writing to it can tell which. If it has gone, the first `busy` draws a reset and the next fails.
+fn finish_work(edit connection: Connection, edit room: Classroom, time_limit: Duration)
+    fails EndReason {
+  var next_busy = Clock.monotonic() + busy_interval
+  while room.has_work() {
+    if Clock.monotonic() >= next_busy {
+      connection.send("{protocol.busy}\n")
+      connection.flush()
+      next_busy = Clock.monotonic() + busy_interval
+    }
+
+    _ = give_turn(edit connection, edit room, time_limit)
+  }
 }
 
 // Returns how long the turn took.

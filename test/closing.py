@@ -91,6 +91,33 @@ def any_close_ends_the_work(process, apps):
     expect_every_place_to_be_freed(process)
 
 
+def an_app_that_has_stopped_sending_gets_every_result():
+    app = App()
+    for line in LESSON:
+        app.write(*line)
+    started = time.monotonic()
+    app.socket.shutdown(socket.SHUT_WR)
+
+    replies = []
+    for reply in app.replies:
+        replies.append(reply.strip())
+        assert replies.count("busy") <= time.monotonic() - started, "more than one busy a second"
+    results = [reply for reply in replies if not reply.startswith(("ok", "first_fault", "busy"))]
+    kinds = "start {} 1", "wrong {} 2", "no_hint {} 2"
+    assert sorted(results) == sorted(kind.format(s) for kind in kinds for s in range(6)), results
+
+
+def an_app_that_stays_open_never_gets_busy():
+    app = App()
+    for line in LESSON:
+        app.write(*line)
+    for _ in range(6):
+        assert "busy" not in app.read_through("no_hint")
+
+
+with server("600ms"):
+    an_app_that_has_stopped_sending_gets_every_result()
+    an_app_that_stays_open_never_gets_busy()
 with server(memory=MEMORY) as running:
     closed_classrooms_give_up_their_places(running)
 for busy_classroom in reading_lines, searching_for_hints, searching_for_workings:

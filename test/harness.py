@@ -60,6 +60,10 @@ class App:
                 return replies
         raise AssertionError(f"the connection closed before {prefix}")
 
+    def read_to_end(self):
+        """For an app that has stopped sending, and so ignores `busy`."""
+        return [reply for reply in self.replies.read().splitlines() if reply != "busy"]
+
     def exchange(self, lines):
         """Sends the lines, closes the sending side and returns every reply."""
         def send():
@@ -68,7 +72,7 @@ class App:
             self.socket.shutdown(socket.SHUT_WR)
 
         threading.Thread(target=send, daemon=True).start()
-        return self.replies.read().splitlines()
+        return self.read_to_end()
 
 
 def short_lines_are_prompt(app, load, usual_wait):

@@ -206,7 +206,7 @@ def a_classroom_that_has_stopped_sending_still_gives_way(process):
 
     started = time.monotonic()
     process.terminate()
-    assert app.replies.read() == "bye shutdown\n"
+    assert app.read_to_end() == ["bye shutdown"]
     assert time.monotonic() - started < 2
     assert process.wait(10) == 0
 

@@ -31,7 +31,7 @@ def replies_to_explain(above, line):
     app = App()
     app.send(f"line ann 1 {above}\nline ann 2 {line}\nexplain ann 2\n")
     app.socket.shutdown(socket.SHUT_WR)
-    return app.replies.read().splitlines()
+    return app.read_to_end()
 
 
 def the_longest_lines_get_their_workings():
