@@ -505,6 +505,9 @@ fn Line.set_aside(edit self) {
 }
 
 fn Line.read_more(edit self, time_limit: Duration) {
+  claim if @has_timed_out() { (old self).has_timed_out() or @time_spent >= time_limit }
+  claim if @progress is :underway(_) { @time_spent < time_limit }
+
   :underway(reading) = edit @progress else return
   started = Clock.monotonic()
   var turn = Effort {}
@@ -548,6 +551,10 @@ fn Line.search_more(edit self, time_limit: Duration) -> Outcome? {
 fn Worksheet.give_verdict(edit self, at: Size) -> Verdict? {
   proved require at < @lines.size and @lines[at].verdict is none
   claim if result is some(told) { @bears_out(:verdict(at + 1, told)) }
+  claim if result is none {
+    self == old self
+      and (@lines[at].progress is :underway(_) or (at > 0 and @lines[at - 1].verdict is none))
+  }
 
   told = try judge(@lines, at)
   @lines[at].verdict = told
