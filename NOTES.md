@@ -1,7 +1,7 @@
 # Notes
 
 ## Open questions
-- What mark should work get when one of its checks ran out of time? The ticket for `mark` says `wrong` for "anything else", but SPEC.md and rule 3 forbid that. For now it's `undecided`, and stays so until the app sends that line again. It's still `wrong` if another of the lines is wrong, is unreadable or changes the unknown, since more time couldn't change that mark. Should a timeout have a mark of its own, so that the app knows that asking again won't help?
+None.
 
 ## Rules that must always hold
 1. If my step keeps the same solutions, it's accepted, whatever method I used. If it doesn't, it isn't.
@@ -23,7 +23,7 @@
 - A line is compared only with the one just above it, so a sound step from a wrong line is right.
 - Two equations with no solution have the same solutions, and so do two that every number solves.
 - Products and quotients go from left to right, so `1/2x` is half of x.
-- `1 1/2` and `x2` are unreadable, as are powers, and products or quotients that aren't linear, even if they would cancel later.
+- `x2` is unreadable, as are powers, and products or quotients that aren't linear, even if they would cancel later.
 - The limits on size count the bytes that were sent, so `−` and an en dash use three, and a no-break space two.
 - `x` and `X` are different unknowns.
 - A wrong line's verdict is sent before its hint is looked for, and stands if that search runs out of time.
@@ -48,4 +48,4 @@
 - Commands are read in the order they were sent, and while any are waiting they get about half of the classroom's time.
 - The first fault is sent after a change as soon as it's known, which may be before the changed line's verdict. Several quick changes may share one report.
 - An app that closes only its sending side still gets its results, though a last command with no line ending is dropped. A shutdown drops unfinished checks.
-- A connection that's silent for a minute in the middle of a command is closed, unless that command has already been answered for being too long.
+- A minute's stall in the middle of a command doesn't close the classroom if that command has already been answered for being too long.

@@ -118,17 +118,20 @@ A working gets from the line above to line N, side for side or with the sides sw
 - A slip reproduces a line when each side simplifies to the same expression, with the sides either way round. Having the same solution isn't enough, so a line with two slips, or a slip and a further step, gets no hint. The second may have a working.
 - No [coefficients](#coefficients) are looked for but those above, and only one is cleared at a time. So there's no hint for `2x + 1 = 15` after `(2/3)x + 1 = 5`, for `x = 8/3` after `(2x)/3 = 4`, or for `3x + 2x = 5` after `x/2 + x/3 = 5`.
 - No slip divides by a coefficient of 0, so `x = 0` after `0x = 5` gets no hint. Nor does `x = 4` after `x/2 = 6`.
+- A mixed number (`1 1/2`), a decimal comma (`1,5`) or a second equals sign (`x = 8/2 = 4`) is unreadable, and makes work `wrong`.
 - A line that isn't linear is unreadable, and can be the first fault, even if it's true, like `3 = 6/x` after `3x = 6`.
 - There's no sign-in, so the server is for a network whose callers are trusted. Memory limits the number of classrooms: each counts as 200 MiB, and together they get half of the limit, which is `STET_MEMORY` or else the container's or the machine's memory. So `STET_MEMORY=2G` gives five places. One caller on the same machine or a private network can hold them all, for two hours with each command, and its next classroom then gets `bye full`. A couple of spare places are kept for addresses that have none.
+- With under 400 MiB, one classroom is still let in, and may be cut off if it runs out of memory.
+- A minute's stall in the middle of a command closes the classroom, and a connection that never sends anything holds a place.
 - Work ends with its connection, so an app that reconnects sends its lines again. A closed classroom stops working and gives up its place within five seconds, and usually two.
 
 ## What's proved, and what's tested
 
-The proofs are about a classroom's lines and results. The connection is only tested: getting from a command's bytes to what it asks for, the wording and order of what's sent back, and waiting, timing out and shutting down.
+The proofs are about a classroom's lines and results. The connection is only tested: getting from a command's bytes to what it asks for, the wording and order of what's sent back, and waiting, timing out, noticing a close and shutting down.
 
 | Proved | Only tested |
 |-|-|
-| **Reading.** A line means what the grammar in [src/grammar.stet](src/grammar.stet) says, and is called unreadable only if the grammar rejects it. The arithmetic is exact. | That the grammar is the notation used at school. An unreadable line's column and message. |
+| **Reading.** A line means what the grammar in [src/grammar.stet](src/grammar.stet) says, and is called unreadable only if the grammar rejects it. The arithmetic is exact. | That the grammar is the notation used at school. An unreadable line's column and message. That every result is the same whichever minus signs and spaces are typed. |
 | **Verdicts.** A step between two equations in the same unknown is right if exactly the same fractions solve both, and wrong otherwise, unless either ran out of time. | The reason that's given for `unchecked`. |
 | **Time.** A line that got `timeout` gets neither `right` nor `wrong`, and nor does the line below it. A check, or a search for a hint, runs out of time only when the time counted against it reaches its limit. | That its limit is the one set by `--time-limit`. Counting the time, and stopping when it's up. That a search for a working gets its whole time. |
 | **The first fault.** The line that's named is wrong or unreadable, and every line above it is sound. After `none`, all are sound. | That it's sent as soon as it's known. |
@@ -143,4 +146,4 @@ The proofs are about a classroom's lines and results. The connection is only tes
 
 The proofs don't rule out a panic, which would close that classroom. Indexes and overflows are checked at run time, and tests try some 57,000 odd lines for one. Slips, workings and answers are tested on lines worked by hand, and against simpler models in src/model.tests, src/bracket_model.tests, src/working_model.tests and test/marks.py.
 
-test/run.py runs the built server at full size, compares its verdicts with Python's fractions, and fails if a short line waits too long. Beside 29 enormous lines or searches, a student's verdict and first fault took about 15 ms. One step on the largest numbers can't be split and can take several milliseconds, so beside 29 of those they took up to 0.2 s. The test's bounds are over ten times as long, to allow for a slow machine. test/workings.py does the same for `explain`, and the waits beside 29 searches for workings were no longer. test/marks.py asks for marks on the longest lines and a full worksheet.
+test/run.py runs the built server at full size, compares its verdicts with Python's fractions, and fails if a short line waits too long. Beside 29 enormous lines or searches, a student's verdict and first fault took about 15 ms. One step on the largest numbers can't be split and can take several milliseconds, so beside 29 of those they took up to 0.2 s. The test's bounds are over ten times as long, to allow for a slow machine. test/workings.py does the same for `explain`, and the waits beside 29 searches for workings were no longer. test/marks.py asks for marks on the longest lines and a full worksheet. test/closing.py closes busy classrooms in several ways, and checks that the server falls idle and frees their places within five seconds.
