@@ -45,6 +45,7 @@ def the_longest_lines_get_their_marks():
     assert mark_of("2x = -2", f"x =-{n}/{n}.") == "unfinished"
     assert mark_of("2x = -2", f"-1.{'0' * 99_995}=x") == "solved"
     assert mark_of("2x = -2", f"x=-{' ' * 99_996}1") == "solved"
+    assert mark_of("2x = -2", "x=\u2013" + "\u00a0" * 49_997 + "1") == "solved"
     assert mark_of("2x = -2", f"x={'-' * 99_997}1") == "unfinished"
 
 

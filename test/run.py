@@ -90,6 +90,19 @@ def the_longest_brackets_get_their_hints():
         assert replies[-1].startswith(hint), replies
 
 
+def the_longest_terms_get_their_hints():
+    term = "\u2013(" * 199 + "\u00a0" * 20_000 + " 2x" + "*1" * 29_496 + "/3" + ")" * 199
+    above = f"{term} + 1 = 5"
+    assert len(above.encode()) == 100_000
+    for line, slip in [
+        ("2x/3 - 1 = 5", "lost_minus_dividing"),
+        ("x + 1 = -7.5", "scaled_one_term"),
+        ("3 - 2x = 5", "scaled_one_side"),
+    ]:
+        replies = App().exchange([("ann", 1, above), ("ann", 2, line)])
+        assert replies[-1].startswith(f"hint ann 2 {slip} 1-{len(term)} "), replies
+
+
 def enormous_lines_hold_nobody_up():
     app = App()
     for student in range(29):
@@ -230,6 +243,7 @@ with server("60s"):
     a_full_classroom_is_served()
     the_longest_lines_get_their_hints()
     the_longest_brackets_get_their_hints()
+    the_longest_terms_get_their_hints()
     enormous_lines_hold_nobody_up()  # The server is still busy with these when it's stopped.
 with server("60s"):
     enormous_searches_hold_nobody_up("29 searches of many terms", MANY_TERMS, "x = 17", 0.2)
