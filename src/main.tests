@@ -23,6 +23,13 @@ fn send_part(connection: Str, text: Str) -> List<Text> {
 // Returns just the answer to a command.
 fn answer(line: Str) -> Text { send("app", line)[0] }
 
+// Writes ann's lines from line 1, and waits for the results of each. Returns those of the last.
+fn write_anns(lines: [Str]) -> List<Text> {
+  var replies = List<Text>()
+  for at, line in lines { replies = send("app", "line ann {at + 1} {line}") }
+  replies
+}
+
 test "lines are added in order, rewritten and erased" with scenarios {
   with_server(() => {
     expect answer("line ann 2 x = 4") == "refused ann 2 no_such_line"
@@ -33,6 +40,19 @@ test "lines are added in order, rewritten and erased" with scenarios {
     expect answer("erase ann 2") == "ok ann 2"
     expect answer("erase ann 2") == "refused ann 2 no_such_line"
     expect answer("erase bob 1") == "refused bob 1 no_such_line"
+  })
+}
+
+test "a line that breaks several limits is refused for the first of them" with scenarios {
+  with_server(() => {
+    _ = write_anns(List.filled(200, "x = 1"))
+    for i in 0..63 { expect answer("line s{i} 1 x = 1") == "ok s{i} 1" }
+
+    too_long = "x ={" ".repeat(99_997)}1"
+    expect answer("line zed 2 x = 1") == "refused zed 2 classroom_full"
+    expect answer("line ann 201 x = 1") == "refused ann 201 worksheet_full"
+    expect answer("line ann 201 {too_long}") == "refused ann 201 line_too_long"
+    expect answer("line ann 202 {too_long}") == "refused ann 202 no_such_line"
   })
 }
 
@@ -79,6 +99,40 @@ test "a line that isn't linear can be the first fault, even if it's true" with s
     _ = send("app", "line ann 1 3x = 6")
     expect send("app", "line ann 2 3 = 6/x")
       == ["ok ann 2", "unreadable ann 2 7 this isn't linear", "first_fault ann 2"]
+  })
+}
+
+test "a true line that can't be read is the first fault, and makes work wrong" with scenarios {
+  (line, problem) = each(
+    ("x = 1,5", "6 this symbol isn't understood"),
+    ("x = 3/2 = 1.5", "9 there is more than one equals sign"),
+    ("x*x - x*x + 2x = 3", "3 this isn't linear"),
+  )
+  with_server(() => {
+    expect write_anns(["2x = 3", line])
+      == ["ok ann 2", "unreadable ann 2 {problem}", "first_fault ann 2"]
+    expect answer("mark ann 2") == "marked ann 2 wrong"
+  })
+}
+
+test "a capital letter is a different unknown" with scenarios {
+  with_server(() => {
+    expect write_anns(["2x = 8", "X = 4"]) == [
+      "ok ann 2",
+      "unchecked ann 2 the line above has a different unknown",
+      "first_fault ann unknown 2",
+    ]
+    expect answer("mark ann 2") == "marked ann 2 wrong"
+  })
+}
+
+test "any unknown may follow a line that has none" with scenarios {
+  with_server(() => {
+    expect send("app", "line ann 1 x + 1 = 1 + x").has("start ann 1")
+    expect send("app", "line ann 2 0 = 0").has("right ann 2")
+    expect send("app", "line ann 3 y = y").has("right ann 3")
+    expect answer("mark ann 2") == "marked ann 2 solved"
+    expect answer("mark ann 3") == "marked ann 3 unfinished"
   })
 }
 
@@ -172,11 +226,30 @@ test "a wrong line gets a hint if a slip explains it" with scenarios {
   })
 }
 
+test "a minus is lost in dividing only if the coefficient that's cleared has it" with scenarios {
+  question = Slip.lost_minus_dividing.question
+  (above, line, reply) = each(
+    ("-x/3 + 1 = 5", "x - 3 = 15", "hint ann 2 lost_minus_dividing 1-4 {question}"),
+    ("-x/3 + 1 = 5", "-x + 3 = -15", "no_hint ann 2"),
+    ("2x/-3 + 1 = 5", "2x - 3 = 15", "hint ann 2 lost_minus_dividing 1-5 {question}"),
+  )
+  with_server(() => { expect write_anns([above, line]).last() == reply })
+}
+
 test "a command that stalls for a minute closes the connection" with scenarios {
   with_server(() => {
     expect send_part("app", "line ann 1 x =") == []
     wait(60s)
     expect send_part("app", "") == ["bye idle"]
+  })
+}
+
+test "a stall in a command that was refused as too long closes nothing" with scenarios {
+  with_server(() => {
+    _ = write_anns(["2x = 8"])
+    expect send_part("app", "line bob 1 {"7".repeat(250_000)}") == ["refused bob 1 line_too_long"]
+    wait(90s)
+    expect send("app", "\nline ann 2 x = 4") == ["ok ann 2", "right ann 2", "first_fault ann none"]
   })
 }
 
@@ -223,6 +296,17 @@ test "a working comes after the line's verdict and its no_hint" with scenarios {
       "no_hint ann 2",
       "working ann 2 slip_second 2x=8 wrong_inverse 1-2 {Slip.wrong_inverse.question}",
     ]
+  })
+}
+
+test "a working may skip a line whose x term is -x" with scenarios {
+  (line, working) = each(
+    ("x = 1/4", "slip_second -x=-4 divided_backwards 1-2 {Slip.divided_backwards.question}"),
+    ("x = -3", "slip_first -x=3 dropped_term 1-1 {Slip.dropped_term.question}"),
+  )
+  with_server(() => {
+    expect write_anns(["7 - x = 3", line]).last() == "no_hint ann 2"
+    expect send("app", "explain ann 2") == ["ok ann 2", "working ann 2 {working}"]
   })
 }
 
@@ -285,9 +369,7 @@ test "thirty students in each of two classrooms ask at once, and get their own w
   })
 }
 
-fn write_anns_solution() {
-  _ = send("app", "line ann 1 2x + 3 = 11\nline ann 2 2x = 8\nline ann 3 x = 4")
-}
+fn write_anns_solution() { _ = write_anns(["2x + 3 = 11", "2x = 8", "x = 4"]) }
 
 test "a mark is the only reply, each time it's asked for" with scenarios {
   with_server(() => {
@@ -372,6 +454,16 @@ test "an answer with a pasted dash or space is right, and is marked solved" with
   with_server(() => {
     expect send("app", "line ann 1 {above}\nline ann 2 {line}").has("right ann 2")
     expect answer("mark ann 2") == "marked ann 2 solved"
+  })
+}
+
+test "a pasted dash uses three of a line's bytes" with scenarios {
+  with_server(() => {
+    longest = "x ={"\u{2013}".repeat(33_332)}4"
+    expect longest.size == 100_000
+    expect write_anns([longest]).has("start ann 1")
+    expect write_anns(["{longest} "]) == ["refused ann 1 line_too_long"]
+    expect send("app", "line ann 2 x = 4").has("right ann 2")
   })
 }
 
