@@ -1,11 +1,11 @@
 // One student's lines, which are numbered from 1, and the work that's left to do on them. A line
 // holds its own unfinished check, so replacing the line cancels the check.
 import ./answers { is_answer }
-import ./effort { Effort }
 import ./grammar { has_answer_form, line_meaning }
 import ./hints { Outcome, Search }
 import ./marks { Mark, finds_mistake, mark_for }
 import ./reader { Reader }
+import ./stopwatch { Stopwatch }
 import ./truth { has_first_lines_solutions, is_earned, is_faulty, is_sound, is_true_of }
 import ./verdict { FirstFault, Reading, Verdict, judge_first, judge_step }
 import ./workings { Explainer, Working }
@@ -39,16 +39,17 @@ pub spec fn News.topic(self) -> Topic {
 type Progress = underway(Reader) | ended(Reading)
 
 // A wrong line has a `search` until it gets its hint, and `has_hint` then says whether that found a
-// slip. `time_spent` is the time that the reading has used, and then starts again for each search.
+// slip.
 // `is_answer` is kept so that a short command can't make the server scan a long line.
 type Line {
   text: Text,
   is_answer: Bool,
   progress: Progress,
+  reading_time: Stopwatch = Stopwatch(),
   verdict: Verdict? = none,
   search: Search? = none,
   has_hint: Bool = false,
-  time_spent: Duration = 0s,
+  search_time: Stopwatch = Stopwatch(),
 }
   // The reading is always that of this text.
   claim match @progress {
@@ -61,7 +62,10 @@ type Line {
   claim @is_answer == has_answer_form(@text)
   claim if @search is some(search) { search.has_missed_nothing() }
 
-spec fn Line.is_busy(self) -> Bool { @progress is :underway(_) or @search is not none }
+spec fn Line.is_busy_within(self, time_limit: Duration) -> Bool {
+  (@progress is :underway(_) and not @reading_time.has_reached(time_limit))
+    or (@search is not none and not @search_time.has_reached(time_limit))
+}
 
 spec fn Line.has_timed_out(self) -> Bool { @progress is :ended(:out_of_time) }
 
@@ -80,7 +84,7 @@ pub type Worksheet {
   owes_first_fault: Bool = false,
   requests: List<Int> = [],
   explainer: Explainer? = none,
-  time_explaining: Duration = 0s,
+  time_explaining: Stopwatch = Stopwatch(),
 }
   // No verdict outlives the lines that it was about.
   claim every at, line in @lines { line.verdict is none or line.verdict == judge(@lines, at) }
@@ -359,19 +363,20 @@ pub fn Worksheet.take_turn(edit self, time_limit: Duration) -> News? {
   // A reading isn't cut short until its time is up, and nor is a search for a hint.
   claim every at, line in @lines {
     if line.has_timed_out() {
-      (old @lines)[at].has_timed_out() or line.time_spent >= time_limit
+      (old @lines)[at].has_timed_out() or line.reading_time.has_reached(time_limit)
     }
   }
 
-  claim if result is some(:hint(number, outcome)) and @lines[number - 1].time_spent < time_limit {
+  claim if result is some(:hint(number, outcome))
+      and not @lines[number - 1].search_time.has_reached(time_limit) {
     line_meaning(@lines[number - 1].text) is some(line)
       and outcome.is_best(@lines[number - 2].text, line)
   }
 
   // If there's work, only a reading or a search that has time left can make a turn end in silence.
   claim if result is none and (old self).has_work() {
-    (any line in @lines { line.is_busy() and line.time_spent < time_limit })
-      or (@explainer is not none and @time_explaining < time_limit)
+    (any line in @lines { line.is_busy_within(time_limit) })
+      or (@explainer is not none and not @time_explaining.has_reached(time_limit))
   }
 
   // Workings wait while any verdict or hint is due.
@@ -428,16 +433,13 @@ fn Worksheet.answer_request(edit self, time_limit: Duration) -> News? {
   number = try @requests.first()
   if @explainer is none {
     @explainer = explainer_for(@lines, number - 1)
-    @time_explaining = 0s
+    @time_explaining = Stopwatch()
   }
 
   var found: Working? = none
   if edit @explainer is some(explainer) {
-    started = Clock.monotonic()
-    var turn = Effort {}
-    is_finished = explainer.advance(edit turn)
-    @time_explaining += Clock.monotonic() - started
-    if not is_finished and @time_explaining < time_limit { return none }
+    is_finished = @time_explaining.time_turn((edit effort) => explainer.advance(edit effort))
+    if not is_finished and not @time_explaining.has_reached(time_limit) { return none }
     found = explainer.best_so_far()
   }
 
@@ -486,7 +488,8 @@ spec fn Line.is_set_aside_from(self, before: Line) -> Bool {
     and @has_hint == before.has_hint
     and (@progress == before.progress
       or (@progress is :underway(_) and before.progress is :underway(_)))
-    and (@progress is :underway(_) or @time_spent == before.time_spent)
+    and (@progress is :underway(_) or @reading_time == before.reading_time)
+    and @search_time == before.search_time
     and @search?.above() == before.search?.above()
     and @search?.written == before.search?.written
     and not @is_half_read()
@@ -500,26 +503,26 @@ fn Line.set_aside(edit self) {
   if edit @search is some(search) { search.put_off_trial() }
   if @progress is :underway(reading) and reading.has_begun() {
     @progress = :underway(Reader(@text))
-    @time_spent = 0s
+    @reading_time = Stopwatch()
   }
 }
 
 fn Line.read_more(edit self, time_limit: Duration) {
-  claim if @has_timed_out() { (old self).has_timed_out() or @time_spent >= time_limit }
-  claim if @progress is :underway(_) { @time_spent < time_limit }
+  claim if @has_timed_out() {
+    (old self).has_timed_out() or @reading_time.has_reached(time_limit)
+  }
+
+  claim if @progress is :underway(_) { not @reading_time.has_reached(time_limit) }
 
   :underway(reading) = edit @progress else return
-  started = Clock.monotonic()
-  var turn = Effort {}
-  equation = reading.advance(edit turn) catch problem {
+  equation = @reading_time.time_turn((edit effort) => reading.advance(edit effort)) catch problem {
     @progress = :ended(:unreadable(problem))
     return
   }
 
-  @time_spent += Clock.monotonic() - started
   if equation is some(whole) {
     @progress = :ended(:equation(whole))
-  } else if @time_spent >= time_limit {
+  } else if @reading_time.has_reached(time_limit) {
     @progress = :ended(:out_of_time)
   }
 }
@@ -535,11 +538,8 @@ fn Line.search_more(edit self, time_limit: Duration) -> Outcome? {
   }
 
   edit search = @search else return none
-  started = Clock.monotonic()
-  var turn = Effort {}
-  outcome = search.advance(edit turn)
-  @time_spent += Clock.monotonic() - started
-  if outcome is none and @time_spent < time_limit { return none }
+  outcome = @search_time.time_turn((edit effort) => search.advance(edit effort))
+  if outcome is none and not @search_time.has_reached(time_limit) { return none }
 
   best = outcome else search.best_so_far()
   @search = none
@@ -560,7 +560,7 @@ fn Worksheet.give_verdict(edit self, at: Size) -> Verdict? {
   @lines[at].verdict = told
   if told is :wrong and @lines[at].progress is :ended(:equation(written)) {
     @lines[at].search = Search(@lines[at - 1].text, written)
-    @lines[at].time_spent = 0s
+    @lines[at].search_time = Stopwatch()
   }
 
   told
