@@ -1,8 +1,7 @@
-// One student's lines, which are numbered from 1, and the work that's left to do on them. A line
-// holds its own unfinished check, so replacing the line cancels the check.
-import ./answers { is_answer }
+// One student's lines, which are numbered from 1, and the work that's left to do on them.
 import ./grammar { has_answer_form, line_meaning }
 import ./hints { Outcome, Search }
+import ./lines { Line, judge }
 import ./marks { Mark, finds_mistake, mark_for }
 import ./reader { Reader }
 import ./stopwatch { Stopwatch }
@@ -36,47 +35,6 @@ pub spec fn News.topic(self) -> Topic {
   }
 }
 
-type Progress = underway(Reader) | ended(Reading)
-
-// A wrong line has a `search` until it gets its hint, and `has_hint` then says whether that found a
-// slip.
-// `is_answer` is kept so that a short command can't make the server scan a long line.
-type Line {
-  text: Text,
-  is_answer: Bool,
-  progress: Progress,
-  reading_time: Stopwatch = Stopwatch(),
-  verdict: Verdict? = none,
-  search: Search? = none,
-  has_hint: Bool = false,
-  search_time: Stopwatch = Stopwatch(),
-}
-  // The reading is always that of this text.
-  claim match @progress {
-    :underway(reading) => reading.will_find(line_meaning(@text))
-    :ended(:equation(equation)) => line_meaning(@text) == equation.meaning()
-    :ended(:unreadable(_)) => line_meaning(@text) is none
-    :ended(:out_of_time) => true
-  }
-
-  claim @is_answer == has_answer_form(@text)
-  claim if @search is some(search) { search.has_missed_nothing() }
-
-spec fn Line.is_busy_within(self, time_limit: Duration) -> Bool {
-  (@progress is :underway(_) and not @reading_time.has_reached(time_limit))
-    or (@search is not none and not @search_time.has_reached(time_limit))
-}
-
-spec fn Line.has_timed_out(self) -> Bool { @progress is :ended(:out_of_time) }
-
-spec fn Line.is_half_read(self) -> Bool { @progress is :underway(reading) and reading.has_begun() }
-
-spec fn Line.is_in_trial(self) -> Bool { @search is some(search) and search.is_in_trial() }
-
-fn Line.new(text: Str) -> Line {
-  Line { text, is_answer: is_answer(text), progress: :underway(Reader(text)) }
-}
-
 // `requests` has the numbers of the lines whose workings are due, in the order they were asked for.
 // Only the first has an `explainer`, so the rest take little memory.
 pub type Worksheet {
@@ -91,12 +49,7 @@ pub type Worksheet {
 
   // Nor does any search for a hint.
   claim every at, line in @lines {
-    if line.search is some(search) {
-      at > 0
-        and line.verdict == :wrong
-        and search.above() == @lines[at - 1].text
-        and line.progress == :ended(:equation(search.written))
-    }
+    if line.hint is :searching(search) { at > 0 and search.above() == @lines[at - 1].text }
   }
 
   // A line is never marked unless both it and the line above were read to the end in time.
@@ -126,9 +79,7 @@ pub type Worksheet {
   claim if @explainer is some(explainer) {
     @requests.first() is some(number)
       and 1 < number <= @lines.size
-      and @lines[number - 1].verdict == :wrong
-      and @lines[number - 1].search is none
-      and not @lines[number - 1].has_hint
+      and @lines[number - 1].hint is :nothing_found
       and explainer.above() == @lines[number - 2].text
       and @lines[number - 1].progress == :ended(:equation(explainer.written))
   }
@@ -143,7 +94,7 @@ pub spec fn Worksheet.texts(self) -> [Text] { @lines.map(line => line.text) }
 pub spec fn Worksheet.has_told(self, topic: Topic) -> Bool {
   match topic {
     :verdict(number) => @lines.get(number - 1) is some(line) and line.verdict is not none
-    :hint(number) => @is_marked_wrong(number) and @lines[number - 1].search is none
+    :hint(number) => @is_marked_wrong(number) and not @lines[number - 1].owes_hint()
     :working(number) => not @requests.has(number)
     :first_fault => not @owes_first_fault
   }
@@ -186,7 +137,7 @@ pub fn Worksheet.write(edit self, number: Int, text: Str) fails Refusal {
   claim if succeeds {
     every at, line in old @lines {
       if at == number {
-        @lines[at] == Line { ..line, verdict: none, search: none }
+        @lines[at] == line.without_verdict()
       } else {
         at == number - 1 or @lines[at] == line
       }
@@ -211,10 +162,7 @@ pub fn Worksheet.write(edit self, number: Int, text: Str) fails Refusal {
 
   @drop_requests(number, number + 1)
   if at == @lines.size { @lines.push(Line(text)) } else { @lines[at] = Line(text) }
-  if edit @lines.get(at + 1) is some(below) {
-    below.verdict = none
-    below.search = none
-  }
+  if edit @lines.get(at + 1) is some(below) { below.forget_verdict() }
 
   @owes_first_fault = true
 }
@@ -316,7 +264,7 @@ pub fn Worksheet.has_work(self) -> Bool {
   prove if @requests.first() is some(number) { not @has_told(:working(number)) }
   @owes_first_fault
     or not @requests.is_empty()
-    or @lines.any(line => line.verdict is none or line.search is not none)
+    or @lines.any(line => line.owes_verdict() or line.owes_hint())
 }
 
 // Whether the news is true of the lines as they are now.
@@ -325,7 +273,8 @@ pub spec fn Worksheet.bears_out(self, news: News) -> Bool {
     :verdict(number, told) => 1 <= number <= @lines.size and judge(@lines, number - 1) == told
     :hint(number, _) => 1 <= number <= @lines.size and judge(@lines, number - 1) == :wrong
     :working(number, found) => 1 <= number <= @lines.size
-      and (found is none or (@is_marked_wrong(number) and not @lines[number - 1].has_hint))
+      and (found is none
+        or (@is_marked_wrong(number) and @lines[number - 1].hint is :nothing_found))
     :first_fault(fault) => @first_fault() == fault
   }
 }
@@ -375,13 +324,13 @@ pub fn Worksheet.take_turn(edit self, time_limit: Duration) -> News? {
 
   // If there's work, only a reading or a search that has time left can make a turn end in silence.
   claim if result is none and (old self).has_work() {
-    (any line in @lines { line.is_busy_within(time_limit) })
+    (any line in @lines { line.has_time_left(time_limit) })
       or (@explainer is not none and not @time_explaining.has_reached(time_limit))
   }
 
   // Workings wait while any verdict or hint is due.
   claim if result is some(:working(_, _)) or @time_explaining != old @time_explaining {
-    every line in old @lines { line.verdict is not none and line.search is none }
+    every line in old @lines { not line.owes_verdict() and not line.owes_hint() }
   }
 
   proof verdicts_are_fair(self)
@@ -390,19 +339,19 @@ pub fn Worksheet.take_turn(edit self, time_limit: Duration) -> News? {
     return :first_fault(fault)
   }
 
-  if @lines.find_where(line => line.verdict is none) is some(at) {
+  if @lines.find_where(line => line.owes_verdict()) is some(at) {
     @set_aside_below(at)
     @lines[at].read_more(time_limit)
     return :verdict(at + 1, try @give_verdict(at))
   }
 
   // Hints come next and workings last, so that a long search never holds up a verdict.
-  at = @lines.find_where(line => line.search is not none) else return @answer_request(time_limit)
+  at = @lines.find_where(line => line.owes_hint()) else return @answer_request(time_limit)
   if edit @explainer is some(explainer) { explainer.put_off_trial() }
   @set_aside_below(at)
 
   // The search is about this line and the one above. Saying so here keeps the proof quick.
-  prove @lines[at].search is some(search)
+  prove @lines[at].hint is :searching(search)
     and at > 0
     and search.has_missed_nothing()
     and search.above() == @lines[at - 1].text
@@ -428,7 +377,7 @@ proof fn hint_is_borne_out(sheet: Worksheet, at: Size, outcome: Outcome) {
 
 // Works on the first request, once every line has had its verdict and any hint.
 fn Worksheet.answer_request(edit self, time_limit: Duration) -> News? {
-  proved require every line in @lines { line.verdict is not none and line.search is none }
+  proved require every line in @lines { not line.owes_verdict() and not line.owes_hint() }
 
   number = try @requests.first()
   if @explainer is none {
@@ -449,7 +398,7 @@ fn Worksheet.answer_request(edit self, time_limit: Duration) -> News? {
 
 // Only a wrong line that got no hint can have a working.
 fn explainer_for(lines: [Line], at: Size) -> Explainer? {
-  if lines[at].verdict != :wrong or lines[at].has_hint { return none }
+  if lines[at].hint is not :nothing_found { return none }
   :ended(:equation(start)) = lines[at - 1].progress else panic("a wrong line follows an equation")
   :ended(:equation(written)) = lines[at].progress else panic("a wrong line is an equation")
   Explainer(lines[at - 1].text, start, written)
@@ -482,71 +431,6 @@ fn Worksheet.set_aside_below(edit self, at: Size) {
   }
 }
 
-spec fn Line.is_set_aside_from(self, before: Line) -> Bool {
-  @text == before.text
-    and @verdict == before.verdict
-    and @has_hint == before.has_hint
-    and (@progress == before.progress
-      or (@progress is :underway(_) and before.progress is :underway(_)))
-    and (@progress is :underway(_) or @reading_time == before.reading_time)
-    and @search_time == before.search_time
-    and @search?.above() == before.search?.above()
-    and @search?.written == before.search?.written
-    and not @is_half_read()
-    and not @is_in_trial()
-}
-
-// A half-read line will be read again from its start, with the whole of its time.
-fn Line.set_aside(edit self) {
-  claim @is_set_aside_from(old self)
-
-  if edit @search is some(search) { search.put_off_trial() }
-  if @progress is :underway(reading) and reading.has_begun() {
-    @progress = :underway(Reader(@text))
-    @reading_time = Stopwatch()
-  }
-}
-
-fn Line.read_more(edit self, time_limit: Duration) {
-  claim if @has_timed_out() {
-    (old self).has_timed_out() or @reading_time.has_reached(time_limit)
-  }
-
-  claim if @progress is :underway(_) { not @reading_time.has_reached(time_limit) }
-
-  :underway(reading) = edit @progress else return
-  equation = @reading_time.time_turn((edit effort) => reading.advance(edit effort)) catch problem {
-    @progress = :ended(:unreadable(problem))
-    return
-  }
-
-  if equation is some(whole) {
-    @progress = :ended(:equation(whole))
-  } else if @reading_time.has_reached(time_limit) {
-    @progress = :ended(:out_of_time)
-  }
-}
-
-fn Line.search_more(edit self, time_limit: Duration) -> Outcome? {
-  claim (result is not none) == (old @search is not none and @search is none)
-  claim if @search is some(search) {
-    (old @search)?.above() == search.above() and (old @search)?.written == search.written
-  }
-
-  claim if result is some(:found(hint)) {
-    old @search is some(search) and hint.reproduces(search.above(), search.written.meaning())
-  }
-
-  edit search = @search else return none
-  outcome = @search_time.time_turn((edit effort) => search.advance(edit effort))
-  if outcome is none and not @search_time.has_reached(time_limit) { return none }
-
-  best = outcome else search.best_so_far()
-  @search = none
-  @has_hint = best is :found(_)
-  best
-}
-
 // Gives a line its verdict, if that's known, and starts the search for a hint if it's wrong.
 fn Worksheet.give_verdict(edit self, at: Size) -> Verdict? {
   proved require at < @lines.size and @lines[at].verdict is none
@@ -557,19 +441,11 @@ fn Worksheet.give_verdict(edit self, at: Size) -> Verdict? {
   }
 
   told = try judge(@lines, at)
-  @lines[at].verdict = told
-  if told is :wrong and @lines[at].progress is :ended(:equation(written)) {
-    @lines[at].search = Search(@lines[at - 1].text, written)
-    @lines[at].search_time = Stopwatch()
+  if told is :wrong {
+    @lines[at].record_wrong_step(@lines[at - 1].text)
+  } else {
+    @lines[at].record_verdict(told)
   }
 
   told
-}
-
-// Returns none until the line and the one above it have been read.
-fn judge(lines: [Line], at: Size) -> Verdict? {
-  :ended(line) = lines[at].progress else return none
-  if at == 0 { return judge_first(line) }
-  :ended(above) = lines[at - 1].progress else return none
-  judge_step(above, line)
 }

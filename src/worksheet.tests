@@ -128,7 +128,7 @@ test "a search that runs out of time gives the best hint that it has found"
 test "rewriting either line of a wrong step cancels the search for its hint" {
   var sheet = sheet_of([long_line(200, 1), "x = 2"])
   for _ in 0..4 { _ = sheet.take_turn(2s) }
-  expect sheet.lines[1].search is not none
+  expect sheet.lines[1].owes_hint()
 
   (number, text) = each((1, "2x = 4"), (2, "x = 1"))
   sheet.write(number, text)
@@ -543,7 +543,7 @@ test "searches that are left waiting in brackets keep a classroom within its pla
       for _ in 0..12 { _ = sheet.take_turn(2s) }
     }
 
-    expect sheet.lines.count(line => line.search is not none) == 199
+    expect sheet.lines.count(line => line.owes_hint()) == 199
   })
 }
 
