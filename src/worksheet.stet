@@ -4,10 +4,11 @@ import ./hints { Outcome, Search }
 import ./lines { Line, judge }
 import ./marks { Mark, finds_mistake, mark_for }
 import ./reader { Reader }
-import ./stopwatch { Stopwatch }
+import ./requests { Requests }
 import ./truth { has_first_lines_solutions, is_earned, is_faulty, is_sound, is_true_of }
 import ./verdict { FirstFault, Reading, Verdict, judge_first, judge_step }
 import ./workings { Explainer, Working }
+import ./news
 
 // These quotas are each student's own, so that nobody can use up another's room.
 pub const max_line_size = 100_000
@@ -16,33 +17,10 @@ const max_lines = 200
 
 pub type Refusal = no_such_line | line_too_long | worksheet_full | classroom_full
 
-// What a turn has found out.
-pub type News =
-  | verdict(number: Int, verdict: Verdict)
-  | hint(number: Int, outcome: Outcome)
-  | working(number: Int, found: Working?)
-  | first_fault(FirstFault)
-
-// What a piece of news is about.
-pub spec type Topic = verdict(Int) | hint(Int) | working(Int) | first_fault
-
-pub spec fn News.topic(self) -> Topic {
-  match self {
-    :verdict(number, _) => :verdict(number)
-    :hint(number, _) => :hint(number)
-    :working(number, _) => :working(number)
-    :first_fault(_) => :first_fault
-  }
-}
-
-// `requests` has the numbers of the lines whose workings are due, in the order they were asked for.
-// Only the first has an `explainer`, so the rest take little memory.
 pub type Worksheet {
   lines: List<Line> = [],
   owes_first_fault: Bool = false,
-  requests: List<Int> = [],
-  explainer: Explainer? = none,
-  time_explaining: Stopwatch = Stopwatch(),
+  requests: Requests = Requests(),
 }
   // No verdict outlives the lines that it was about.
   claim every at, line in @lines { line.verdict is none or line.verdict == judge(@lines, at) }
@@ -70,19 +48,12 @@ pub type Worksheet {
     }
   }
 
-  claim if @explainer is some(explainer) and explainer.is_in_trial() {
+  claim if @requests.is_in_trial() {
     every line in @lines { not line.is_in_trial() }
   }
 
   // No request or search for a working outlives the lines that it was about.
-  claim every number in @requests { 1 <= number <= @lines.size }
-  claim if @explainer is some(explainer) {
-    @requests.first() is some(number)
-      and 1 < number <= @lines.size
-      and @lines[number - 1].hint is :nothing_found
-      and explainer.above() == @lines[number - 2].text
-      and @lines[number - 1].progress == :ended(:equation(explainer.written))
-  }
+  claim @requests.are_about(@lines)
 
 pub fn Worksheet.new() -> Worksheet { Worksheet {} }
 
@@ -91,11 +62,11 @@ pub spec fn Worksheet.texts(self) -> [Text] { @lines.map(line => line.text) }
 // Whether the student is up to date on a topic. The claims below show that only a turn's news makes
 // this true, and that an edit makes it false for just the topics that it touches. A working is owed
 // only once it's asked for, and an edit that touches its line cancels it.
-pub spec fn Worksheet.has_told(self, topic: Topic) -> Bool {
+pub spec fn Worksheet.has_told(self, topic: news.Topic) -> Bool {
   match topic {
     :verdict(number) => @lines.get(number - 1) is some(line) and line.verdict is not none
     :hint(number) => @is_marked_wrong(number) and not @lines[number - 1].owes_hint()
-    :working(number) => not @requests.has(number)
+    :working(number) => not @requests.numbers.has(number)
     :first_fault => not @owes_first_fault
   }
 }
@@ -145,7 +116,7 @@ pub fn Worksheet.write(edit self, number: Int, text: Str) fails Refusal {
   }
 
   claim if succeeds {
-    every topic: Topic {
+    every topic: news.Topic {
       is_elsewhere = topic is :verdict(other) | :hint(other) | :working(other)
         and not number <= other <= number + 1
       is_canceled = topic is :working(asked) and number <= asked <= number + 1
@@ -160,7 +131,7 @@ pub fn Worksheet.write(edit self, number: Int, text: Str) fails Refusal {
   kept_size = @lines.sum(line => line.text.size) - (@lines.get(at)?.text.size else 0)
   if number > max_lines or kept_size + text.size > max_total_size { fail :worksheet_full }
 
-  @drop_requests(number, number + 1)
+  @requests.remove(number, number + 1)
   if at == @lines.size { @lines.push(Line(text)) } else { @lines[at] = Line(text) }
   if edit @lines.get(at + 1) is some(below) { below.forget_verdict() }
 
@@ -173,7 +144,7 @@ pub fn Worksheet.erase(edit self, number: Int) fails Refusal {
   claim succeeds == (1 <= number <= old @lines.size)
   claim if succeeds { @lines == (old @lines)[..number - 1] }
   claim if succeeds {
-    every topic: Topic {
+    every topic: news.Topic {
       is_above = topic is :verdict(other) | :hint(other) | :working(other) and other < number
       is_canceled = topic is :working(asked) and asked >= number
       @has_told(topic) == (((old self).has_told(topic) and is_above) or is_canceled)
@@ -181,24 +152,24 @@ pub fn Worksheet.erase(edit self, number: Int) fails Refusal {
   }
 
   if not 1 <= number <= @lines.size { fail :no_such_line }
-  @drop_requests(number, @lines.size)
+  @requests.remove(number, @lines.size)
   @lines.truncate(number - 1)
   @owes_first_fault = true
 }
 
-// Asks for a line's working. Requests for a line that's still awaiting its result share that.
+// Asks for a line's working.
 pub fn Worksheet.explain(edit self, number: Int) fails Refusal {
   claim if fails { self == old self }
   claim succeeds == (1 <= number <= old @lines.size)
   claim @lines == old @lines and @texts() == (old self).texts()
   claim if succeeds {
-    every topic: Topic {
+    every topic: news.Topic {
       @has_told(topic) == ((old self).has_told(topic) and topic != :working(number))
     }
   }
 
   if not 1 <= number <= @lines.size { fail :no_such_line }
-  @requests.push_unique(number)
+  @requests.add(number)
 }
 
 // Whether one of lines 1 to `number` is due its verdict, or timed out with no mistake in the rest.
@@ -249,26 +220,17 @@ proof fn verdicts_account_for_marks(sheet: Worksheet) {
   }
 }
 
-fn Worksheet.drop_requests(edit self, first: Int, last: Int) {
-  claim every number: Int {
-    @requests.has(number) == ((old @requests).has(number) and not first <= number <= last)
-  }
-
-  if @requests.first() is some(number) and first <= number <= last { @explainer = none }
-  @requests.retain(number => not first <= number <= last)
-}
-
 pub fn Worksheet.has_work(self) -> Bool {
   claim result == not @has_told_all()
 
-  prove if @requests.first() is some(number) { not @has_told(:working(number)) }
+  prove if @requests.numbers.first() is some(number) { not @has_told(:working(number)) }
   @owes_first_fault
-    or not @requests.is_empty()
+    or not @requests.numbers.is_empty()
     or @lines.any(line => line.owes_verdict() or line.owes_hint())
 }
 
 // Whether the news is true of the lines as they are now.
-pub spec fn Worksheet.bears_out(self, news: News) -> Bool {
+pub spec fn Worksheet.bears_out(self, news: news.News) -> Bool {
   is_true_of(news, @texts()) and match news {
     :verdict(number, told) => 1 <= number <= @lines.size and judge(@lines, number - 1) == told
     :hint(number, _) => 1 <= number <= @lines.size and judge(@lines, number - 1) == :wrong
@@ -297,12 +259,12 @@ pub proof fn verdicts_are_fair(sheet: Worksheet) {
 
 // Does one turn's work. `time_limit` is for all the turns of one check, and leaves out the time
 // between them, so a busy classroom doesn't make anyone run out of time.
-pub fn Worksheet.take_turn(edit self, time_limit: Duration) -> News? {
+pub fn Worksheet.take_turn(edit self, time_limit: Duration) -> news.News? {
   claim if result is some(news) { @bears_out(news) }
   claim @texts() == (old self).texts()
 
   // Nothing counts as told until it's returned, and nothing is told twice.
-  claim every topic: Topic {
+  claim every topic: news.Topic {
     is_told_now = result is some(news) and news.topic() == topic
     @has_told(topic) == ((old self).has_told(topic) or is_told_now)
   }
@@ -324,12 +286,11 @@ pub fn Worksheet.take_turn(edit self, time_limit: Duration) -> News? {
 
   // If there's work, only a reading or a search that has time left can make a turn end in silence.
   claim if result is none and (old self).has_work() {
-    (any line in @lines { line.has_time_left(time_limit) })
-      or (@explainer is not none and not @time_explaining.has_reached(time_limit))
+    (any line in @lines { line.has_time_left(time_limit) }) or @requests.has_time_left(time_limit)
   }
 
   // Workings wait while any verdict or hint is due.
-  claim if result is some(:working(_, _)) or @time_explaining != old @time_explaining {
+  claim if result is some(:working(_, _)) or @requests.search_time != old @requests.search_time {
     every line in old @lines { not line.owes_verdict() and not line.owes_hint() }
   }
 
@@ -346,8 +307,9 @@ pub fn Worksheet.take_turn(edit self, time_limit: Duration) -> News? {
   }
 
   // Hints come next and workings last, so that a long search never holds up a verdict.
-  at = @lines.find_where(line => line.owes_hint()) else return @answer_request(time_limit)
-  if edit @explainer is some(explainer) { explainer.put_off_trial() }
+  at = @lines.find_where(line => line.owes_hint())
+    else return @requests.answer_first(@lines, time_limit)
+  @requests.set_aside()
   @set_aside_below(at)
 
   // The search is about this line and the one above. Saying so here keeps the proof quick.
@@ -358,7 +320,7 @@ pub fn Worksheet.take_turn(edit self, time_limit: Duration) -> News? {
     and line_meaning(@lines[at].text) == search.written.meaning()
 
   // Setting work aside tells the student nothing.
-  prove every topic: Topic { @has_told(topic) == (old self).has_told(topic) }
+  prove every topic: news.Topic { @has_told(topic) == (old self).has_told(topic) }
 
   outcome = try @lines[at].search_more(time_limit)
   proof hint_is_borne_out(self, at, outcome)  // This too keeps the proof quick.
@@ -375,35 +337,6 @@ proof fn hint_is_borne_out(sheet: Worksheet, at: Size, outcome: Outcome) {
   claim sheet.bears_out(:hint(at + 1, outcome))
 }
 
-// Works on the first request, once every line has had its verdict and any hint.
-fn Worksheet.answer_request(edit self, time_limit: Duration) -> News? {
-  proved require every line in @lines { not line.owes_verdict() and not line.owes_hint() }
-
-  number = try @requests.first()
-  if @explainer is none {
-    @explainer = explainer_for(@lines, number - 1)
-    @time_explaining = Stopwatch()
-  }
-
-  var found: Working? = none
-  if edit @explainer is some(explainer) {
-    is_finished = @time_explaining.time_turn((edit effort) => explainer.advance(edit effort))
-    if not is_finished and not @time_explaining.has_reached(time_limit) { return none }
-    found = explainer.best_so_far()
-  }
-
-  @drop_requests(number, number)
-  :working(number, found)
-}
-
-// Only a wrong line that got no hint can have a working.
-fn explainer_for(lines: [Line], at: Size) -> Explainer? {
-  if lines[at].hint is not :nothing_found { return none }
-  :ended(:equation(start)) = lines[at - 1].progress else panic("a wrong line follows an equation")
-  :ended(:equation(written)) = lines[at].progress else panic("a wrong line is an equation")
-  Explainer(lines[at - 1].text, start, written)
-}
-
 fn Worksheet.first_fault(self) -> FirstFault? {
   claim if result is some(:at(number)) {
     @lines[number - 1].verdict is some(:wrong | :unreadable(_))
@@ -416,7 +349,7 @@ fn Worksheet.first_fault(self) -> FirstFault? {
 // Work goes from the top, so an edit can send it back above a line that it has begun on.
 fn Worksheet.set_aside_below(edit self, at: Size) {
   claim @lines.size == old @lines.size and @owes_first_fault == old @owes_first_fault
-  claim @requests == old @requests and @time_explaining == old @time_explaining
+  claim @requests == old @requests
   claim every i, line in @lines {
     if i > at { line.is_set_aside_from((old @lines)[i]) } else { line == (old @lines)[i] }
   }

@@ -4,6 +4,7 @@ import ./helpers { long_line }
 import ./hints { Hint }
 import ./model
 import ./reader { Problem }
+import ./news
 
 fn sheet_of(lines: [Str]) -> Worksheet {
   var sheet = Worksheet()
@@ -11,8 +12,8 @@ fn sheet_of(lines: [Str]) -> Worksheet {
   sheet
 }
 
-fn Worksheet.finish(edit self, time_limit: Duration = 2s) -> List<News> {
-  var all = List<News>()
+fn Worksheet.finish(edit self, time_limit: Duration = 2s) -> List<news.News> {
+  var all = List<news.News>()
   while @has_work() {
     if @take_turn(time_limit) is some(news) { all.push(news) }
   }
@@ -159,7 +160,7 @@ type Screen {
   fault: FirstFault? = none,
 }
 
-fn Screen.show(edit self, news: News) {
+fn Screen.show(edit self, news: news.News) {
   match news {
     :verdict(number, told) => {
       expect not @verdicts.has(number)
@@ -255,7 +256,7 @@ test "after any edits, an app shows what it would if the lines had been written 
 }
 
 // Takes turns until this news is told, and returns how many it took since the news before.
-fn Worksheet.turns_until(edit self, wanted: News, time_limit: Duration) -> Int {
+fn Worksheet.turns_until(edit self, wanted: news.News, time_limit: Duration) -> Int {
   var turns = 0
   loop {
     expect @has_work()
@@ -304,7 +305,7 @@ test "the first wrong line gets its hint first" {
   expect sheet.finish().last_items(2) == [:hint(2, :nothing_found), :hint(3, :nothing_found)]
 }
 
-fn kept_the_threes_sign(number: Int) -> News {
+fn kept_the_threes_sign(number: Int) -> news.News {
   hint = Hint { slip: :kept_sign, first_column: 4, last_column: 6 }
   :working(number, Working { order: :slip_first, skipped: "2x=14", hint })
 }
@@ -497,7 +498,7 @@ fn retyped(line: Str, edit rng: Rng) -> Text {
   text
 }
 
-fn results_and_marks(above: Str, line: Str) -> (List<News>, List<Mark>) {
+fn results_and_marks(above: Str, line: Str) -> (List<news.News>, List<Mark>) {
   var sheet = sheet_of([above, line])
   sheet.explain(2)
   results = sheet.finish()
@@ -561,7 +562,7 @@ test "asking for every line's working keeps a classroom within its place's 200 M
       for _ in 0..12 { _ = sheet.take_turn(2s) }
     }
 
-    expect sheet.requests.size == 200
+    expect sheet.requests.numbers.size == 200
   })
 }
 
