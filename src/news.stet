@@ -1,13 +1,13 @@
 // What a turn finds out, to be told to the student. Lines are numbered from 1.
-import ./hints
-import ./verdict
-import ./workings
+import ./hints { Outcome }
+import ./verdict { FirstFault, Verdict }
+import ./workings { Working }
 
 pub type News =
-  | verdict(number: Int, verdict: verdict.Verdict)
-  | hint(number: Int, outcome: hints.Outcome)
-  | working(number: Int, found: workings.Working?)
-  | first_fault(verdict.FirstFault)
+  | verdict(number: Int, verdict: Verdict)
+  | hint(number: Int, outcome: Outcome)
+  | working(number: Int, found: Working?)
+  | first_fault(FirstFault)
 
 // What a piece of news is about.
 pub spec type Topic = verdict(Int) | hint(Int) | working(Int) | first_fault
