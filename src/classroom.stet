@@ -1,14 +1,14 @@
 // The students of one connection, and whose turn it is.
 import ./marks { Mark }
+import ./news { News, Topic }
 import ./truth { is_earned }
 import ./worksheet { Refusal, Worksheet, may_write, with_line }
-import ./news
 
 const max_students = 64
 
 type Student { name: Text, sheet: Worksheet }
 
-pub data Notice { student: Text, news: news.News }
+pub data Notice { student: Text, news: News }
 
 // `students` is the queue for turns. Those with nothing to check keep their places, so someone who
 // asks for little is usually ahead of everyone who asks for a lot.
@@ -146,7 +146,7 @@ pub fn Classroom.take_turn(edit self, time_limit: Duration) -> Notice? {
     served = @students[@students.size - 1]
     @students == (old self).all_but(first.name) + [served]
       and served.sheet.texts() == first.sheet.texts()
-      and every topic: news.Topic {
+      and every topic: Topic {
         is_told_now = result is some(notice) and notice.news.topic() == topic
         served.sheet.has_told(topic) == (first.sheet.has_told(topic) or is_told_now)
       }

@@ -54,7 +54,7 @@ test "a student hears something in every round while 29 enormous lines are searc
 
   room.write("ann", 1, "x + 3 = 5")
   room.write("ann", 2, "x = 8")
-  expected: List<news.News> = [
+  expected: List<News> = [
     :verdict(1, :start),
     :verdict(2, :wrong),
     :first_fault(:at(2)),
@@ -103,7 +103,7 @@ test "a student who asks for many workings gets no extra turns" {
   for number in 1..=50 {
     for asked in 1..=50 { room.explain("bob", asked) }
     room.write("ann", 1, "x = {number}")
-    for news in [news.News.verdict(1, :start), news.News.first_fault(:no_fault)] {
+    for news in [News.verdict(1, :start), News.first_fault(:no_fault)] {
       expect room.take_turn(2s)?.student != "ann"
       expect room.take_turn(2s) == Notice { student: "ann", news }
     }

@@ -121,6 +121,14 @@ pub fn Line.search_more(edit self, time_limit: Duration) -> Outcome? {
     old @hint is :searching(search) and hint.reproduces(search.above(), search.written.meaning())
   }
 
+  claim if old @hint is :searching(search) {
+    if @search_time.has_reached(time_limit) {
+      result is not none
+    } else if result is some(outcome) {
+      outcome.is_best(search.above(), search.written.meaning())
+    }
+  }
+
   :searching(search) = edit @hint else return none
   outcome = @search_time.time_turn((edit effort) => search.advance(edit effort))
   if outcome is none and not @search_time.has_reached(time_limit) { return none }

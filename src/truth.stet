@@ -3,10 +3,9 @@
 import ./grammar { has_answer_form, line_meaning }
 import ./marks { Mark }
 import ./meanings { Meaning }
-import ./worksheet
-import ./news
+import ./news { News }
 
-pub spec fn is_true_of(news: news.News, lines: [Text]) -> Bool {
+pub spec fn is_true_of(news: News, lines: [Text]) -> Bool {
   match news {
     :verdict(number, :start) => number == 1 and is_sound(lines, number)
     :verdict(number, :right) => number > 1 and is_sound(lines, number)

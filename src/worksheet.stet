@@ -1,16 +1,14 @@
 // One student's lines, which are numbered from 1, and the work that's left to do on them.
 part worksheet/edits, worksheet/turns, proofs/worksheet
 
-import ./grammar { has_answer_form, line_meaning }
-import ./hints { Outcome, Search }
+import ./grammar { line_meaning }
+import ./hints { Outcome }
 import ./lines { Line, judge }
 import ./marks { Mark, finds_mistake, mark_for }
-import ./reader { Reader }
+import ./news { News, Topic }
 import ./requests { Requests }
 import ./truth { has_first_lines_solutions, is_earned, is_faulty, is_sound, is_true_of }
-import ./verdict { FirstFault, Reading, Verdict, judge_first, judge_step }
-import ./workings { Explainer, Working }
-import ./news
+import ./verdict { FirstFault, Verdict }
 
 // These quotas are each student's own, so that nobody can use up another's room.
 pub const max_line_size = 100_000
@@ -61,10 +59,10 @@ pub fn Worksheet.new() -> Worksheet { Worksheet {} }
 
 pub spec fn Worksheet.texts(self) -> [Text] { @lines.map(line => line.text) }
 
-// Whether the student is up to date on a topic. The claims below show that only a turn's news makes
-// this true, and that an edit makes it false for just the topics that it touches. A working is owed
-// only once it's asked for, and an edit that touches its line cancels it.
-pub spec fn Worksheet.has_told(self, topic: news.Topic) -> Bool {
+// Whether the student is up to date on a topic. The claims on turns and edits show that only a
+// turn's news makes this true, and that an edit makes it false for just the topics that it touches.
+// A working is owed only once it's asked for, and an edit that touches its line cancels it.
+pub spec fn Worksheet.has_told(self, topic: Topic) -> Bool {
   match topic {
     :verdict(number) => @lines.get(number - 1) is some(line) and line.verdict is not none
     :hint(number) => @is_marked_wrong(number) and not @lines[number - 1].owes_hint()

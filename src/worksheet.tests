@@ -1,10 +1,10 @@
 import random { Rng }
 import tasks
 import ./helpers { long_line }
-import ./hints { Hint }
+import ./hints { Hint, Outcome }
 import ./model
 import ./reader { Problem }
-import ./news
+import ./workings { Working }
 
 fn sheet_of(lines: [Str]) -> Worksheet {
   var sheet = Worksheet()
@@ -12,8 +12,8 @@ fn sheet_of(lines: [Str]) -> Worksheet {
   sheet
 }
 
-fn Worksheet.finish(edit self, time_limit: Duration = 2s) -> List<news.News> {
-  var all = List<news.News>()
+fn Worksheet.finish(edit self, time_limit: Duration = 2s) -> List<News> {
+  var all = List<News>()
   while @has_work() {
     if @take_turn(time_limit) is some(news) { all.push(news) }
   }
@@ -160,7 +160,7 @@ type Screen {
   fault: FirstFault? = none,
 }
 
-fn Screen.show(edit self, news: news.News) {
+fn Screen.show(edit self, news: News) {
   match news {
     :verdict(number, told) => {
       expect not @verdicts.has(number)
@@ -256,7 +256,7 @@ test "after any edits, an app shows what it would if the lines had been written 
 }
 
 // Takes turns until this news is told, and returns how many it took since the news before.
-fn Worksheet.turns_until(edit self, wanted: news.News, time_limit: Duration) -> Int {
+fn Worksheet.turns_until(edit self, wanted: News, time_limit: Duration) -> Int {
   var turns = 0
   loop {
     expect @has_work()
@@ -305,7 +305,7 @@ test "the first wrong line gets its hint first" {
   expect sheet.finish().last_items(2) == [:hint(2, :nothing_found), :hint(3, :nothing_found)]
 }
 
-fn kept_the_threes_sign(number: Int) -> news.News {
+fn kept_the_threes_sign(number: Int) -> News {
   hint = Hint { slip: :kept_sign, first_column: 4, last_column: 6 }
   :working(number, Working { order: :slip_first, skipped: "2x=14", hint })
 }
@@ -498,7 +498,7 @@ fn retyped(line: Str, edit rng: Rng) -> Text {
   text
 }
 
-fn results_and_marks(above: Str, line: Str) -> (List<news.News>, List<Mark>) {
+fn results_and_marks(above: Str, line: Str) -> (List<News>, List<Mark>) {
   var sheet = sheet_of([above, line])
   sheet.explain(2)
   results = sheet.finish()

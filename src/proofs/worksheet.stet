@@ -39,13 +39,3 @@ proof fn verdicts_account_for_marks(sheet: Worksheet) {
     }
   }
 }
-
-proof fn hint_is_borne_out(sheet: Worksheet, at: Size, outcome: Outcome) {
-  require 0 < at < sheet.lines.size and sheet.lines[at].verdict == :wrong
-  require if outcome is :found(hint) {
-    line_meaning(sheet.lines[at].text) is some(line)
-      and hint.reproduces(sheet.lines[at - 1].text, line)
-  }
-
-  claim sheet.bears_out(:hint(at + 1, outcome))
-}

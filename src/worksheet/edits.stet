@@ -32,7 +32,7 @@ pub fn Worksheet.write(edit self, number: Int, text: Str) fails Refusal {
   }
 
   claim if succeeds {
-    every topic: news.Topic {
+    every topic: Topic {
       is_elsewhere = topic is :verdict(other) | :hint(other) | :working(other)
         and not number <= other <= number + 1
       is_canceled = topic is :working(asked) and number <= asked <= number + 1
@@ -60,7 +60,7 @@ pub fn Worksheet.erase(edit self, number: Int) fails Refusal {
   claim succeeds == (1 <= number <= old @lines.size)
   claim if succeeds { @lines == (old @lines)[..number - 1] }
   claim if succeeds {
-    every topic: news.Topic {
+    every topic: Topic {
       is_above = topic is :verdict(other) | :hint(other) | :working(other) and other < number
       is_canceled = topic is :working(asked) and asked >= number
       @has_told(topic) == (((old self).has_told(topic) and is_above) or is_canceled)
@@ -79,7 +79,7 @@ pub fn Worksheet.explain(edit self, number: Int) fails Refusal {
   claim succeeds == (1 <= number <= old @lines.size)
   claim @lines == old @lines and @texts() == (old self).texts()
   claim if succeeds {
-    every topic: news.Topic {
+    every topic: Topic {
       @has_told(topic) == ((old self).has_told(topic) and topic != :working(number))
     }
   }
