@@ -99,11 +99,6 @@ fn Worksheet.tell_first_fault(edit self) -> News? {
 }
 
 fn Worksheet.first_fault(self) -> FirstFault? {
-  claim if result is some(:at(number)) {
-    @lines[number - 1].verdict is some(:wrong | :unreadable(_))
-      and every at in 0..number - 1 { @lines[at].verdict is some(:start | :right) }
-  }
-
   verdict.first_fault(@lines.map(line => line.verdict))
 }
 
