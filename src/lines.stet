@@ -39,6 +39,8 @@ pub type Line {
   }
 
 pub fn Line.new(text: Str) -> Line {
+  claim result.text == text and result.owes_verdict() and not result.is_half_read()
+
   Line { text, is_answer: is_answer(text), progress: :underway(Reader(text)) }
 }
 
@@ -61,6 +63,7 @@ pub spec fn Line.has_time_left(self, time_limit: Duration) -> Bool {
 }
 
 pub fn Line.read_more(edit self, time_limit: Duration) {
+  claim if old @progress is :ended(_) { self == old self }
   claim if @has_timed_out() {
     (old self).has_timed_out() or @reading_time.has_reached(time_limit)
   }
@@ -97,6 +100,9 @@ pub fn Line.record_verdict(edit self, told: Verdict) {
 
 // Records that the line doesn't follow from `above`, and starts the search for its hint.
 pub fn Line.record_wrong_step(edit self, take above: Text) {
+  claim @verdict == :wrong and not @is_in_trial()
+  claim @hint is :searching(search) and search.above() == above
+
   :ended(:equation(written)) = @progress else panic("a wrong line is an equation")
   @verdict = :wrong
   @hint = :searching(Search(above, written))

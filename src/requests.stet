@@ -46,6 +46,10 @@ pub fn Requests.remove(edit self, first: Int, last: Int) {
     @numbers.has(number) == ((old @numbers).has(number) and not first <= number <= last)
   }
 
+  // A search goes on only if its request does.
+  claim @explainer is none
+    or (@explainer == old @explainer and @numbers.first() == (old @numbers).first())
+
   if @numbers.first() is some(number) and first <= number <= last { @explainer = none }
   @numbers.retain(number => not first <= number <= last)
 }
