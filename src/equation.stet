@@ -51,14 +51,7 @@ fn Equation.difference(self) -> Linear {
 
   difference = @left.minus(@right)
   prove every x: Fraction { is_root(difference, x) == @meaning().is_solved_by(x) } by {
-    spec left = @left.at(x)
-    spec right = @right.at(x)
-    zero_together(
-      x.bottom,
-      difference.at(x).top,
-      1,
-      left.top * right.bottom - right.top * left.bottom,
-    )
+    solutions_close_the_gap(@meaning(), x)
   }
 
   difference

@@ -1,4 +1,5 @@
-// Exact arithmetic on expressions that are linear in one unknown.
+// Exact arithmetic on expressions that are linear in one unknown. Each operation claims to do the
+// same as a Form's, and `meanings.forms_follow_fractions` shows that those are right for any x.
 import big { Integer }
 import ./fractions { Fraction }
 import ./meanings { Form }
@@ -73,14 +74,12 @@ pub fn Linear.coefficient(self) -> Linear { Linear.fraction(@slope, @denominator
 
 pub fn Linear.negated(self) -> Linear {
   claim result.form() == @form().negated()
-  claim every x: Fraction { result.at(x).equals(@at(x).negated()) }
 
   Linear { slope: @slope.neg(), offset: @offset.neg(), denominator: copy @denominator }
 }
 
 pub fn Linear.plus(self, other: Linear) -> Linear {
   claim result.form() == @form().plus(other.form())
-  claim every x: Fraction { result.at(x).equals(@at(x).plus(other.at(x))) }
 
   Linear {
     slope: @slope.mul(other.denominator).add(other.slope.mul(@denominator)),
@@ -94,9 +93,6 @@ pub fn Linear.minus(self, other: Linear) -> Linear { @plus(other.negated()) }
 pub fn Linear.times(self, other: Linear) -> Linear fails ArithmeticError {
   claim succeeds == (@is_constant() or other.is_constant())
   claim if succeeds { @form().times(other.form()) == result.form() }
-  claim if succeeds {
-    every x: Fraction { result.at(x).equals(@at(x).times(other.at(x))) }
-  }
 
   if not @is_constant() and not other.is_constant() { fail :not_linear }
   Linear {
@@ -109,9 +105,6 @@ pub fn Linear.times(self, other: Linear) -> Linear fails ArithmeticError {
 pub fn Linear.over(self, divisor: Linear) -> Linear fails ArithmeticError {
   claim succeeds == (divisor.is_constant() and divisor.offset.value() != 0)
   claim if succeeds { @form().over(divisor.form()) == result.form() }
-  claim if succeeds {
-    every x: Fraction { result.at(x).equals(@at(x).over(divisor.at(x))) }
-  }
 
   if not divisor.is_constant() { fail :not_linear }
   if divisor.offset.is_zero() { fail :division_by_zero }
