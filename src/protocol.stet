@@ -1,4 +1,5 @@
 // The text of the commands and the replies. Each is one line, without its line ending.
+import server/listener { EndReason }
 import ./classroom { Notice }
 import ./hints { Hint }
 import ./marks { Mark }
@@ -41,6 +42,16 @@ fn parse_name(bytes: [u8]) -> Str? {
 pub const bad_command = "bad expected: line STUDENT NUMBER EQUATION, erase STUDENT NUMBER, explain STUDENT NUMBER, or mark STUDENT NUMBER"
 
 pub const busy = "busy"
+
+// Returns none if the connection ends without a word.
+pub fn goodbye(reason: EndReason) -> Text? {
+  match reason {
+    :full => "bye full"
+    :idle => "bye idle"
+    :draining => "bye shutdown"
+    :too_long | :stopped(_) | :closed | :aborted => none
+  }
+}
 
 pub fn accepted(command: Command) -> Text { "ok {command.student} {command.number}" }
 

@@ -98,10 +98,5 @@ fn answer(edit room: Classroom, line: Received) -> Text {
 }
 
 pub fn send_goodbye(socket: net.Conn, reason: EndReason) {
-  match reason {
-    :full => _ = Net.write(socket, "bye full\n")
-    :idle => _ = Net.write(socket, "bye idle\n")
-    :draining => _ = Net.write(socket, "bye shutdown\n")
-    :too_long | :stopped(_) | :closed | :aborted => {}
-  }
+  if protocol.goodbye(reason) is some(line) { _ = Net.write(socket, "{line}\n") }
 }
