@@ -17,9 +17,10 @@ pub fn is_answer(line: Str) -> Bool {
 
 fn side_at(line: Str, position: Size) -> Side? {
   spec written = side_from(line, position)
-  claim (result is not none) == (written.parts is [:unknown] or is_plain_number(written.parts))
+  claim (result is not none)
+    == (written.elements is [:unknown] or is_plain_number(written.elements))
   claim if result is some(side) {
-    side.is_unknown == (written.parts is [:unknown])
+    side.is_unknown == (written.elements is [:unknown])
       and side.closer.kind == written.closer.kind
       and side.closer.span.end == written.closer.end
   }

@@ -148,26 +148,27 @@ pub spec fn has_answer_form(line: [u8]) -> Bool {
   left = side_from(line, 0)
   right = side_from(line, left.closer.end)
   if left.closer.kind is not :equals or right.closer.kind is not :end { return false }
-  if left.parts is [:unknown] { return is_plain_number(right.parts) }
-  is_plain_number(left.parts) and (right.parts is [:unknown] or is_plain_number(right.parts))
+  if left.elements is [:unknown] { return is_plain_number(right.elements) }
+  is_plain_number(left.elements)
+    and (right.elements is [:unknown] or is_plain_number(right.elements))
 }
 
-pub spec type Part = whole_number | decimal | unknown | minus | over | other
+pub spec type Element = whole_number | decimal | unknown | minus | over | other
 
-pub spec fn is_plain_number(parts: [Part]) -> Bool {
-  unsigned = if parts is [:minus, ..] { parts[1..] } else { parts }
+pub spec fn is_plain_number(elements: [Element]) -> Bool {
+  unsigned = if elements is [:minus, ..] { elements[1..] } else { elements }
   unsigned is [:whole_number] | [:decimal] | [:whole_number, :over, :whole_number]
 }
 
 // All that's written up to the next equals sign or the end of the line, which is the `closer`.
-pub spec data WrittenSide { parts: [Part], closer: Symbol }
+pub spec data WrittenSide { elements: [Element], closer: Symbol }
 
 pub spec fn side_from(line: [u8], from: Int) -> WrittenSide {
   decreases max(line.size - from, 0)
 
   next = symbol_at(line, from)
-  if next.kind is :equals | :end { return WrittenSide { parts: [], closer: next } }
-  part: Part = match next.kind {
+  if next.kind is :equals | :end { return WrittenSide { elements: [], closer: next } }
+  element: Element = match next.kind {
     :number => if line[next.start..next.end].has('.') { :decimal } else { :whole_number }
     :letter => :unknown
     :minus => :minus
@@ -176,5 +177,5 @@ pub spec fn side_from(line: [u8], from: Int) -> WrittenSide {
   }
 
   rest = side_from(line, next.end)
-  WrittenSide { parts: [part] + rest.parts, closer: rest.closer }
+  WrittenSide { elements: [element] + rest.elements, closer: rest.closer }
 }

@@ -16,10 +16,10 @@ pub data Site { span: Span, role: Role }
 pub type Role = sign | split(Omission) | term | coefficient(Coefficient)
 
 // `factor` stands just before or just after `bracket`, and is applied to only one part of it.
-pub data Omission { bracket: Span, factor: Span, applied_to: Part }
+pub data Omission { bracket: Span, factor: Span, applied_to: BracketPart }
 
 // The terms ahead of the sign, or the terms from that sign on.
-pub type Part = ahead | rest
+pub type BracketPart = ahead | rest
 
 // How a factor joins those before it.
 type Operation = multiplies | divides
@@ -123,7 +123,7 @@ fn Finder.scan(edit self, line: Str, token: Token) -> List<Site> {
 fn sites_at(sign: Span, bracket: Bracket, line: Str) -> List<Site> {
   var found = List<Site>()
   for factor in bracket.factors(line) {
-    for applied_to in Part.all {
+    for applied_to in BracketPart.all {
       omission = Omission { bracket: bracket.span, factor, applied_to }
       found.push(Site { span: sign, role: :split(omission) })
     }

@@ -56,7 +56,9 @@ fn Writer.add_splits(edit self, bracket: Multiplied, term: Span) {
     .map(rest => Span { ..before, start: before.end - rest.size })
   factors = [before] + after_minus + [Span { start: bracket.span.end, end: term.end }]
   for sign in bracket.signs {
-    for (factor, applied_to) in factors.flat_map(factor => Part.all.map(part => (factor, part))) {
+    for (factor, applied_to) in factors.flat_map(
+      factor => BracketPart.all.map(part => (factor, part))
+    ) {
       if factor.of(@text).is_empty() { continue }
       at = @sites.find(Site { span: sign, role: :sign }) else panic("the sign was written")
       @sites.insert(at, Site {

@@ -44,25 +44,25 @@ pub fn Slip.apply(self, line: Str, site: Site) -> Text? {
 // sides, for the caller to read.
 pub fn Slip.needs_minus_in(self, line: Str, site: Site) -> Text? {
   (:lost_minus_dividing, :coefficient(coefficient)) = (self, site.role) else return none
-  "{coefficient.text(line, site.span)} = {split_around(line, site.span).other}"
+  "{coefficient.text(line, site.span)} = {cut_around(line, site.span).other}"
 }
 
 // Returns what becomes of the side that holds the site, and of the other side.
 fn Slip.new_sides(self, line: Str, site: Site) -> (Text, Text)? {
-  Parts { before, part, after, other } = split_around(line, site.span)
+  Cut { before, piece, after, other } = cut_around(line, site.span)
   match (self, site.role) {
     (:partial_bracket, :split(omission)) => (with_factor_missed(line, site.span, omission), other)
-    (:lost_minus, :sign) if starts_with_minus(part) => ("{before}+{after}", other)
-    (:flipped_plus, :sign) if part == "+" => ("{before}-{after}", other)
+    (:lost_minus, :sign) if starts_with_minus(piece) => ("{before}+{after}", other)
+    (:flipped_plus, :sign) if piece == "+" => ("{before}-{after}", other)
 
-    (:kept_sign, :term) => ("{before} + 0 {after}", "{other} + ({part})")
+    (:kept_sign, :term) => ("{before} + 0 {after}", "{other} + ({piece})")
     (:dropped_term, :term) => ("{before} + 0 {after}", other)
-    (:lost_minus_moving, :term) => ("{before} + {try strip_minus(after)}", "{other} - ({part})")
-    (:subtracted_backwards, :term) => ("{before} + 0 {after}", "{part} - ({other})")
+    (:lost_minus_moving, :term) => ("{before} + {try strip_minus(after)}", "{other} - ({piece})")
+    (:subtracted_backwards, :term) => ("{before} + 0 {after}", "{piece} - ({other})")
 
     (_, :coefficient(cleared)) => {
       coefficient = cleared.text(line, site.span)
-      side_divided = "({before}{part}{after})/{coefficient}"
+      side_divided = "({before}{piece}{after})/{coefficient}"
       term_divided = "{before} + {cleared.cleared_from(line, site.span)}{after}"
       match self {
         :lost_minus_dividing => (side_divided, "-({other})/{coefficient}")
@@ -95,27 +95,27 @@ fn with_factor_missed(line: Str, sign: Span, omission: Omission) -> Text {
   }
 
   whole = Span { start: min(span.start, bracket.start), end: max(span.end, bracket.end) }
-  parts = split_around(line, whole)
-  "{parts.before}{moved}{parts.after}"
+  cut = cut_around(line, whole)
+  "{cut.before}{moved}{cut.after}"
 }
 
-// One side of an equation is `before`, `part` and `after`, and `other` is its other side.
-type Parts { before: Str, part: Str, after: Str, other: Str }
+// One side of an equation is `before`, `piece` and `after`, and `other` is its other side.
+type Cut { before: Str, piece: Str, after: Str, other: Str }
 
-fn split_around(line: Str, span: Span) -> Parts {
+fn cut_around(line: Str, span: Span) -> Cut {
   equals = find_equals(line)
-  part = span.of(line)
+  piece = span.of(line)
   if span.start <= equals {
-    Parts {
+    Cut {
       before: line[..span.start],
-      part,
+      piece,
       after: line[span.end..equals],
       other: line[equals + 1..],
     }
   } else {
-    Parts {
+    Cut {
       before: line[equals + 1..span.start],
-      part,
+      piece,
       after: line[span.end..],
       other: line[..equals],
     }
