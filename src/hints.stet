@@ -1,7 +1,8 @@
 // Looks for a slip that explains a wrong line, by comparing what each slip makes of the line above
 // with what the student wrote.
 import ./effort { Effort }
-import ./equation { Equation, have_same_sides, have_swapped_sides }
+import ./endings { ending_at }
+import ./equation { Equation }
 import ./guesses { Guess, Guesser }
 import ./meanings { Meaning }
 import ./sites { Site }
@@ -106,13 +107,10 @@ pub fn Search.advance(edit self, edit effort: Effort) -> Outcome? {
 
     if @guesser.is_finished() { return @best_so_far() }
     slipped = @guesser.advance(edit effort) else continue
-    effort.spend_on_words(slipped.equation.word_count() * @written.word_count())
-    if have_same_sides(slipped.equation, @written) {
-      return :found(Hint(slipped.guess, @guesser.above))
-    }
-
-    if @fallback is none and have_swapped_sides(slipped.equation, @written) {
-      @fallback = slipped.guess
+    match ending_at(@written, slipped.equation, edit effort, may_swap: @fallback is none) {
+      some(:as_written) => return :found(Hint(slipped.guess, @guesser.above))
+      some(:swapped) => @fallback = slipped.guess
+      none => {}
     }
   }
 

@@ -1,13 +1,17 @@
 // Looks for a working, which gets from the line above to a wrong line by one slip and one sound
 // step, with a line between them that the student skipped.
 import ./effort { Effort }
-import ./equation { Equation, have_same_sides, have_swapped_sides, same_sides_keep_solutions }
+import ./endings { Ending, ending_at }
+import ./equation { Equation }
 import ./grammar { line_meaning }
 import ./guesses { Guesser, Slipped }
 import ./hints { Hint }
 import ./meanings { Meaning }
 import ./skipped { Skipped }
 import ./steps { Step, sound_steps }
+
+// Each slip leads to many comparisons, so even those of small numbers count toward a turn.
+const units_per_comparison = 4
 
 pub type Order = slip_first | slip_second
 
@@ -24,9 +28,6 @@ pub spec fn Working.joins(self, above: Str, line: Meaning) -> Bool {
     :slip_second => start.is_equivalent_to(between) and @hint.reproduces(@skipped, line)
   }
 }
-
-// Which way round a working ends at the student's line.
-type Ending = as_written | swapped
 
 type Candidate { working: Working, ending: Ending }
 
@@ -78,6 +79,7 @@ pub fn Explainer.advance(edit self, edit effort: Effort) -> Bool {
   while effort.remains() {
     if edit @on_skipped is some(guesser) and not guesser.is_finished() {
       slipped = guesser.advance(edit effort) else continue
+      effort.spend(units_per_comparison)
       ending = ending_at(@written, slipped.equation, edit effort) else continue
       hint = Hint(slipped.guess, guesser.above)
       @offer(Working { order: :slip_second, skipped: guesser.above, hint }, ending)
@@ -121,6 +123,7 @@ fn Explainer.try_steps_after(edit self, slipped: Slipped, edit effort: Effort) {
   skipped = Skipped.of(slipped.equation, edit effort) else return
   for step in sound_steps {
     last = step.apply(skipped.equation, edit effort) else continue
+    effort.spend(units_per_comparison)
     ending = ending_at(@written, last, edit effort) else continue
     effort.spend_on_words(@on_above.above.size)
     hint = Hint(slipped.guess, @on_above.above)
@@ -134,19 +137,4 @@ fn Explainer.offer(edit self, take working: Working, ending: Ending) {
   candidate = Candidate { working, ending }
   if @best is some(best) and best.rank() <= candidate.rank() { return }
   @best = candidate
-}
-
-fn ending_at(written: Equation, last: Equation, edit effort: Effort) -> Ending? {
-  claim if result is not none {
-    last.meaning().is_equivalent_to(written.meaning())
-      and (last.meaning().has_sides_of(written.meaning())
-        or last.meaning().has_sides_of(written.meaning().swapped()))
-  }
-
-  effort.spend(4)
-  effort.spend_on_words(last.word_count() * written.word_count())
-  if have_same_sides(last, written) { return :as_written }
-  if not have_swapped_sides(last, written) { return none }
-  proof same_sides_keep_solutions(last, written.swapped())
-  :swapped
 }
