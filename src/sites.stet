@@ -15,6 +15,28 @@ pub data Site { span: Span, role: Role }
 // - `:coefficient` is such a term too. There's one for each of its coefficients, after its `:term`.
 pub type Role = sign | split(Omission) | term | coefficient(Coefficient)
 
+// A role without its details.
+pub type SiteKind = sign | split | term | coefficient
+
+pub fn Site.kind(self) -> SiteKind {
+  match @role {
+    :sign => :sign
+    :split(_) => :split
+    :term => :term
+    :coefficient(_) => :coefficient
+  }
+}
+
+pub fn Site.omission(self) -> Omission {
+  :split(omission) = @role else panic("only a split has an omission")
+  omission
+}
+
+pub fn Site.coefficient(self) -> Coefficient {
+  :coefficient(coefficient) = @role else panic("only a coefficient's site has one")
+  coefficient
+}
+
 // `factor` stands just before or just after `bracket`, and is applied to only one part of it.
 pub data Omission { bracket: Span, factor: Span, applied_to: BracketPart }
 

@@ -1,40 +1,34 @@
 // The common slips. Each is an edit to the text of a line, which gives what a student who made that
 // slip would write next, before any simplifying.
-import ./sites { Omission, Site }
+import ./sites { Omission, Site, SiteKind }
 import ./tokens { Span }
 
 // At any one site, they're tried in this order.
-pub table Slip           | question: Str {
-  partial_bracket        | "Did you apply what's outside the bracket to every term inside it?"
-  lost_minus             | "Did you lose this minus sign?"
-  flipped_plus           | "Did you give the term after this plus the wrong sign?"
-  kept_sign              | "Did you move this term across without changing its sign?"
-  dropped_term           | "Did you take this term away from only one side?"
-  lost_minus_moving      | "Did you lose the minus sign after this term when you moved it?"
-  subtracted_backwards   | "Did you subtract the wrong way round when you moved this term?"
-  lost_minus_dividing    | "Did you lose a minus sign when you cleared this coefficient?"
-  wrong_inverse          | "Did you mix up multiplying and dividing when you cleared this coefficient?"
-  subtracted_coefficient | "Did you subtract this coefficient instead of dividing by it?"
-  divided_backwards      | "Did you divide the wrong way round when you cleared this coefficient?"
-  scaled_one_side        | "Did you multiply or divide only one side when you cleared this coefficient?"
-  scaled_one_term        | "Did you leave out the other terms on this side when you cleared this coefficient?"
+pub table Slip           | made_at: SiteKind | question: Str {
+  partial_bracket        | :split            | "Did you apply what's outside the bracket to every term inside it?"
+  lost_minus             | :sign             | "Did you lose this minus sign?"
+  flipped_plus           | :sign             | "Did you give the term after this plus the wrong sign?"
+  kept_sign              | :term             | "Did you move this term across without changing its sign?"
+  dropped_term           | :term             | "Did you take this term away from only one side?"
+  lost_minus_moving      | :term             | "Did you lose the minus sign after this term when you moved it?"
+  subtracted_backwards   | :term             | "Did you subtract the wrong way round when you moved this term?"
+  lost_minus_dividing    | :coefficient      | "Did you lose a minus sign when you cleared this coefficient?"
+  wrong_inverse          | :coefficient      | "Did you mix up multiplying and dividing when you cleared this coefficient?"
+  subtracted_coefficient | :coefficient      | "Did you subtract this coefficient instead of dividing by it?"
+  divided_backwards      | :coefficient      | "Did you divide the wrong way round when you cleared this coefficient?"
+  scaled_one_side        | :coefficient      | "Did you multiply or divide only one side when you cleared this coefficient?"
+  scaled_one_term        | :coefficient      | "Did you leave out the other terms on this side when you cleared this coefficient?"
 }
 
 // Whether it's worth trying at the site.
-pub fn Slip.suits(self, site: Site) -> Bool {
-  match self {
-    :partial_bracket => site.role is :split(_)
-    :lost_minus | :flipped_plus => site.role is :sign
-    :kept_sign | :dropped_term | :lost_minus_moving | :subtracted_backwards => site.role is :term
-    else => site.role is :coefficient(_)
-  }
-}
+pub fn Slip.suits(self, site: Site) -> Bool { @made_at == site.kind() }
 
 // Returns the line with the slip made at `site`, or none if it can't be made there. Each side stays
 // where it was.
 pub fn Slip.apply(self, line: Str, site: Site) -> Text? {
   claim result is none or @suits(site)
 
+  if not @suits(site) { return none }
   (own, other) = try @new_sides(line, site)
   if site.span.start <= find_equals(line) { "{own} = {other}" } else { "{other} = {own}" }
 }
@@ -43,40 +37,45 @@ pub fn Slip.apply(self, line: Str, site: Site) -> Text? {
 // text doesn't show that, as in `-4 + 10`. For that slip, this returns a line with those two as its
 // sides, for the caller to read.
 pub fn Slip.needs_minus_in(self, line: Str, site: Site) -> Text? {
-  (:lost_minus_dividing, :coefficient(coefficient)) = (self, site.role) else return none
-  "{coefficient.text(line, site.span)} = {cut_around(line, site.span).other}"
+  if self is not :lost_minus_dividing or not @suits(site) { return none }
+  "{coefficient_at(line, site)} = {cut_around(line, site.span).other}"
 }
 
-// Returns what becomes of the side that holds the site, and of the other side.
+// Returns what becomes of the side that holds the site, and of the other side. The slip has to suit
+// the site.
 fn Slip.new_sides(self, line: Str, site: Site) -> (Text, Text)? {
   Cut { before, piece, after, other } = cut_around(line, site.span)
-  match (self, site.role) {
-    (:partial_bracket, :split(omission)) => (with_factor_missed(line, site.span, omission), other)
-    (:lost_minus, :sign) if starts_with_minus(piece) => ("{before}+{after}", other)
-    (:flipped_plus, :sign) if piece == "+" => ("{before}-{after}", other)
+  match self {
+    :partial_bracket => (with_factor_missed(line, site.span, site.omission()), other)
+    :lost_minus => if starts_with_minus(piece) { ("{before}+{after}", other) } else { none }
+    :flipped_plus => if piece == "+" { ("{before}-{after}", other) } else { none }
 
-    (:kept_sign, :term) => ("{before} + 0 {after}", "{other} + ({piece})")
-    (:dropped_term, :term) => ("{before} + 0 {after}", other)
-    (:lost_minus_moving, :term) => ("{before} + {try strip_minus(after)}", "{other} - ({piece})")
-    (:subtracted_backwards, :term) => ("{before} + 0 {after}", "{piece} - ({other})")
+    :kept_sign => ("{before} + 0 {after}", "{other} + ({piece})")
+    :dropped_term => ("{before} + 0 {after}", other)
+    :lost_minus_moving => ("{before} + {try strip_minus(after)}", "{other} - ({piece})")
+    :subtracted_backwards => ("{before} + 0 {after}", "{piece} - ({other})")
 
-    (_, :coefficient(cleared)) => {
-      coefficient = cleared.text(line, site.span)
-      side_divided = "({before}{piece}{after})/{coefficient}"
-      term_divided = "{before} + {cleared.cleared_from(line, site.span)}{after}"
-      match self {
-        :lost_minus_dividing => (side_divided, "-({other})/{coefficient}")
-        :wrong_inverse => (side_divided, "({other}){coefficient}")
-        :subtracted_coefficient => (term_divided, "{other} - {coefficient}")
-        :divided_backwards => (side_divided, "{coefficient}/({other})")
-        :scaled_one_side => (side_divided, other)
-        :scaled_one_term => (term_divided, "({other})/{coefficient}")
-        else => none
-      }
-    }
-
-    else => none
+    :lost_minus_dividing => (side_divided(line, site), "-({other})/{coefficient_at(line, site)}")
+    :wrong_inverse => (side_divided(line, site), "({other}){coefficient_at(line, site)}")
+    :subtracted_coefficient => (term_divided(line, site), "{other} - {coefficient_at(line, site)}")
+    :divided_backwards => (side_divided(line, site), "{coefficient_at(line, site)}/({other})")
+    :scaled_one_side => (side_divided(line, site), other)
+    :scaled_one_term => (term_divided(line, site), "({other})/{coefficient_at(line, site)}")
   }
+}
+
+fn coefficient_at(line: Str, site: Site) -> Text { site.coefficient().text(line, site.span) }
+
+// The site's side, with every term divided by its coefficient.
+fn side_divided(line: Str, site: Site) -> Text {
+  cut = cut_around(line, site.span)
+  "({cut.before}{cut.piece}{cut.after})/{coefficient_at(line, site)}"
+}
+
+// The site's side, with just its own term divided by its coefficient.
+fn term_divided(line: Str, site: Site) -> Text {
+  cut = cut_around(line, site.span)
+  "{cut.before} + {site.coefficient().cleared_from(line, site.span)}{cut.after}"
 }
 
 // Moves the factor inside the bracket, onto one of its parts, and returns that side of the line. So

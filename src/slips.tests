@@ -3,8 +3,8 @@ import ./equation { Equation, have_same_sides }
 import ./helpers { read_equation, sites_in }
 import ./linear { Linear }
 
-// It has what the lines of model.tests lack: nested brackets, a coefficient in two parts, and the
-// symbols that aren't ASCII. The bracket is 3x - 2, and its coefficients are -4 and 1/2.
+// Every slip can be made on this line. Its outer bracket comes to 3x - 2, and that term's
+// coefficients are -4 and 1/2.
 const above = "−8×(3(x − 1) + 1)÷2 − 12 = 20"
 
 // What each slip gives at each site where it can be made, worked out by hand.
@@ -88,7 +88,7 @@ fn clearings(term: Str) -> List<(Slip, Equation)> {
   line = "{term} = 7"
   var made = List<(Slip, Equation)>()
   for site in sites_in(line) {
-    for slip in Slip.all[Int(Slip.lost_minus_dividing)..] {
+    for slip in Slip.all.filter(slip => slip.made_at is :coefficient) {
       text = slip.apply(line, site) else continue
       expect site.span.of(line) == term
       made.push((slip, read_equation(text)))
