@@ -100,7 +100,7 @@ pub fn Guesser.is_finished(self) -> Bool {
     every guess: Guess { not @owes(guess) }
   }
 
-  @trial is none and @guesses.is_empty() and @finder.is_finished()
+  @trial is none and @guesses.is_empty() and @finder.is_finished
 }
 
 // Gets a little further, and returns a slipped line if that finishes the reading of one.
@@ -131,7 +131,7 @@ pub fn Guesser.put_off_trial(edit self) {
 }
 
 fn Guesser.add_guesses(edit self, edit effort: Effort) {
-  proved require not @finder.is_finished()
+  proved require not @finder.is_finished
   claim every guess: Guess {
     if (old self).is_still_to_try(guess) and guess.slip.suits(guess.site) {
       @is_still_to_try(guess)

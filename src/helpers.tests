@@ -14,7 +14,7 @@ pub fn read_equation(line: Str) -> Equation {
 
 pub fn sites_in(line: Str) -> List<Site> {
   var finder = Finder(), turn = Effort {}, found = List<Site>()
-  while not finder.is_finished() { found.append(finder.advance(line, edit turn)) }
+  while not finder.is_finished { found.append(finder.advance(line, edit turn)) }
   found
 }
 

@@ -1,9 +1,10 @@
 // Finds the places in an equation where a slip could be made, a few tokens at a time.
 import ./brackets { Bracket, Survey }
+import ./cursors { Cursor }
 import ./effort { Effort }
 import ./symbols { Symbol, symbol_at }
 import ./terms { Coefficient, Term }
-import ./tokens { Kind, Span, Token }
+import ./tokens { Span, Token }
 
 pub data Site { span: Span, role: Role }
 
@@ -43,23 +44,15 @@ pub data Omission { bracket: Span, factor: Span, applied_to: BracketPart }
 // The terms ahead of the sign, or the terms from that sign on.
 pub type BracketPart = ahead | rest
 
-// How a factor joins those before it.
-type Operation = multiplies | divides
-
-// `brackets` has an operation for each bracket that's open, and `operation` is the next factor's.
-// While there's a `survey`, the scan waits just after that survey's sign.
+// While there's a `survey`, the cursor waits just after that survey's sign.
 pub type Finder {
-  position: Size = 0,
-  previous: Kind? = none,
-  brackets: List<Operation> = [],
-  operation: Operation = :multiplies,
+  cursor: Cursor = Cursor(0),
   term: Term? = none,
   survey: Survey? = none,
+  pub readonly is_finished: Bool = false,
 }
 
 pub fn Finder.new() -> Finder { Finder {} }
-
-pub fn Finder.is_finished(self) -> Bool { @previous is some(:end) }
 
 // Whether a scan of the whole line reports the site. This is defined by the code, so it shows that
 // a search keeps to the sites that are found and loses none, and not that the right ones are found.
@@ -67,11 +60,11 @@ pub spec fn is_site(line: Str, site: Site) -> Bool { Finder().will_report(line, 
 
 pub spec fn Finder.will_report(self, line: Str, site: Site) -> Bool {
   decreases (
-    if @is_finished() { 0 } else { max(line.size - @position, 0) + 1 },
+    if @is_finished { 0 } else { max(line.size - @cursor.position, 0) + 1 },
     if @survey is some(survey) { max(line.size - survey.position, 0) + 1 } else { 0 },
   )
 
-  not @is_finished()
+  not @is_finished
     and @after_scan(line) returns _
     and @after_scan(line) is some((next, found))
     and (found.has(site) or next.will_report(line, site))
@@ -80,33 +73,34 @@ pub spec fn Finder.will_report(self, line: Str, site: Site) -> Bool {
 // Scans one token, and returns the sites that it completes. Every call has to be given the same
 // line, which has to be a readable equation.
 pub fn Finder.advance(edit self, line: Str, edit effort: Effort) -> List<Site> {
-  proved require not @is_finished()
+  proved require not @is_finished
   claim every site: Site {
     (old self).will_report(line, site) == (result.has(site) or @will_report(line, site))
   }
 
-  token = tokens.next(line, @cursor())
-  effort.spend(token.span.end - @cursor())
+  token = tokens.next(line, @position())
+  effort.spend(token.span.end - @position())
   @scan(line, token)
 }
 
-fn Finder.cursor(self) -> Size { @survey?.position else @position }
+fn Finder.position(self) -> Size { @survey?.position else @cursor.position }
 
 // Lets a claim call `scan`, which edits its finder.
 fn Finder.after_scan(self, line: Str) -> (Finder, List<Site>)? {
   var next = self
-  found = next.scan(line, tokens.next(line, @cursor()))
+  found = next.scan(line, tokens.next(line, @position()))
   (next, found)
 }
 
 fn Finder.scan(edit self, line: Str, token: Token) -> List<Site> {
   // Given the next token, the scan or its survey always gets further, or comes to its end.
-  claim if symbol_at(line, (old self).cursor())
+  claim if symbol_at(line, (old self).position())
       == Symbol { kind: token.kind, start: token.span.start, end: token.span.end } {
     if old @survey is some(earlier) {
-      @position == old @position and (@survey is none or earlier.position < @cursor() <= line.size)
+      @cursor.position == old @cursor.position
+        and (@survey is none or earlier.position < @position() <= line.size)
     } else {
-      @is_finished() or old @position < @position <= line.size
+      @is_finished or old @cursor.position < @cursor.position <= line.size
     }
   }
 
@@ -117,27 +111,32 @@ fn Finder.scan(edit self, line: Str, token: Token) -> List<Site> {
     return found
   }
 
+  placed = @cursor.pass(token)
   var found = List<Site>()
-  is_sign = token.kind is :plus | :minus
-  separates_terms = is_sign and @previous is some(kind) and kind.ends_value()
-  ends_side = token.kind is :equals | :end
-  if (ends_side or (separates_terms and @brackets.is_empty())) and @term.take() is some(term) {
-    found.push(Site { span: term.span, role: :term })
-    for coefficient in term.coefficients() {
-      found.push(Site { span: term.span, role: :coefficient(coefficient) })
-    }
+  if placed.ends_term_at(0) and @term.take() is some(term) { found = sites_of(term) }
+  if placed.ends_side() {
+    @is_finished = token.kind is :end
+    return found
   }
 
-  if separates_terms and @brackets.last() is some(:multiplies) and @term is some(term) {
-    @survey = Survey(token.span, @brackets.size, term.span.start)
-  } else if is_sign {
+  if @term is none { @term = Term(token.span.start) }
+  edit term = @term else panic("a term has begun")
+  if placed.separates_terms() and term.bracket_to_multiply_out() is not none {
+    @survey = Survey(token.span, placed.depth, term.span.start)
+  } else if token.kind is :plus | :minus {
     found.push(Site { span: token.span, role: :sign })
   }
 
-  if not ends_side { @extend_term(line, token) }
+  term.accept(placed)
+  found
+}
 
-  @position = token.span.end
-  @previous = token.kind
+fn sites_of(term: Term) -> List<Site> {
+  var found: List<Site> = [Site { span: term.span, role: :term }]
+  for coefficient in term.coefficients() {
+    found.push(Site { span: term.span, role: :coefficient(coefficient) })
+  }
+
   found
 }
 
@@ -153,18 +152,4 @@ fn sites_at(sign: Span, bracket: Bracket, line: Str) -> List<Site> {
 
   found.push(Site { span: sign, role: :sign })
   found
-}
-
-fn Finder.extend_term(edit self, line: Str, token: Token) {
-  var term = @term.take() else Term(token.span.start)
-  term.accept(line, token)
-  @term = term
-
-  if token.kind is :open { @brackets.push(@operation) }
-  if token.kind is :close { _ = @brackets.pop() }
-  @operation = match token.kind {
-    :divide => :divides
-    :plus | :minus => @operation
-    else => :multiplies
-  }
 }

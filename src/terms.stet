@@ -1,6 +1,7 @@
-// Finds the coefficients of a term that a student might clear. A term may be as long as its line,
-// so this goes a token at a time.
-import ./tokens { Kind, Span, Token }
+// Remembers what a scan has passed in a term that's outside all brackets: the brackets that are
+// still open, and the coefficients that a student might clear.
+import ./cursors { Placed }
+import ./tokens { Span }
 
 // - `:all_but` is the whole term apart from its core, which is the unknown or a bracket that holds
 //   it.
@@ -23,107 +24,122 @@ pub fn Coefficient.cleared_from(self, line: Str, term: Span) -> Text {
   }
 }
 
-// The part of a term that has been scanned, in which `depth` brackets are open. A bracket that
-// comes before any factor may turn out to hold the whole term, so `product` goes into it, and comes
-// back out when it closes. `outer_minuses` has `is_negative` for each product that it's inside. No
-// more is kept of those, since every wrong line may have a search waiting 200 brackets deep.
+// `awaits_divisor` holds from a division sign, through any signs after it, to the next factor.
 pub type Term {
   pub readonly span: Span,
-  depth: Int = 0,
-  follows_value: Bool = false,
-  has_letter: Bool = false,
-  outer_minuses: List<Bool> = [],
+  brackets: List<OpenBracket> = [],
+  awaits_divisor: Bool = false,
+  latest_letter: Size? = none,
   product: Product = Product {},
 }
 
+// Every wrong line may have a search waiting 200 brackets deep, so this is kept small.
+// `was_negative` is the product's `is_negative` as the bracket opened.
+type OpenBracket { start: u32, is_divisor: Bool, was_negative: Bool }
+
+// The factors that are inside `depth` brackets. A bracket that comes before any factor may turn out
+// to hold the whole term, so the product goes into that one, and comes back out when it closes.
 type Product {
+  depth: Size = 0,
   is_negative: Bool = false,  // whether all the signs before the first factor come to a minus
   is_sum: Bool = false,       // whether it has turned out to be more than one term
   factor_count: Int = 0,
-  first_start: Size = 0,
-  latest_start: Size = 0,
-  core: Span? = none,
+  core: Span? = none,                // the factor that holds the unknown, and isn't a divisor
   division: Span? = none,            // the latest factor with its division sign, if it's a divisor
   in_first: List<Coefficient> = [],  // the coefficients that were found inside the first factor
 }
 
 pub fn Term.new(start: Size) -> Term { Term { span: Span { start, end: start } } }
 
-pub fn Term.accept(edit self, line: Str, token: Token) {
-  if @depth > @outer_minuses.size {
-    @product.extend_factor(token)
-  } else if token.kind is :open and @product.factor_count == 0 {
-    @outer_minuses.push(@product.is_negative)
-  } else if token.kind is :close {
-    @leave_bracket(line, token.span.end)
-  } else {
-    @product.accept(token, @follows_value)
-  }
-
-  if token.kind is :open { @depth += 1 }
-  if token.kind is :close { @depth -= 1 }
-  if token.kind is :letter { @has_letter = true }
-  @span.end = token.span.end
-  @follows_value = token.kind.ends_value()
+// Where the innermost open bracket starts, unless it's a divisor, which can't be multiplied out.
+pub fn Term.bracket_to_multiply_out(self) -> Size? {
+  bracket = try @brackets.last()
+  if bracket.is_divisor { none } else { Size(bracket.start) }
 }
 
-// There are at most three, and they're tried in this order.
+// They're tried in this order. The rows are those of README.md's table of coefficients.
 pub fn Term.coefficients(self) -> List<Coefficient> {
   core = @product.core else return []
   if @product.is_sum { return [] }
-
+  has_other_factors = @product.factor_count > 1
   var found = List<Coefficient>()
-  if @product.factor_count == 1 {
-    // This is -1. Clearing it is the same at any depth, so only the outermost counts.
-    if @product.is_negative and not @outer_minuses.has(true) { found.push(:all_but(core)) }
-    return found + @product.in_first
-  }
 
-  found.push(:all_but(core))
+  // Row 1 is all the rest of the term.
+  if has_other_factors { found.push(:all_but(core)) }
 
-  // In a term like `x/2`, the second would be the same as the first.
-  if @product.division is some(division) and (@product.factor_count > 2 or @product.is_negative) {
-    found.push(:division(division))
-  }
+  // Row 2 is -1. Clearing that is the same at any depth, so only the outermost counts.
+  if not has_other_factors and @has_outermost_minus() { found.push(:all_but(core)) }
+
+  // Row 3 is one over the last divisor. In a term like `x/2`, row 1 has already given that.
+  is_just_divided = @product.factor_count == 2 and not @product.is_negative
+  if @product.division is some(division) and not is_just_divided { found.push(:division(division)) }
+
+  // Row 4 is those inside brackets that hold the whole term.
+  if not has_other_factors { found.extend(@product.in_first) }
 
   found
 }
 
-// The bracket that held the product becomes the first factor of the one around it.
-fn Term.leave_bracket(edit self, line: Str, end: Size) {
-  start = line[..@product.first_start].find_last('(') else panic("the bracket was opened")
-  in_first = @coefficients()
-  @product = Product {
-    is_negative: @outer_minuses.pop() else panic("the bracket was opened"),
-    factor_count: 1,
-    first_start: start,
-    latest_start: start,
-    core: if @has_letter { Span { start, end } } else { none },
-    in_first,
-  }
+fn Term.has_outermost_minus(self) -> Bool {
+  @product.is_negative and not @brackets.any(bracket => bracket.was_negative)
 }
 
-// Takes a token that's outside the brackets of the product's factors, or that opens one.
-fn Product.accept(edit self, token: Token, follows_value: Bool) {
+pub fn Term.accept(edit self, token: Placed) {
+  if token.kind is :letter { @latest_letter = token.span.start }
+  if token.kind is :close {
+    @close_bracket(token)
+  } else if token.depth == @product.depth {
+    @product.accept(token)
+  }
+
+  if token.kind is :open { @open_bracket(token) }
+  if token.kind is not (:plus | :minus) { @awaits_divisor = token.kind is :divide }
+  @span.end = token.span.end
+}
+
+fn Term.open_bracket(edit self, opener: Placed) {
+  @brackets.push(OpenBracket {
+    start: u32(opener.span.start),
+    is_divisor: @awaits_divisor,
+    was_negative: @product.is_negative,
+  })
+
+  if @product.factor_count == 0 { @product.depth += 1 }
+}
+
+fn Term.close_bracket(edit self, closer: Placed) {
+  depth = closer.depth - 1
+  bracket = @brackets[depth]
+  if @product.depth > depth {
+    @product = Product { depth, is_negative: bracket.was_negative, in_first: @coefficients() }
+  }
+
+  if @product.depth == depth {
+    holds_unknown = @latest_letter is some(letter) and letter > bracket.start
+    @product.add_factor(Span { start: bracket.start, end: closer.span.end }, holds_unknown)
+  }
+
+  @brackets.truncate(depth)
+}
+
+// Takes a token at the product's own depth. A bracket isn't a factor until it closes.
+fn Product.accept(edit self, token: Placed) {
   if @factor_count == 0 and token.kind is :minus { @is_negative = not @is_negative }
-  if follows_value {
+  if @factor_count > 0 and token.separates_terms() { @is_sum = true }
+  if token.follows_value {
     @division = if token.kind is :divide { token.span } else { none }
   }
 
-  if follows_value and token.kind is :plus | :minus { @is_sum = true }
-  if token.kind is :number | :letter | :open {
-    if @factor_count == 0 { @first_start = token.span.start }
-    @factor_count += 1
-    @latest_start = token.span.start
-    @extend_factor(token)
+  if token.kind is :number | :letter {
+    @add_factor(token.span, holds_unknown: token.kind is :letter)
   }
 }
 
-// The core is the whole factor that the letter is in, so it grows until that factor ends.
-fn Product.extend_factor(edit self, token: Token) {
+fn Product.add_factor(edit self, factor: Span, holds_unknown: Bool) {
+  @factor_count += 1
   if edit @division is some(division) {
-    division.end = token.span.end
-  } else if token.kind is :letter or @core?.start == @latest_start {
-    @core = Span { start: @latest_start, end: token.span.end }
+    division.end = factor.end
+  } else if holds_unknown {
+    @core = factor
   }
 }
