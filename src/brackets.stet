@@ -1,6 +1,7 @@
-// Finds the bracket that a sign is in, and the factors around it. They may reach a long way from
-// the sign, so this goes a token at a time.
-import ./tokens { Kind, Span, Token }
+// Finds the end of the bracket that a sign is in, and the factors around it. They may reach a long
+// way from the sign, so this goes a token at a time.
+import ./cursors { Cursor, Placed }
+import ./tokens { Span, Token }
 
 // `term` is the term that the bracket is directly in, less any plus signs that it starts with.
 pub data Bracket { span: Span, term: Span }
@@ -18,45 +19,51 @@ pub fn Bracket.factors(self, line: Str) -> List<Span> {
   factors.filter(factor => factor.start < factor.end)
 }
 
-// `depth` counts the brackets that are open, from 0 in the term that's wanted. Until the sign has
-// been passed, `term` and `bracket` are just the latest ones at that depth.
+// Looks for the start of the bracket's term, the end of the bracket and the end of that term, in
+// that order. The term is inside `term_depth` other brackets.
 pub type Survey {
   pub readonly sign: Span,
-  pub readonly position: Size,
-  depth: Int,
-  previous: Kind? = none,
-  term: Span? = none,
-  bracket: Span = Span { start: 0, end: 0 },
+  pub readonly cursor: Cursor,
+  term_depth: Size,
+  term_start: Size? = none,
+  bracket_start: Size,
+  bracket_end: Size? = none,
 }
 
-// `start` is where a term outside all brackets begins. The sign is `depth` brackets deep in it.
-pub fn Survey.new(sign: Span, depth: Int, start: Size) -> Survey {
-  Survey { sign, position: start, depth: 1 - depth }
+// `from` is the start of the term that holds the sign and is outside all brackets.
+pub fn Survey.new(sign: Placed, bracket_start: Size, from: Size) -> Survey {
+  Survey { sign: sign.span, cursor: Cursor(from), term_depth: sign.depth - 1, bracket_start }
 }
 
-// Takes the token at `position`. Returns the bracket if its term ended just before that.
+// Takes the token at its cursor. Returns the bracket if its term ended just before that.
 pub fn Survey.accept(edit self, token: Token) -> Bracket? {
-  claim result is not none or (token.kind is not :end and @position == token.span.end)
+  claim result is not none or (token.kind is not :end and @cursor.position == token.span.end)
 
-  follows_value = @previous is some(kind) and kind.ends_value()
-  ends_term = token.kind is :close or (token.kind is :plus | :minus and follows_value)
-  is_past_sign = @position > @sign.start
-  if token.kind is :equals | :end or (@depth == 0 and ends_term and is_past_sign) {
-    return Bracket { span: @bracket, term: @term else panic("the sign is in a bracket") }
+  previous_end = @cursor.position
+  placed = @cursor.pass(token)
+  if token.span.start <= @bracket_start {
+    @look_for_term_start(placed)
+  } else if @bracket_end is none {
+    if token.kind is :close and placed.depth == @term_depth + 1 { @bracket_end = token.span.end }
+  } else if placed.ends_term_at(@term_depth) {
+    return @bracket(term_end: previous_end) else panic("the term and its bracket were found")
   }
 
-  if @depth < 0 or (@depth == 0 and ends_term) { @term = none }
-  if @depth == 0 and @term is none and token.kind is not :plus { @term = token.span }
-  if edit @term is some(term) { term.end = token.span.end }
-
-  if @depth == 0 and token.kind is :open and not is_past_sign { @bracket = token.span }
-  if @depth == 1 and token.kind is :close and @bracket.end <= @sign.start {
-    @bracket.end = token.span.end
-  }
-
-  if token.kind is :open { @depth += 1 }
-  if token.kind is :close { @depth -= 1 }
-  @position = token.span.end
-  @previous = token.kind
+  if placed.ends_side() { panic("a term ends within its side") }
   none
+}
+
+// The bracket's term is the last one to start at its depth before the bracket opens.
+fn Survey.look_for_term_start(edit self, token: Placed) {
+  if token.ends_term_at(@term_depth) { @term_start = none }
+  if @term_start is none and token.depth == @term_depth and token.kind is not (:plus | :close) {
+    @term_start = token.span.start
+  }
+}
+
+fn Survey.bracket(self, term_end: Size) -> Bracket? {
+  Bracket {
+    span: Span { start: @bracket_start, end: try @bracket_end },
+    term: Span { start: try @term_start, end: term_end },
+  }
 }

@@ -1,4 +1,10 @@
 // Finds the places in an equation where a slip could be made, a few tokens at a time.
+//
+// A Finder goes along the line once, and reports each site. It has three helpers:
+// - A Cursor says how deep each token is, and whether it ends a term.
+// - A Term remembers what has been passed, and so knows the open brackets and the coefficients.
+// - A Survey looks beyond a sign in a bracket, for the factors on both sides of that bracket. It
+//   goes over the term again with a Cursor of its own, while the Finder waits.
 import ./brackets { Bracket, Survey }
 import ./cursors { Cursor }
 import ./effort { Effort }
@@ -61,7 +67,7 @@ pub spec fn is_site(line: Str, site: Site) -> Bool { Finder().will_report(line, 
 pub spec fn Finder.will_report(self, line: Str, site: Site) -> Bool {
   decreases (
     if @is_finished { 0 } else { max(line.size - @cursor.position, 0) + 1 },
-    if @survey is some(survey) { max(line.size - survey.position, 0) + 1 } else { 0 },
+    if @survey is some(survey) { max(line.size - survey.cursor.position, 0) + 1 } else { 0 },
   )
 
   not @is_finished
@@ -83,7 +89,7 @@ pub fn Finder.advance(edit self, line: Str, edit effort: Effort) -> List<Site> {
   @scan(line, token)
 }
 
-fn Finder.position(self) -> Size { @survey?.position else @cursor.position }
+fn Finder.position(self) -> Size { @survey?.cursor.position else @cursor.position }
 
 // Lets a claim call `scan`, which edits its finder.
 fn Finder.after_scan(self, line: Str) -> (Finder, List<Site>)? {
@@ -98,7 +104,7 @@ fn Finder.scan(edit self, line: Str, token: Token) -> List<Site> {
       == Symbol { kind: token.kind, start: token.span.start, end: token.span.end } {
     if old @survey is some(earlier) {
       @cursor.position == old @cursor.position
-        and (@survey is none or earlier.position < @position() <= line.size)
+        and (@survey is none or earlier.cursor.position < @position() <= line.size)
     } else {
       @is_finished or old @cursor.position < @cursor.position <= line.size
     }
@@ -121,8 +127,8 @@ fn Finder.scan(edit self, line: Str, token: Token) -> List<Site> {
 
   if @term is none { @term = Term(token.span.start) }
   edit term = @term else panic("a term has begun")
-  if placed.separates_terms() and term.bracket_to_multiply_out() is not none {
-    @survey = Survey(token.span, placed.depth, term.span.start)
+  if placed.separates_terms() and term.bracket_to_multiply_out() is some(bracket_start) {
+    @survey = Survey(placed, bracket_start, from: term.span.start)
   } else if token.kind is :plus | :minus {
     found.push(Site { span: token.span, role: :sign })
   }
