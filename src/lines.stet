@@ -10,7 +10,10 @@ import ./verdict { Reading, Verdict, judge_first, judge_step }
 
 pub type Progress = underway(Reader) | ended(Reading)
 
-pub type HintState = not_needed | searching(Search) | found | nothing_found
+// Every turn looks through the classroom's lines for a search, which takes nearly twice as long if
+// the settled results are cases of their own.
+pub type HintState = searching(Search) | settled(HintResult)
+pub type HintResult = not_needed | found | nothing_found
 
 // `is_answer` is kept so that a short command can't make the server scan a long line.
 pub type Line {
@@ -19,7 +22,7 @@ pub type Line {
   pub readonly progress: Progress,
   pub readonly reading_time: Stopwatch = Stopwatch(),
   pub readonly verdict: Verdict? = none,
-  pub readonly hint: HintState = :not_needed,
+  pub readonly hint: HintState = :settled(:not_needed),
   pub readonly search_time: Stopwatch = Stopwatch(),
 }
   // The reading is always that of this text.
@@ -33,7 +36,7 @@ pub type Line {
   claim @is_answer == has_answer_form(@text)
 
   // No hint outlives the verdict that called for it.
-  claim (@hint is not :not_needed) == (@verdict == :wrong)
+  claim (@hint is not :settled(:not_needed)) == (@verdict == :wrong)
   claim if @hint is :searching(search) {
     search.has_missed_nothing() and @progress == :ended(:equation(search.written))
   }
@@ -109,14 +112,16 @@ pub fn Line.record_wrong_step(edit self, take above: Text) {
   @search_time = Stopwatch()
 }
 
-pub spec fn Line.without_verdict(self) -> Line { Line { ..self, verdict: none, hint: :not_needed } }
+pub spec fn Line.without_verdict(self) -> Line {
+  Line { ..self, verdict: none, hint: :settled(:not_needed) }
+}
 
 // Forgets all that depended on the line above.
 pub fn Line.forget_verdict(edit self) {
   claim self == (old self).without_verdict()
 
   @verdict = none
-  @hint = :not_needed
+  @hint = :settled(:not_needed)
 }
 
 // Returns the outcome once the search has ended, or has run out of time.
@@ -140,7 +145,7 @@ pub fn Line.search_more(edit self, time_limit: Duration) -> Outcome? {
   if outcome is none and not @search_time.has_reached(time_limit) { return none }
 
   best = outcome else search.best_so_far()
-  @hint = if best is :found(_) { :found } else { :nothing_found }
+  @hint = :settled(if best is :found(_) { :found } else { :nothing_found })
   best
 }
 

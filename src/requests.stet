@@ -20,7 +20,7 @@ pub spec fn Requests.are_about(self, lines: [Line]) -> Bool {
     and if @explainer is some(explainer) {
       @numbers.first() is some(number)
         and 1 < number <= lines.size
-        and lines[number - 1].hint is :nothing_found
+        and lines[number - 1].hint is :settled(:nothing_found)
         and explainer.above() == lines[number - 2].text
         and lines[number - 1].progress == :ended(:equation(explainer.written))
     } else {
@@ -80,7 +80,7 @@ pub fn Requests.answer_first(edit self, lines: [Line], time_limit: Duration) -> 
 
 // Only a wrong line that got no hint can have a working.
 fn explainer_for(lines: [Line], at: Size) -> Explainer? {
-  if lines[at].hint is not :nothing_found { return none }
+  if lines[at].hint is not :settled(:nothing_found) { return none }
   :ended(:equation(start)) = lines[at - 1].progress else panic("a wrong line follows an equation")
   :ended(:equation(written)) = lines[at].progress else panic("a wrong line is an equation")
   Explainer(lines[at - 1].text, start, written)

@@ -8,7 +8,7 @@ pub spec fn Worksheet.bears_out(self, news: News) -> Bool {
     :hint(number, _) => 1 <= number <= @lines.size and judge(@lines, number - 1) == :wrong
     :working(number, found) => 1 <= number <= @lines.size
       and (found is none
-        or (@is_marked_wrong(number) and @lines[number - 1].hint is :nothing_found))
+        or (@is_marked_wrong(number) and @lines[number - 1].hint is :settled(:nothing_found)))
     :first_fault(fault) => @first_fault() == fault
   }
 }
