@@ -1,6 +1,5 @@
 import ./helpers { long_line }
 import ./hints { Hint }
-import ./news
 
 test "a full classroom has room again when a student leaves" {
   var room = Classroom()

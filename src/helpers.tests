@@ -22,3 +22,15 @@ pub fn sites_in(line: Str) -> List<Site> {
 pub fn long_line(terms: Size, solution: Int) -> Text {
   "x{" + 1".repeat(terms)} = {terms + solution}"
 }
+
+// Each turn takes a millisecond by this clock.
+pub type TickingClock { pub time: MonotonicTime = MonotonicTime.distant_past() }
+
+pub TickingClock is Clock {
+  forward now, monotonic_micros
+
+  fn monotonic(edit self) -> MonotonicTime {
+    @time += 1ms
+    @time
+  }
+}
