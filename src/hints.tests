@@ -17,26 +17,41 @@ fn hint_for(above: Str, line: Str) -> Hint? {
 
 fn slip_for(above: Str, line: Str) -> Slip? { hint_for(above, line)?.slip }
 
-expect slip_for("2(x + 3) = 10", "2x + 3 = 10") == :partial_bracket
-expect slip_for("5 - (x - 3) = 1", "5 - x - 3 = 1") == :partial_bracket
-expect slip_for("(x + 4)/2 = 5", "x + 2 = 5") == :partial_bracket
-expect slip_for("3x - 5 = 7", "3x + 5 = 7") == :lost_minus
-expect slip_for("-2(x - 3) = 8", "-2x - 6 = 8") == :lost_minus
-expect slip_for("-2(x + 3) = 8", "-2x + 6 = 8") == :flipped_plus
-expect slip_for("2x + 3 = 11", "2x = 14") == :kept_sign
-expect slip_for("2x + 3 = 11", "11 + 3 = 2x") == :kept_sign
-expect slip_for("3x = x + 8", "4x = 8") == :kept_sign
-expect slip_for("2x + 3 = 11", "2x = 11") == :dropped_term
-expect slip_for("5 - 2x = 11", "2x = 6") == :lost_minus_moving
-expect slip_for("2x + 7 = 3", "2x = 4") == :subtracted_backwards
-expect slip_for("-2x = 6", "x = 3") == :lost_minus_dividing
-expect slip_for("-6 = 2x", "x = 3") == :lost_minus_dividing
-expect slip_for("x/2 = 6", "x = 3") == :wrong_inverse
-expect slip_for("2(x + 3) = 10", "x + 3 = 20") == :wrong_inverse
-expect slip_for("3x = 12", "x = 9") == :subtracted_coefficient
-expect slip_for("3x = 2", "x = 3/2") == :divided_backwards
-expect slip_for("2x + 4 = 10", "x + 2 = 10") == :scaled_one_side
-expect slip_for("x/2 + 3 = 5", "x + 3 = 10") == :scaled_one_term
+fn hint_at(slip: Slip, first_column: Int, last_column: Int) -> Hint? {
+  Hint { slip, first_column, last_column }
+}
+
+test "a slip in multiplying out a bracket is named" {
+  expect slip_for("2(x + 3) = 10", "2x + 3 = 10") == :partial_bracket
+  expect slip_for("5 - (x - 3) = 1", "5 - x - 3 = 1") == :partial_bracket
+  expect slip_for("(x + 4)/2 = 5", "x + 2 = 5") == :partial_bracket
+}
+
+test "a wrong sign is named" {
+  expect slip_for("3x - 5 = 7", "3x + 5 = 7") == :lost_minus
+  expect slip_for("-2(x - 3) = 8", "-2x - 6 = 8") == :lost_minus
+  expect slip_for("-2(x + 3) = 8", "-2x + 6 = 8") == :flipped_plus
+}
+
+test "a slip in moving a term is named" {
+  expect slip_for("2x + 3 = 11", "2x = 14") == :kept_sign
+  expect slip_for("2x + 3 = 11", "11 + 3 = 2x") == :kept_sign
+  expect slip_for("3x = x + 8", "4x = 8") == :kept_sign
+  expect slip_for("2x + 3 = 11", "2x = 11") == :dropped_term
+  expect slip_for("5 - 2x = 11", "2x = 6") == :lost_minus_moving
+  expect slip_for("2x + 7 = 3", "2x = 4") == :subtracted_backwards
+}
+
+test "a slip in clearing a coefficient is named" {
+  expect slip_for("-2x = 6", "x = 3") == :lost_minus_dividing
+  expect slip_for("-6 = 2x", "x = 3") == :lost_minus_dividing
+  expect slip_for("x/2 = 6", "x = 3") == :wrong_inverse
+  expect slip_for("2(x + 3) = 10", "x + 3 = 20") == :wrong_inverse
+  expect slip_for("3x = 12", "x = 9") == :subtracted_coefficient
+  expect slip_for("3x = 2", "x = 3/2") == :divided_backwards
+  expect slip_for("2x + 4 = 10", "x + 2 = 10") == :scaled_one_side
+  expect slip_for("x/2 + 3 = 5", "x + 3 = 10") == :scaled_one_term
+}
 
 test "a slip isn't named just because it leads to the same answer" {
   expect slip_for("2x + 3 = 11", each("x = 7", "4x = 28", "2x + 1 = 15")) is none
@@ -66,54 +81,65 @@ test "a slip that divides by zero is passed over" {
 }
 
 test "a hint's columns count characters" {
-  expect hint_for("2×x − 3 = 7", "2x = 4")
-    == Hint { slip: :kept_sign, first_column: 5, last_column: 7 }
+  expect hint_for("2×x − 3 = 7", "2x = 4") == hint_at(:kept_sign, 5, 7)
 }
 
-fn hint_at(slip: Slip, first_column: Int, last_column: Int) -> Hint? {
-  Hint { slip, first_column, last_column }
+test "a slip that needs the sides swapped is named only if none gives the line as written" {
+  expect hint_for("2x + 6 = 0", "2x = 6") == hint_at(:kept_sign, 4, 6)
+  expect hint_for("2x + 6 = 0", "6 = 2x") == hint_at(:kept_sign, 1, 2)
+  expect hint_for("0 = 3x - 12", "-12 = 3x") == hint_at(:kept_sign, 8, 11)
+  expect hint_for("x - 5 = 0", "x = -5") == hint_at(:kept_sign, 3, 5)
+  expect hint_for("2x + 3 = 11", "14 = 2x") == hint_at(:kept_sign, 4, 6)
 }
 
-expect hint_for("2x + 6 = 0", "2x = 6") == hint_at(:kept_sign, 4, 6)
-expect hint_for("2x + 6 = 0", "6 = 2x") == hint_at(:kept_sign, 1, 2)
-expect hint_for("0 = 3x - 12", "-12 = 3x") == hint_at(:kept_sign, 8, 11)
-expect hint_for("x - 5 = 0", "x = -5") == hint_at(:kept_sign, 3, 5)
-expect hint_for("2x + 3 = 11", "14 = 2x") == hint_at(:kept_sign, 4, 6)
+test "a slip in clearing a coefficient marks just that term of its side" {
+  expect hint_for("-2x + 4 = 10", "x - 2 = 5") == hint_at(:lost_minus_dividing, 1, 3)
+  expect hint_for("2x + 4 = 10", "x + 2 = 20") == hint_at(:wrong_inverse, 1, 2)
+  expect hint_for("2x + 4 = 10", "x + 2 = 1/5") == hint_at(:divided_backwards, 1, 2)
+  expect hint_for("2x + 4 = 10", "x + 4 = 8") == hint_at(:subtracted_coefficient, 1, 2)
+  expect hint_for("2x + 6 = 0", "x + 6 = 0") == hint_at(:scaled_one_term, 1, 2)
+}
 
-expect hint_for("-2x + 4 = 10", "x - 2 = 5") == hint_at(:lost_minus_dividing, 1, 3)
-expect hint_for("2x + 4 = 10", "x + 2 = 20") == hint_at(:wrong_inverse, 1, 2)
-expect hint_for("2x + 4 = 10", "x + 2 = 1/5") == hint_at(:divided_backwards, 1, 2)
-expect hint_for("2x + 4 = 10", "x + 4 = 8") == hint_at(:subtracted_coefficient, 1, 2)
-expect hint_for("2x + 6 = 0", "x + 6 = 0") == hint_at(:scaled_one_term, 1, 2)
+test "a minus before the unknown or its bracket is the coefficient -1" {
+  expect hint_for("5 - x = 2", "x - 5 = 2") == hint_at(:lost_minus_dividing, 3, 5)
+  expect hint_for("5 - x = 2", "5 + x = -2") == hint_at(:scaled_one_term, 3, 5)
+  expect hint_for("3 - (x + 1) = 5", "x + 1 - 3 = 5") == hint_at(:lost_minus_dividing, 3, 11)
+  expect hint_for("-x = 5", "x = 6") == hint_at(:subtracted_coefficient, 1, 2)
+  expect hint_for("-x = 5", "x = -1/5") == hint_at(:divided_backwards, 1, 2)
+  expect hint_for("-x = 5", "x = 5") == hint_at(:lost_minus, 1, 1)
+}
 
-expect hint_for("5 - x = 2", "x - 5 = 2") == hint_at(:lost_minus_dividing, 3, 5)
-expect hint_for("5 - x = 2", "5 + x = -2") == hint_at(:scaled_one_term, 3, 5)
-expect hint_for("3 - (x + 1) = 5", "x + 1 - 3 = 5") == hint_at(:lost_minus_dividing, 3, 11)
-expect hint_for("-x = 5", "x = 6") == hint_at(:subtracted_coefficient, 1, 2)
-expect hint_for("-x = 5", "x = -1/5") == hint_at(:divided_backwards, 1, 2)
-expect hint_for("-x = 5", "x = 5") == hint_at(:lost_minus, 1, 1)
-expect hint_for("x = 5", "x = 4") is none
-expect hint_for("(x) = 5", "x = 4") is none
+test "a bare unknown has no coefficient" {
+  expect hint_for("x = 5", "x = 4") is none
+  expect hint_for("(x) = 5", "x = 4") is none
+}
 
-expect hint_for("2x/3 + 1 = 5", "2x + 1 = 15") == hint_at(:scaled_one_term, 1, 4)
-expect hint_for("2x/3 = 4", "2x = 4") == hint_at(:scaled_one_side, 1, 4)
-expect hint_for("2x/3 = 4", "2x = 4/3") == hint_at(:wrong_inverse, 1, 4)
-expect hint_for("2x/3 = 4", "x = 8/3") == hint_at(:wrong_inverse, 1, 4)
-expect hint_for("1 - x/3 = 5", "1 - x = 15") == hint_at(:scaled_one_term, 3, 7)
-expect hint_for("2(x + 1)/3 + 1 = 5", "2(x + 1) + 1 = 15") == hint_at(:scaled_one_term, 1, 10)
-expect hint_for("(2/3)x + 1 = 5", "2x + 1 = 15") is none
-expect hint_for("(2x)/3 = 4", "x = 8/3") is none
-expect hint_for("x/2 + x/3 = 5", "3x + 2x = 5") is none
+test "a term that ends in a division can have just its divisor cleared" {
+  expect hint_for("2x/3 + 1 = 5", "2x + 1 = 15") == hint_at(:scaled_one_term, 1, 4)
+  expect hint_for("2x/3 = 4", "2x = 4") == hint_at(:scaled_one_side, 1, 4)
+  expect hint_for("2x/3 = 4", "2x = 4/3") == hint_at(:wrong_inverse, 1, 4)
+  expect hint_for("2x/3 = 4", "x = 8/3") == hint_at(:wrong_inverse, 1, 4)
+  expect hint_for("1 - x/3 = 5", "1 - x = 15") == hint_at(:scaled_one_term, 3, 7)
+  expect hint_for("2(x + 1)/3 + 1 = 5", "2(x + 1) + 1 = 15") == hint_at(:scaled_one_term, 1, 10)
+}
 
-expect hint_for("(x/2) = 6", "x = 3") == hint_at(:wrong_inverse, 1, 5)
-expect hint_for("(x/2) = 6", "x = 6") == hint_at(:scaled_one_side, 1, 5)
-expect hint_for("(x/2) = 6", "x = 1/12") == hint_at(:divided_backwards, 1, 5)
-expect hint_for("((2x)) = 8", "x = 6") == hint_at(:subtracted_coefficient, 1, 6)
-expect hint_for("4 + (-2x) = 10", "x - 2 = 5") == hint_at(:lost_minus_dividing, 3, 9)
-expect hint_for("((x + 1)/2) = 6", "x + 1 = 3") == hint_at(:wrong_inverse, 1, 11)
-expect hint_for("(x/2) + (x/3) = 5", "x + (x/3) = 10") == hint_at(:scaled_one_term, 1, 5)
-expect hint_for("5 - (x/2) = 6", "5 + x = -12") == hint_at(:scaled_one_term, 3, 9)
-expect hint_for("(2x/3) + 1 = 5", "2x + 1 = 15") == hint_at(:scaled_one_term, 1, 6)
+test "no other part of a coefficient is cleared by itself, and nor are two divisors at once" {
+  expect hint_for("(2/3)x + 1 = 5", "2x + 1 = 15") is none
+  expect hint_for("(2x)/3 = 4", "x = 8/3") is none
+  expect hint_for("x/2 + x/3 = 5", "3x + 2x = 5") is none
+}
+
+test "brackets round a whole term don't hide its coefficients" {
+  expect hint_for("(x/2) = 6", "x = 3") == hint_at(:wrong_inverse, 1, 5)
+  expect hint_for("(x/2) = 6", "x = 6") == hint_at(:scaled_one_side, 1, 5)
+  expect hint_for("(x/2) = 6", "x = 1/12") == hint_at(:divided_backwards, 1, 5)
+  expect hint_for("((2x)) = 8", "x = 6") == hint_at(:subtracted_coefficient, 1, 6)
+  expect hint_for("4 + (-2x) = 10", "x - 2 = 5") == hint_at(:lost_minus_dividing, 3, 9)
+  expect hint_for("((x + 1)/2) = 6", "x + 1 = 3") == hint_at(:wrong_inverse, 1, 11)
+  expect hint_for("(x/2) + (x/3) = 5", "x + (x/3) = 10") == hint_at(:scaled_one_term, 1, 5)
+  expect hint_for("5 - (x/2) = 6", "5 + x = -12") == hint_at(:scaled_one_term, 3, 9)
+  expect hint_for("(2x/3) + 1 = 5", "2x + 1 = 15") == hint_at(:scaled_one_term, 1, 6)
+}
 
 test "missing one of a bracket's factors is a slip, and missing both is two" {
   above = "2(x + 3)/4 = 5"
@@ -170,8 +196,7 @@ test "a line that also leaves a term undivided has two slips, and gets no hint" 
 fn bracketed(text: Str, depth: Size) -> Text { "{"(".repeat(depth)}{text}{")".repeat(depth)}" }
 
 test "a term in 200 brackets can be moved" {
-  expect hint_for("2x + {bracketed("3", 200)} = 11", "2x = 14")
-    == Hint { slip: :kept_sign, first_column: 4, last_column: 406 }
+  expect hint_for("2x + {bracketed("3", 200)} = 11", "2x = 14") == hint_at(:kept_sign, 4, 406)
 }
 
 test "a term in 200 brackets keeps its coefficients" {
