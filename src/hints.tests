@@ -1,6 +1,12 @@
-import ./guesses { count_queued, has_no_guess, queue_guess }
 import ./helpers { read_equation, sites_in }
 import ./model { Line, Sides, Slipped }
+
+// These let guesses.tests see how far a search's guesser gets in a turn.
+pub fn search_by(take guesser: Guesser, line: Str) -> Search {
+  Search { guesser, written: read_equation(line) }
+}
+
+pub fn guesser_of(search: Search) -> read Guesser { search.guesser }
 
 // Searches with a pause after every step.
 fn hint_for(above: Str, line: Str) -> Hint? {
@@ -355,44 +361,5 @@ test "a term's last divisor can be cleared by itself, just if the term ends ther
   expect hint_for("{term} + 1 = 100", line) == hint_at(:scaled_one_term, 1, term.char_count())
   for last in ["*5", "(5)", "/5"] {
     expect hint_for("{term}{last} + 1 = 100", "{rest}{last} + 1 = {100 * divisor}") is none
-  }
-}
-
-// How many guesses a search takes up in its first turn. The line above has no minus sign to lose,
-// so `lost_minus` is never read, where `dropped_term` is read and compared.
-fn guesses_in_a_turn(slip: Slip, above: Str, line: Str) -> Int {
-  var search = Search(above, read_equation(line)), turn = Effort {}
-  site = sites_in(above)[0]
-  for _ in 0..5_000 { queue_guess(edit search.guesser, Guess { slip, site }) }
-  expect search.advance(edit turn) is none
-  5_000 - count_queued(search.guesser)
-}
-
-test "copying an enormous line uses up a search's turn sooner" {
-  expect guesses_in_a_turn(:lost_minus, "x = 1", "x = 2") == 2_000
-  expect guesses_in_a_turn(:lost_minus, "x = 1{" ".repeat(99_995)}", "x = 2") == 2
-}
-
-test "comparing with an enormous number uses up a search's turn sooner" {
-  expect guesses_in_a_turn(:dropped_term, "x = 1", "x = 2") > 100
-  expect guesses_in_a_turn(:dropped_term, "x = 1", "x = {"2".repeat(99_996)}") <= 13
-}
-
-test "a search's turn ends even while it finds no site" {
-  var search = Search("x{"*1".repeat(5_000)} = 1", read_equation("x = 2"))
-  for _ in 0..5 {
-    var turn = Effort {}
-    expect search.advance(edit turn) is none
-    expect has_no_guess(search.guesser)
-  }
-}
-
-test "a search's turn ends while it looks for the ends of a bracket's term" {
-  brackets = "(1)".repeat(4_000)
-  var search = Search("2(x + 1{brackets}){brackets} = 1", read_equation("x = 2"))
-  for _ in 0..12 {
-    var turn = Effort {}
-    expect search.advance(edit turn) is none
-    expect has_no_guess(search.guesser)
   }
 }
