@@ -9,20 +9,19 @@ from harness import ENORMOUS, App, server
 
 PLACES = 5
 MEMORY = "2G"
+STUDENTS = range(6)
 
-# Each student's search for a hint takes all the time that it's given.
-LESSON = [
-    (student, number, line)
-    for student in range(6)
-    for number, line in enumerate(["+".join(["2x"] * 3_000) + "=5", "x=777"], 1)
-]
+
+def begin_lesson():
+    """Each student's search for a hint takes all the time that it's given."""
+    app = App()
+    app.write_step(STUDENTS, "+".join(["2x"] * 3_000) + "=5", "x=777")
+    return app
 
 
 def searching_for_hints():
-    app = App()
-    for line in LESSON:
-        app.write(*line)
-    awaited = {f"{kind} {student} 2" for kind in ("wrong", "first_fault") for student in range(6)}
+    app = begin_lesson()
+    awaited = {f"{kind} {student} 2" for kind in ("wrong", "first_fault") for student in STUDENTS}
     while awaited:
         awaited -= set(app.read_through(("wrong", "first_fault")))
     return app
@@ -39,11 +38,8 @@ def reading_lines():
 def searching_for_workings():
     """The search for this step's working takes over ten times as long as that for its hint."""
     app = App()
-    for student in range(60):
-        app.write(student, 1, f".{7 ** 220}(x+1){'+2x' * 20}=.{3 ** 400}(x+1)")
-        app.write(student, 2, "x = 17")
-    for _ in range(60):
-        app.read_through("no_hint")
+    app.write_step(range(60), f".{7 ** 220}(x+1){'+2x' * 20}=.{3 ** 400}(x+1)", "x = 17")
+    app.read_through("no_hint", 60)
     app.send("".join(f"explain {student} 2\n" for student in range(60)))
     app.read_through("ok 59 2")
     return app
@@ -82,7 +78,7 @@ def any_close_ends_the_work(process, apps):
     in_a_command.send("line ann 1 x =")
     in_a_refused_command.send(f"line ann 1 {ENORMOUS * 2}")
     in_a_refused_command.read_through("refused ann 1")
-    stopped_sending.socket.shutdown(socket.SHUT_WR)
+    stopped_sending.stop_sending()
     reset.socket.setsockopt(socket.SOL_SOCKET, socket.SO_LINGER, struct.pack("ii", 1, 0))
 
     time.sleep(0.2)
@@ -92,11 +88,9 @@ def any_close_ends_the_work(process, apps):
 
 
 def an_app_that_has_stopped_sending_gets_every_result():
-    app = App()
-    for line in LESSON:
-        app.write(*line)
+    app = begin_lesson()
     started = time.monotonic()
-    app.socket.shutdown(socket.SHUT_WR)
+    app.stop_sending()
 
     replies = []
     for reply in app.replies:
@@ -104,15 +98,12 @@ def an_app_that_has_stopped_sending_gets_every_result():
         assert replies.count("busy") <= time.monotonic() - started, "more than one busy a second"
     results = [reply for reply in replies if not reply.startswith(("ok", "first_fault", "busy"))]
     kinds = "start {} 1", "wrong {} 2", "no_hint {} 2"
-    assert sorted(results) == sorted(kind.format(s) for kind in kinds for s in range(6)), results
+    assert sorted(results) == sorted(kind.format(s) for kind in kinds for s in STUDENTS), results
 
 
 def an_app_that_stays_open_never_gets_busy():
-    app = App()
-    for line in LESSON:
-        app.write(*line)
-    for _ in range(6):
-        assert "busy" not in app.read_through("no_hint")
+    app = begin_lesson()
+    assert "busy" not in app.read_through("no_hint", len(STUDENTS))
 
 
 with server("600ms"):

@@ -9,6 +9,9 @@ import time
 
 ADDRESS = ("127.0.0.1", int(os.environ["PORT"]))
 
+# All of a class but one student.
+HOGS = [f"hog{student}" for student in range(29)]
+
 # A line of the greatest length, in which every term is added to an enormous fraction.
 ENORMOUS = ("x+." + "7" * 49_995 + "+1" * 25_000) + "=1"
 assert len(ENORMOUS) == 100_000
@@ -47,16 +50,27 @@ class App:
     def write(self, student, number, equation):
         self.send(f"line {student} {number} {equation}\n")
 
+    def write_step(self, students, above, line):
+        """Gives each of the students these two lines."""
+        for student in students:
+            self.write(student, 1, above)
+            self.write(student, 2, line)
+
+    def stop_sending(self):
+        self.socket.shutdown(socket.SHUT_WR)
+
     def close(self):
         """This is an ordinary close if every reply has been read, and otherwise a reset."""
         self.replies.close()
         self.socket.close()
 
-    def read_through(self, prefix):
+    def read_through(self, prefix, times=1):
+        """Returns the replies so far, once that many have begun with the prefix."""
         replies = []
         for reply in self.replies:
             replies.append(reply.strip())
-            if reply.startswith(prefix):
+            times -= reply.startswith(prefix)
+            if times == 0:
                 return replies
         raise AssertionError(f"the connection closed before {prefix}")
 
@@ -64,15 +78,21 @@ class App:
         """For an app that has stopped sending, and so ignores `busy`."""
         return [reply for reply in self.replies.read().splitlines() if reply != "busy"]
 
-    def exchange(self, lines):
-        """Sends the lines, closes the sending side and returns every reply."""
+    def exchange(self, lines, then=""):
+        """Sends the lines and any further commands, stops sending and returns every reply."""
         def send():
             for line in lines:
                 self.write(*line)
-            self.socket.shutdown(socket.SHUT_WR)
+            self.send(then)
+            self.stop_sending()
 
         threading.Thread(target=send, daemon=True).start()
         return self.read_to_end()
+
+
+def replies_to_step(above, line, then=""):
+    """Has ann write these two lines in a new classroom, and returns every reply."""
+    return App().exchange([("ann", 1, above), ("ann", 2, line)], then)
 
 
 def short_lines_are_prompt(app, load, usual_wait):

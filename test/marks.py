@@ -19,7 +19,7 @@ def short_lines_get_the_marks_that_a_pattern_gives():
     for first in range(0, len(lines), 64):
         batch = lines[first:first + 64]
         app.send("".join(f"line {student} 1 {line}\n" for student, line in enumerate(batch)))
-        replies = [reply for _ in batch for reply in app.read_through("first_fault")]
+        replies = app.read_through("first_fault", len(batch))
         app.send("".join(f"mark {student} 1\n" for student in range(len(batch))))
         for student, line in enumerate(batch):
             mark = "solved" if ANSWER.fullmatch(line.replace(" ", "")) else "unfinished"

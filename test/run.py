@@ -1,12 +1,14 @@
 #!/usr/bin/env python3
 """Tries the built server on what a simulation can't show: real time, real sockets and full size."""
 import random
-import socket
 import threading
 import time
 from fractions import Fraction
 
-from harness import ENORMOUS, LONGEST_NUMBERS, MANY_TERMS, App, server, short_lines_are_prompt
+from harness import (
+    ENORMOUS, HOGS, LONGEST_NUMBERS, MANY_TERMS,
+    App, replies_to_step, server, short_lines_are_prompt,
+)
 
 # Lines whose searches have brackets to measure: one long one, many in a row, many in one term, and
 # many inside each other.
@@ -64,49 +66,50 @@ def a_full_classroom_is_served():
     assert sum(reply.startswith("right") for reply in App().exchange(lines)) == 64 * 4
 
 
+def expect_hints(above, cases):
+    """Each case is a line to follow `above`, and how the last reply to it has to begin."""
+    for line, expected in cases:
+        replies = replies_to_step(above, line)
+        assert replies[-1].startswith(expected), replies
+
+
 def the_longest_lines_get_their_hints():
     n = "7" * 49_996
     above = f"{n}x + {n} = 1"
     assert len(above) == 100_000
-    for line, hint in [
-        (f"{n}x = 1 + {n}", "kept_sign 49999-99996"),
-        (f"1 + {n} = {n}x", "kept_sign 49999-99996"),
-        (f"x + 1 = {n}", "wrong_inverse 1-49997"),
-    ]:
-        replies = App().exchange([("ann", 1, above), ("ann", 2, line)])
-        assert replies[-1].startswith(f"hint ann 2 {hint} "), replies
+    expect_hints(above, [
+        (f"{n}x = 1 + {n}", "hint ann 2 kept_sign 49999-99996 "),
+        (f"1 + {n} = {n}x", "hint ann 2 kept_sign 49999-99996 "),
+        (f"x + 1 = {n}", "hint ann 2 wrong_inverse 1-49997 "),
+    ])
 
 
 def the_longest_brackets_get_their_hints():
     ones = "(1)" * 16_664
     above = f"-2{ones}(x+3){ones}/4 = 5"
     assert len(above) == 99_997
-    for line, hint in [
+    expect_hints(above, [
         ("(-2x + 3)/4 = 5", "hint ann 2 partial_bracket 49997-49997 "),
         ("5 = -2x - 3/2", "hint ann 2 partial_bracket 49997-49997 "),
         ("-2x + 3/4 = 5", "no_hint ann 2"),
-    ]:
-        replies = App().exchange([("ann", 1, above), ("ann", 2, line)])
-        assert replies[-1].startswith(hint), replies
+    ])
 
 
 def the_longest_terms_get_their_hints():
     term = "\u2013(" * 199 + "\u00a0" * 20_000 + " 2x" + "*1" * 29_496 + "/3" + ")" * 199
     above = f"{term} + 1 = 5"
     assert len(above.encode()) == 100_000
-    for line, slip in [
-        ("2x/3 - 1 = 5", "lost_minus_dividing"),
-        ("x + 1 = -7.5", "scaled_one_term"),
-        ("3 - 2x = 5", "scaled_one_side"),
-    ]:
-        replies = App().exchange([("ann", 1, above), ("ann", 2, line)])
-        assert replies[-1].startswith(f"hint ann 2 {slip} 1-{len(term)} "), replies
+    expect_hints(above, [
+        ("2x/3 - 1 = 5", f"hint ann 2 lost_minus_dividing 1-{len(term)} "),
+        ("x + 1 = -7.5", f"hint ann 2 scaled_one_term 1-{len(term)} "),
+        ("3 - 2x = 5", f"hint ann 2 scaled_one_side 1-{len(term)} "),
+    ])
 
 
 def enormous_lines_hold_nobody_up():
     app = App()
-    for student in range(29):
-        app.write(f"hog{student}", 1, ENORMOUS)
+    for hog in HOGS:
+        app.write(hog, 1, ENORMOUS)
     replies = app.read_through("ok hog28")
 
     replies += short_lines_are_prompt(app, "29 enormous lines", usual_wait=0.2)
@@ -118,10 +121,8 @@ def enormous_lines_hold_nobody_up():
 
 def enormous_searches_hold_nobody_up(load, above, line, usual_wait):
     app = App()
-    for student in range(29):
-        app.write(f"hog{student}", 1, above)
-        app.write(f"hog{student}", 2, line)
-    replies = [reply for _ in range(29) for reply in app.read_through("wrong hog")]
+    app.write_step(HOGS, above, line)
+    replies = app.read_through("wrong hog", len(HOGS))
 
     replies += short_lines_are_prompt(app, load, usual_wait)
     app.write("bob", 1, "2x + 3 = 11")
@@ -171,11 +172,8 @@ def commands_are_read_promptly_beside(load, above, line):
     """Reading should take about twice as long as in a quiet classroom, whatever is being read."""
     app = App()
     quiet = {name: wait_behind(app, backlog) for name, backlog in BACKLOGS.items()}
-    for student in range(29):
-        app.write(f"hog{student}", 1, above)
-        app.write(f"hog{student}", 2, line)
-    for _ in range(29):
-        app.read_through("wrong hog")
+    app.write_step(HOGS, above, line)
+    app.read_through("wrong hog", len(HOGS))
 
     late = []
     for name, backlog in BACKLOGS.items():
@@ -194,7 +192,7 @@ def a_flood_of_commands_stops_no_check():
 def a_new_classroom_waits_for_no_other():
     """A listener can hold a newcomer behind a busy one, once it has seen a few that were busy."""
     for _ in range(3):
-        App().exchange([("ann", 1, "x" + "+1" * 400 + "=1"), ("ann", 2, "x = 17")])
+        replies_to_step("x" + "+1" * 400 + "=1", "x = 17")
     busy = App()
     busy.send(f"line hog 1 x{'+1' * 3_000}=1\nline hog 2 x = 17\n")
     busy.read_through("ok hog 2")
@@ -209,8 +207,8 @@ def a_classroom_that_has_stopped_sending_still_gives_way(process):
     app = App()
     app.write("hog", 1, MANY_TERMS)
     app.write("hog", 2, "x = 17")
-    app.socket.sendall(b"erase hog 1")  # This is dropped, and mustn't hold back the replies.
-    app.socket.shutdown(socket.SHUT_WR)
+    app.send("erase hog 1")  # This is dropped, and mustn't hold back the replies.
+    app.stop_sending()
     app.read_through("first_fault hog 2")
 
     started = time.monotonic()
@@ -226,14 +224,14 @@ def a_classroom_that_has_stopped_sending_still_gives_way(process):
 
 def a_search_gets_two_seconds():
     started = time.monotonic()
-    replies = App().exchange([("ann", 1, MANY_TERMS), ("ann", 2, "x = 17")])
+    replies = replies_to_step(MANY_TERMS, "x = 17")
     taken = time.monotonic() - started
     assert replies[-3:] == ["wrong ann 2", "first_fault ann 2", "no_hint ann 2"], replies
     assert 2 <= taken < 10, taken
 
 
 def a_slow_wrong_line_times_out():
-    replies = App().exchange([("ann", 1, "x = 1"), ("ann", 2, ENORMOUS)])
+    replies = replies_to_step("x = 1", ENORMOUS)
     assert replies[-2:] == ["timeout ann 2", "first_fault ann unknown 2"], replies
     assert "wrong ann 2" not in replies
 

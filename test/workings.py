@@ -1,10 +1,9 @@
 #!/usr/bin/env python3
 """Tries `explain` on the built server, in real time and at full size."""
 import random
-import socket
 import time
 
-from harness import MANY_TERMS, App, server, short_lines_are_prompt
+from harness import HOGS, MANY_TERMS, App, replies_to_step, server, short_lines_are_prompt
 
 rng = random.Random(17)
 
@@ -26,14 +25,6 @@ LOADS = {
 }
 
 
-def replies_to_explain(above, line):
-    """Asks for line 2's working, closes the sending side and returns every reply."""
-    app = App()
-    app.send(f"line ann 1 {above}\nline ann 2 {line}\nexplain ann 2\n")
-    app.socket.shutdown(socket.SHUT_WR)
-    return app.read_to_end()
-
-
 def the_longest_lines_get_their_workings():
     n, m = digits(49_992), digits(49_997)
     above = f"2x + 3 = 11*{n}/{n}".ljust(100_000)
@@ -44,13 +35,13 @@ def the_longest_lines_get_their_workings():
         (f"16 = x*{n}/{n}", "working ann 2 slip_second -8=-2x wrong_inverse 4-6 "),
         (f"x = {n}/{m}", "no_working ann 2"),
     ]:
-        replies = replies_to_explain(above, line)
+        replies = replies_to_step(above, line, then="explain ann 2\n")
         assert replies[-2] == "no_hint ann 2" and replies[-1].startswith(working), replies
 
 
 def a_search_gets_its_own_time_and_sends_its_best():
     started = time.monotonic()
-    replies = replies_to_explain(MANY_TERMS, "x = 49999")
+    replies = replies_to_step(MANY_TERMS, "x = 49999", then="explain ann 2\n")
     taken = time.monotonic() - started
     assert replies[-2] == "no_hint ann 2", replies
     assert replies[-1].startswith("working ann 2 slip_second x+49998=1 kept_sign 2-7 "), replies
@@ -59,29 +50,26 @@ def a_search_gets_its_own_time_and_sends_its_best():
 
 def searches_hold_nobody_up(load, above, line, usual_wait):
     app = App()
-    for student in range(29):
-        app.write(f"hog{student}", 1, above)
-        app.write(f"hog{student}", 2, line)
-    for _ in range(29):
-        app.read_through("no_hint hog")
+    app.write_step(HOGS, above, line)
+    app.read_through("no_hint hog", len(HOGS))
 
-    app.send("".join(f"explain hog{student} 2\n" for student in range(29)))
+    app.send("".join(f"explain {hog} 2\n" for hog in HOGS))
     answered = 0
-    while answered < 29:
+    while answered < len(HOGS):
         replies = short_lines_are_prompt(app, f"29 workings of {load}", usual_wait)
         answered += sum(reply.startswith("no_working hog") for reply in replies)
 
 
 def a_flood_of_requests_holds_nobody_up():
     app = App()
-    for student in range(29):
+    for hog in HOGS:
         for number in range(1, 201):
-            app.write(f"hog{student}", number, f"x = {number}")
-        app.read_through(f"no_hint hog{student} 200")
+            app.write(hog, number, f"x = {number}")
+        app.read_through(f"no_hint {hog} 200")
 
-    for student in range(29):
-        app.send("".join(f"explain hog{student} {number}\n" for number in range(1, 201)) * 2)
-        app.read_through(f"ok hog{student} 200")
+    for hog in HOGS:
+        app.send("".join(f"explain {hog} {number}\n" for number in range(1, 201)) * 2)
+        app.read_through(f"ok {hog} 200")
     short_lines_are_prompt(app, "requests for 5,800 lines", usual_wait=0.2)
 
 
