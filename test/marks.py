@@ -6,13 +6,14 @@ import time
 
 from harness import App, server
 
-# README.md's words for an answer, once the spaces are gone.
-PLAIN = r"[-−]?(\d+|\d+\.\d*|\.\d+|\d+[/÷]\d+)"
+# README.md's words for a space, and for an answer once its spaces are gone.
+SPACE = re.compile(r"[ \u00a0]")
+PLAIN = r"[-−\u2013]?(\d+|\d+\.\d*|\.\d+|\d+[/÷]\d+)"
 ANSWER = re.compile(f"x={PLAIN}|{PLAIN}=x|{PLAIN}={PLAIN}")
 
 
 def short_lines_get_the_marks_that_a_pattern_gives():
-    keys = ["x", "2", ".", "−", "+", "/", "(", ")", " "]
+    keys = ["x", "2", ".", "−", "\u2013", "+", "/", "(", ")", " ", "\u00a0"]
     sides = ["".join(side) for size in range(1, 5) for side in itertools.product(keys, repeat=size)]
     lines = [line for side in sides for line in (f"x={side}", f"{side}=-1÷3")]
     app, seen = App(), set()
@@ -22,7 +23,7 @@ def short_lines_get_the_marks_that_a_pattern_gives():
         replies = app.read_through("first_fault", len(batch))
         app.send("".join(f"mark {student} 1\n" for student in range(len(batch))))
         for student, line in enumerate(batch):
-            mark = "solved" if ANSWER.fullmatch(line.replace(" ", "")) else "unfinished"
+            mark = "solved" if ANSWER.fullmatch(SPACE.sub("", line)) else "unfinished"
             if f"start {student} 1" not in replies:
                 mark = "wrong"
             assert app.read_through("marked") == [f"marked {student} 1 {mark}"], line
