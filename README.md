@@ -1,13 +1,21 @@
 # Algebra Steps for Thirty
 
-A classroom server that checks students' steps in solving linear equations. It says whether each line has the same solutions as the one above, finds each student's first faulty line, and offers a hint when a common slip explains a wrong step. If none does, the app can ask for a line that the student may have skipped. It also marks work that's handed in. Students take turns of about half a millisecond, so one enormous expression doesn't hold up the class.
+This is a server for a class that's learning to solve linear equations. The students work line by line in a classroom app, which sends every line to the server over one TCP connection.
+
+The server says whether each line has the same solutions as the one above, whatever method the student used, and finds each student's first faulty line. When a common [slip](#slips) explains a wrong step, it offers a hint. If none does, the app can ask for a [working](#workings), which shows a line that the student may have skipped. The server also [marks](#marks) work that's handed in. Students take turns of about half a millisecond, so one enormous expression doesn't hold up the class.
+
+## Running it
+
+Build the server and start it:
 
     stet build
     tmp/main --listen 127.0.0.1:7030
 
-`--time-limit` is how much of the server's time one check may use, not counting its waits for a turn. The default is `2s`, and each search for a hint or a working gets as much again.
+In another terminal, connect with any TCP client, such as `nc 127.0.0.1 7030`. If you have none, bash can be one:
 
-Connect with any TCP client, and send the lines marked `>`:
+    bash -c 'exec 3<>/dev/tcp/127.0.0.1/7030; cat <&3 & cat >&3; kill $!'
+
+Type the lines that are marked `>` one at a time, without that mark. The other lines are the server's replies. Here a student called ann gets her second line wrong twice, and then mends it.
 
     > line ann 1 2x + 3 = 11
     ok ann 1
@@ -32,6 +40,28 @@ Connect with any TCP client, and send the lines marked `>`:
     first_fault ann none
     > mark ann 2
     marked ann 2 unfinished
+
+The option `--time-limit` sets how much of the server's time one check may use, not counting its waits for a turn. The default is `2s`, and each search for a hint or a working gets as much again.
+
+## Slips
+
+The server knows thirteen slips. The last six are made in clearing a [coefficient](#coefficients).
+
+| Slip | What the student does | Line above | Student's line |
+|-|-|-|-|
+| `partial_bracket` | Applies what's outside a bracket to only part of it. | `2(x + 3) = 10` | `2x + 3 = 10` |
+| `lost_minus` | Loses a minus sign. | `3x - 5 = 7` | `3x + 5 = 7` |
+| `flipped_plus` | Gives the term after a plus the wrong sign. | `-2(x + 3) = 8` | `-2x + 6 = 8` |
+| `kept_sign` | Moves a term across without changing its sign. | `2x + 3 = 11` | `2x = 14` |
+| `dropped_term` | Takes a term away from only one side. | `2x + 3 = 11` | `2x = 11` |
+| `lost_minus_moving` | Moves a term across, and loses the minus that came after it. | `5 - 2x = 11` | `2x = 6` |
+| `subtracted_backwards` | Moves a term across, and subtracts the wrong way round. | `2x + 7 = 3` | `2x = 4` |
+| `lost_minus_dividing` | Loses a minus in dividing by the coefficient. | `-2x = 6` | `x = 3` |
+| `wrong_inverse` | Mixes up multiplying and dividing. | `x/2 = 6` | `x = 3` |
+| `subtracted_coefficient` | Subtracts the coefficient instead of dividing by it. | `3x = 12` | `x = 9` |
+| `divided_backwards` | Divides the wrong way round. | `3x = 2` | `x = 3/2` |
+| `scaled_one_side` | Multiplies or divides only one side. | `2x + 4 = 10` | `x + 2 = 10` |
+| `scaled_one_term` | Multiplies or divides one term and the other side, but not the remaining terms. | `x/2 + 3 = 5` | `x + 3 = 10` |
 
 ## Protocol
 
@@ -62,7 +92,7 @@ Results are sent as they're ready, so the app has to keep reading.
 | `unreadable STUDENT N COLUMN MESSAGE` | The line couldn't be read as a linear equation. |
 | `timeout STUDENT N` | The check ran out of time. Sending the line again starts a new one. |
 | `unchecked STUDENT N MESSAGE` | The line above is unreadable, timed out or has a different unknown. |
-| `hint STUDENT N SLIP FIRST-LAST QUESTION` | Making SLIP at those columns of the line **above** gives wrong line N. A slip that gives it as written is named ahead of one that gives it with its sides swapped. [src/slips.stet](src/slips.stet) lists the slips. |
+| `hint STUDENT N SLIP FIRST-LAST QUESTION` | Making that [slip](#slips) at those columns of the line **above** gives wrong line N. A slip that gives it as written is named ahead of one that gives it with its sides swapped. |
 | `no_hint STUDENT N` | No slip explains wrong line N, or none was found in time. |
 | `working STUDENT N ORDER SKIPPED SLIP FIRST-LAST QUESTION` | One slip and one sound step lead from the line above to line N, by way of the line SKIPPED. |
 | `no_working STUDENT N` | Line N isn't a wrong line that got `no_hint`, or it has no working, or none was found in time. |
@@ -92,7 +122,7 @@ A mark goes by the verdicts that lines 1 to N have at that moment. It ignores th
 
 ## Coefficients
 
-Six slips are made in clearing a coefficient: `lost_minus_dividing`, `wrong_inverse`, `subtracted_coefficient`, `divided_backwards`, `scaled_one_side` and `scaled_one_term`. A hint or a working marks the whole term, with its signs and brackets. The terms of each side have these coefficients:
+For the six slips that are made in clearing a coefficient, a hint or a working marks the whole term, with its signs and brackets. The terms of each side have these coefficients:
 
 | Term | Coefficient | Example |
 |-|-|-|
