@@ -157,23 +157,72 @@ A working gets from the line above to line N, side for side or with the sides sw
 
 ## What's proved, and what's tested
 
-The proofs are about a classroom's lines and results. The connection is only tested: getting from a command's bytes to what it asks for, the wording and order of what's sent back, and waiting, timing out, noticing a close and shutting down.
+`stet prove --thorough` proves the code's claims for every input, and `stet test --thorough --scripts` runs its tests.
 
-| Proved | Only tested |
-|-|-|
-| **Reading.** A line means what the grammar in [src/grammar.stet](src/grammar.stet) says, and is called unreadable only if the grammar rejects it. The arithmetic is exact. | That the grammar is the notation used at school. An unreadable line's column and message. That every result is the same whichever minus signs and spaces are typed. |
-| **Verdicts.** A step between two equations in the same unknown is right if exactly the same fractions solve both, and wrong otherwise, unless either ran out of time. | The reason that's given for `unchecked`. |
-| **Time.** A line that got `timeout` gets neither `right` nor `wrong`, and nor does the line below it. A check, or a search for a hint, runs out of time only when the time counted against it reaches its limit. | That its limit is the one set by `--time-limit`. Counting the time, and stopping when it's up. That a search for a working gets its whole time. |
-| **The first fault.** The line that's named is wrong or unreadable, and every line above it is sound. After `none`, all are sound. | That it's sent as soon as it's known. |
-| **Hints.** Only a wrong line gets a hint. Making the named slip at those columns of the line above gives the student's line, as written or with the sides swapped. That holds even if the search runs out of time. | That each slip does what its name says and no more, and is made only where it makes sense. That `partial_bracket` misses one factor on one part of a bracket and nothing else. Here and in the next two rows, the proofs take a slip to be whatever [src/slips.stet](src/slips.stet) does. |
-| **The choice of hint.** A search that ends in time names a slip if one fits at any of the places where the server looks. It names one that needs the sides swapped only if none gives the line as written. | That the server looks at the right signs, terms, coefficients and factors. Which of two equally good slips is named. That a swapped one is still sent if time runs out. |
-| **Workings.** Only a wrong line gets one, and only when none of the student's verdicts or hints is due. One of its steps keeps the solutions, and the other is the named slip, at those columns. That holds even if the search runs out of time. It relies on a check that's made on every call, which reads SKIPPED back. | That a working is found if there is one, that the preferred one is sent, that its sound step is one of those listed, and how SKIPPED is written. That a line with a hint gets none. |
-| **Marks.** Work gets the mark that the [table of marks](#marks) gives it. It's `solved` only if line N is an answer and has the same solutions as line 1, and `wrong` only for a real mistake. A mark is refused just when the line isn't there, and working it out changes nothing. | That what src/grammar.stet calls an answer is what's described above. That a mark takes no longer for an enormous line. |
-| **Nothing left unsaid.** A classroom's work isn't done until every line has had its verdict, every wrong line its hint or `no_hint`, and every student their first fault, each once since the last edit that touched it. Each line that was asked about also has to have had its `working` or `no_working`, unless an edit canceled the request. | That the work comes to an end. That it carries on while the app is silent, and after the app has closed its sending side. |
-| **Edits.** A write or an erase is accepted just when the table of reasons allows it, and `explain` just when the line is there. `explain` changes no line. An edit changes only the lines that it names, and cancels the checks, hints and requests of just those lines and the one below a rewrite. Other students' work is untouched. | Which reason a refusal gives. |
-| **Turns.** Each student has one place in the queue, and no command changes the order of those who stay. At each turn, every waiting student either has that turn or moves up. | That turns are short, however many brackets a line has or workings are asked for, that enormous numbers use them up sooner, and that classrooms give way to each other. That a backlog of commands is read promptly, and stops no check. |
-| **Memory.** At any time, a student has at most one line that's half read, one slip that's half tried on a line of theirs, and one search for a working. | How much memory that takes: that a busy classroom fits in the 200 MiB that it counts as, and a student who rewrites deeply bracketed lines in 8 MiB. |
+The proofs are about a classroom's lines and results. The connection is only tested. That includes getting from a command's bytes to what it asks for, the wording and order of what's sent back, and waiting, timing out, noticing a close and shutting down.
 
-The proofs don't rule out a panic, which would close that classroom. Indexes and overflows are checked at run time, and tests try some 57,000 odd lines for one. Slips, workings and answers are tested on lines worked by hand, and against simpler models in src/model.tests, src/bracket_model.tests, src/working_model.tests and test/marks.py.
+The proofs don't rule out a panic, which would close that classroom. Indexes and overflows are checked at run time, and the tests try some 57,000 odd lines in search of one.
 
-test/run.py runs the built server at full size, compares its verdicts with Python's fractions, and fails if a short line waits too long. Beside 29 enormous lines or searches, a student's verdict and first fault took about 15 ms. One step on the largest numbers can't be split and can take several milliseconds, so beside 29 of those they took up to 0.2 s. The test's bounds are over ten times as long, to allow for a slow machine. test/workings.py does the same for `explain`, and the waits beside 29 searches for workings were no longer. test/marks.py asks for marks on the longest lines and a full worksheet. test/closing.py closes busy classrooms in several ways, and checks that the server falls idle and frees their places within five seconds.
+### Reading a line
+
+It's proved that a line means what the grammar in [src/grammar.stet](src/grammar.stet) says, that it's called unreadable only if the grammar rejects it, and that the arithmetic is exact.
+
+It's only tested that the grammar is the notation used at school, that an unreadable line gets the right column and message, and that every result is the same whichever minus signs and spaces are typed.
+
+### Verdicts and the first fault
+
+It's proved that a step between two equations in the same unknown is right if exactly the same fractions solve both, and wrong otherwise, unless either ran out of time. The line that's named as the first fault is proved to be wrong or unreadable, and every line above it to be sound. After `first_fault STUDENT none`, all the lines are sound.
+
+It's only tested that `unchecked` gives the right reason, and that the first fault is sent as soon as it's known.
+
+### Running out of time
+
+It's proved that a line that got `timeout` gets neither `right` nor `wrong`, and nor does the line below it. It's also proved that a check, or a search for a hint, runs out of time only when the time counted against it reaches its limit.
+
+It's only tested that this limit is the one set by `--time-limit`, that the time is counted correctly, that work stops when it's up, and that a search for a working gets its whole time.
+
+### Giving hints
+
+It's proved that only a wrong line gets a hint, and that making the named slip at those columns of the line above gives the student's line, as written or with the sides swapped. That holds even if the search runs out of time. A search that ends in time is proved to name a slip if one fits at any of the places where the server looks, and to name one that needs the sides swapped only if none gives the line as written.
+
+For hints and workings alike, the proofs take a slip to be whatever [src/slips.stet](src/slips.stet) does. So it's only tested that each slip does what its name says and no more, and is made only where it makes sense. That includes the rule that `partial_bracket` misses just one factor on one part of a bracket. It's also only tested that the server looks at the right signs, terms, coefficients and factors, that it names the first of two equally good slips, and that it still sends a swapped one if time runs out.
+
+### Showing workings
+
+It's proved that only a wrong line gets a working, and only when none of the student's verdicts or hints is due. One of its steps is proved to keep the solutions, and the other to be the named slip, at those columns, even if the search runs out of time. That proof relies on a check that's made on every call, which reads SKIPPED back.
+
+It's only tested that a working is found if there is one, that the preferred one is sent, that its sound step is one of those listed, that SKIPPED is written as described, and that a line with a hint gets no working.
+
+### Marking
+
+It's proved that work gets the mark that the [table of marks](#marks) gives it. So it's `solved` only if line N is an answer and has the same solutions as line 1, and `wrong` only for a real mistake. A mark is refused just when the line isn't there, and working it out changes nothing.
+
+It's only tested that what src/grammar.stet calls an answer is what's described above, and that a mark takes no longer for an enormous line.
+
+### Leaving nothing unsaid
+
+It's proved that a classroom's work isn't done until every line has had its verdict, every wrong line its hint or `no_hint`, and every student their first fault, each once since the last edit that touched it. Each line that was asked about also has to have had its `working` or `no_working`, unless an edit canceled the request.
+
+It's only tested that the work comes to an end, and that it carries on while the app is silent and after the app has closed its sending side.
+
+### Editing lines
+
+It's proved that a write or an erase is accepted just when the table of reasons allows it, and that `explain` is accepted just when the line is there, and changes no line. An edit is proved to change only the lines that it names, and to cancel the checks, hints and requests of just those lines and the one below a rewrite. It leaves other students' work untouched.
+
+It's only tested that a refusal gives the right reason.
+
+### Taking turns
+
+It's proved that each student has one place in the queue, and that no command changes the order of those who stay. At each turn, every waiting student either has that turn or moves up.
+
+It's only tested that turns are short, however many brackets a line has or workings are asked for, that enormous numbers use them up sooner, and that classrooms give way to each other. It's also only tested that a backlog of commands is read promptly, and stops no check.
+
+### Using memory
+
+It's proved that a student never has more than one line that's half read, one slip that's half tried on a line of theirs, and one search for a working.
+
+It's only tested that a busy classroom fits in the 200 MiB that it counts as, and that a student who rewrites deeply bracketed lines fits in 8 MiB.
+
+### How the tests work
+
+Slips, workings and answers are tested on lines that were worked by hand, and against simpler models. The scripts in test/ run the built server in real time, on lines of the greatest length. They compare its verdicts with Python's fractions, fail if a short line waits too long beside 29 enormous lines or searches, and check that a closed classroom frees its place within five seconds.
