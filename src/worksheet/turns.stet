@@ -179,7 +179,6 @@ fn Worksheet.set_aside_below(edit self, at: Size) {
   }
 
   for below in at + 1..@lines.size {
-    invariant @lines.size == old @lines.size
     invariant every i, line in @lines {
       if at < i < below { line.is_set_aside_from((old @lines)[i]) } else { line == (old @lines)[i] }
     }
