@@ -42,7 +42,7 @@ pub type Line {
   }
 
 pub fn Line.new(text: Str) -> Line {
-  claim result.text == text and result.owes_verdict() and not result.is_half_read()
+  claim result.text == text and result.verdict is none and not result.is_half_read()
 
   Line { text, is_answer: is_answer(text), progress: :underway(Reader(text)) }
 }
@@ -50,6 +50,9 @@ pub fn Line.new(text: Str) -> Line {
 pub fn Line.owes_verdict(self) -> Bool { @verdict is none }
 
 pub fn Line.owes_hint(self) -> Bool { @hint is :searching(_) }
+
+// Claims use this in place of `owes_hint`, so that a slip there can't change them too.
+pub spec fn Line.is_searching(self) -> Bool { @hint is :searching(_) }
 
 pub spec fn Line.has_timed_out(self) -> Bool { @progress is :ended(:out_of_time) }
 
@@ -61,17 +64,17 @@ pub spec fn Line.is_in_trial(self) -> Bool { @hint is :searching(search) and sea
 
 // Whether it has a reading or a search that's unfinished, and may go on.
 pub spec fn Line.has_time_left(self, time_limit: Duration) -> Bool {
-  (@progress is :underway(_) and not @reading_time.has_reached(time_limit))
-    or (@owes_hint() and not @search_time.has_reached(time_limit))
+  (@progress is :underway(_) and @reading_time.elapsed < time_limit)
+    or (@is_searching() and @search_time.elapsed < time_limit)
 }
 
 pub fn Line.read_more(edit self, time_limit: Duration) {
   claim if old @progress is :ended(_) { self == old self }
   claim if @has_timed_out() {
-    (old self).has_timed_out() or @reading_time.has_reached(time_limit)
+    (old self).has_timed_out() or @reading_time.elapsed >= time_limit
   }
 
-  claim if @progress is :underway(_) { not @reading_time.has_reached(time_limit) }
+  claim if @progress is :underway(_) { @reading_time.elapsed < time_limit }
 
   :underway(reading) = edit @progress else return
   equation = @reading_time.time_turn((edit effort) => reading.advance(edit effort)) catch problem {
@@ -96,7 +99,7 @@ pub fn judge(lines: [Line], at: Size) -> Verdict? {
 
 // Records any verdict that calls for no hint.
 pub fn Line.record_verdict(edit self, told: Verdict) {
-  proved require @owes_verdict() and told is not :wrong
+  proved require @verdict is none and told is not :wrong
 
   @verdict = told
 }
@@ -126,14 +129,14 @@ pub fn Line.forget_verdict(edit self) {
 
 // Returns the outcome once the search has ended, or has run out of time.
 pub fn Line.search_more(edit self, time_limit: Duration) -> Outcome? {
-  claim (result is not none) == ((old self).owes_hint() and not @owes_hint())
-  claim if @owes_hint() { @hint.carries_on(old @hint) }
+  claim (result is not none) == ((old self).is_searching() and not @is_searching())
+  claim if @is_searching() { @hint.carries_on(old @hint) }
   claim if result is some(:found(hint)) {
     old @hint is :searching(search) and hint.reproduces(search.above(), search.written.meaning())
   }
 
   claim if old @hint is :searching(search) {
-    if @search_time.has_reached(time_limit) {
+    if @search_time.elapsed >= time_limit {
       result is not none
     } else if result is some(outcome) {
       outcome.is_best(search.above(), search.written.meaning())

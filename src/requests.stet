@@ -34,7 +34,7 @@ pub spec fn Requests.is_in_trial(self) -> Bool {
 
 // Whether there's a search that's unfinished, and may go on.
 pub spec fn Requests.has_time_left(self, time_limit: Duration) -> Bool {
-  @explainer is not none and not @search_time.has_reached(time_limit)
+  @explainer is not none and @search_time.elapsed < time_limit
 }
 
 // Requests for a line that's still awaiting its result share that.

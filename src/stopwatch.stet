@@ -2,7 +2,7 @@
 // classroom doesn't make anyone run out of time.
 import ./effort { Effort }
 
-pub type Stopwatch { elapsed: Duration = 0s }
+pub type Stopwatch { pub readonly elapsed: Duration = 0s }
 
 pub fn Stopwatch.new() -> Stopwatch { Stopwatch {} }
 

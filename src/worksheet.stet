@@ -65,7 +65,7 @@ pub spec fn Worksheet.texts(self) -> [Text] { @lines.map(line => line.text) }
 pub spec fn Worksheet.has_told(self, topic: Topic) -> Bool {
   match topic {
     :verdict(number) => @lines.get(number - 1) is some(line) and line.verdict is not none
-    :hint(number) => @is_marked_wrong(number) and not @lines[number - 1].owes_hint()
+    :hint(number) => @is_marked_wrong(number) and not @lines[number - 1].is_searching()
     :working(number) => not @requests.numbers.has(number)
     :first_fault => not @owes_first_fault
   }

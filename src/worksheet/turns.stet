@@ -32,7 +32,7 @@ pub spec fn Worksheet.has_cut_no_reading_short(
 ) -> Bool {
   @lines.size == before.lines.size and every at, line in @lines {
     if line.has_timed_out() {
-      before.lines[at].has_timed_out() or line.reading_time.has_reached(time_limit)
+      before.lines[at].has_timed_out() or line.reading_time.elapsed >= time_limit
     }
   }
 }
@@ -46,7 +46,7 @@ pub spec fn Worksheet.is_best_in_time(
 ) -> Bool {
   if not 1 < number <= @lines.size { return false }
   (above, line) = (@lines[number - 2], @lines[number - 1])
-  line.search_time.has_reached(time_limit)
+  line.search_time.elapsed >= time_limit
     or (line_meaning(line.text) is some(meaning) and outcome.is_best(above.text, meaning))
 }
 
@@ -65,7 +65,7 @@ pub fn Worksheet.take_turn(edit self, time_limit: Duration) -> News? {
 
   // Workings wait while any verdict or hint is due.
   claim if result is some(:working(_, _)) or @requests.search_time != old @requests.search_time {
-    every line in old @lines { not line.owes_verdict() and not line.owes_hint() }
+    every line in old @lines { line.verdict is not none and not line.is_searching() }
   }
 
   if @tell_first_fault() is some(news) { return news }
@@ -88,7 +88,7 @@ fn Worksheet.tell_first_fault(edit self) -> News? {
   claim if result is some(news) {
     news is :first_fault(_) and @bears_out(news)
   } else {
-    self == old self and (not @owes_first_fault or @lines.any(line => line.owes_verdict()))
+    self == old self and (not @owes_first_fault or @lines.any(line => line.verdict is none))
   }
 
   proof verdicts_are_fair(self)
@@ -102,9 +102,10 @@ fn Worksheet.first_fault(self) -> FirstFault? {
   verdict.first_fault(@lines.map(line => line.verdict))
 }
 
+// Reads more of the first line that's due its verdict.
 fn Worksheet.work_on_verdict(edit self, at: Size, time_limit: Duration) -> News? {
-  proved require at < @lines.size and @lines[at].owes_verdict()
-  proved require every above in 0..at { not @lines[above].owes_verdict() }
+  proved require at < @lines.size and @lines[at].verdict is none
+  proved require every above in 0..at { @lines[above].verdict is not none }
   claim @texts() == (old self).texts() and @requests == old @requests
   claim @has_told_just(result, old self)
   claim @has_cut_no_reading_short(old self, time_limit)
@@ -138,9 +139,10 @@ fn Worksheet.give_verdict(edit self, at: Size) -> Verdict? {
   told
 }
 
+// Searches further for the hint of the first line that's due one.
 fn Worksheet.work_on_hint(edit self, at: Size, time_limit: Duration) -> News? {
-  proved require at < @lines.size and @lines[at].owes_hint()
-  proved require every above in 0..at { not @lines[above].owes_hint() }
+  proved require at < @lines.size and @lines[at].is_searching()
+  proved require every above in 0..at { not @lines[above].is_searching() }
   claim @texts() == (old self).texts() and @requests.search_time == old @requests.search_time
   claim @has_told_just(result, old self)
   claim @has_cut_no_reading_short(old self, time_limit)
@@ -157,8 +159,9 @@ fn Worksheet.work_on_hint(edit self, at: Size, time_limit: Duration) -> News? {
   :hint(at + 1, try @lines[at].search_more(time_limit))
 }
 
+// Searches further for the first working that was asked for, if there is one.
 fn Worksheet.work_on_request(edit self, time_limit: Duration) -> News? {
-  proved require every line in @lines { not line.owes_verdict() and not line.owes_hint() }
+  proved require every line in @lines { line.verdict is not none and not line.is_searching() }
   claim @lines == old @lines
   claim @has_told_just(result, old self)
   claim if result is some(news) {
